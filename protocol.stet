@@ -1,0 +1,54 @@
+// How a caller describes a remote control's protocol, and the sensor that picks it up.
+// A pulse is a time with the light on, and a gap is a time with it off.
+
+// A length of time, in microseconds.
+pub type Length = u32 where it > 0
+
+pub type BitCount = Int where 1 <= it <= 64
+pub type Percent = Int where 0 <= it < 100
+pub type Level = on | off
+pub type BitOrder = high_first | low_first
+
+pub fn Level.other(self) -> Level {
+  if self is :on { :off } else { :on }
+}
+
+// How a frame carries its bits.
+pub type Coding =
+  // Each bit is a pulse of one of two lengths, with the same gap between each two.
+  | pulse_width(zero: Length, one: Length, gap: Length)
+  // Each bit is a gap of one of two lengths, with the same pulse before and after each.
+  | gap_width(zero: Length, one: Length, pulse: Length)
+
+// A frame is a header and then a code's bits. Lengths are those that the remote sends.
+pub data Protocol {
+  // Pulses and gaps in turn, starting with a pulse and ending with a gap. It may be empty.
+  header: List<Length> = [],
+  coding: Coding,
+  bits: BitCount,
+  order: BitOrder = :high_first,
+  // How far each duration may be from its length, once the stretch is taken out.
+  tolerance: Percent = 25,
+}
+
+pub data Options {
+  // The microseconds by which the sensor lengthens each pulse, and so shortens each gap.
+  stretch: i32 = 0,
+  // A measured gap of this length ends a burst.
+  burst_gap: Length = 6_000,
+}
+
+pub table Flaw         | advice: Str {
+  header_ends_in_pulse | "its header has to end with a gap, or it would run into the first bit"
+  lengths_overlap      | "a 0 could be taken for a 1, so lower its tolerance or spread its lengths"
+  gap_too_long         | "one of its gaps could end the burst, so raise the option burst_gap"
+  pulse_too_long       | "one of its pulses could be too long for 32 bits of microseconds"
+  lost_to_stretch      | "the option stretch leaves nothing of one of its lengths"
+}
+
+// Says why the protocol at this position in the caller's list can't be decoded.
+pub data BadProtocol { protocol: Size, flaw: Flaw }
+
+BadProtocol is Shown {
+  fn text(self) -> Text { "protocol {@protocol} can't be used: {@flaw.advice}" }
+}
