@@ -8,7 +8,7 @@ pub data Step { shortest: u32, longest: u32, next: Size, bit: u64 }
 // What a burst was, if it ends in some state.
 pub type Ending = nothing | frame(protocol: Size)
 
-// A state offers two steps, which are either the same or have no duration in common.
+// A state offers two steps. Either they're the same, or the second takes only longer durations.
 pub data State { steps: [Step; 2], ending: Ending = :nothing }
 
 // A burst is followed from each of the states in `starts`.
@@ -58,7 +58,7 @@ fn only(step: Step) -> State { State { steps: [step, step] } }
 
 fn either(a: Step, b: Step) -> State fails Flaw {
   if a.shortest <= b.longest and b.shortest <= a.longest { fail :lengths_overlap }
-  State { steps: [a, b] }
+  State { steps: if a.shortest < b.shortest { [a, b] } else { [b, a] } }
 }
 
 fn level_at(position: Int) -> Level {

@@ -1,0 +1,61 @@
+// Follows one burst through every protocol at once, without storing its durations.
+import ./protocol { BadProtocol, Options, Protocol }
+import ./states { Table }
+
+// A code, and the position of its protocol in the caller's list.
+pub data Button { protocol: Size, code: u64 }
+
+// Two protocols that a burst fits. If it fits more, these are the first two in the caller's list.
+pub data Clash { first: Size, second: Size }
+
+pub type Verdict = noise | frame(Button) | ambiguous(Clash)
+
+// All that is kept about a frame that the burst may still turn out to be.
+type Lane { state: Size, code: u64 }
+
+// The first `running` lanes are those that haven't dropped out, in the order of their protocols.
+pub type Matcher { table: Table, lanes: List<Lane>, running: Size }
+
+pub fn Matcher.new(protocols: [Protocol], options: Options) -> Matcher fails BadProtocol {
+  compiled = states.compile(protocols, options)
+  lanes = compiled.starts.map(state => Lane { state, code: 0 })
+  Matcher { table: compiled, lanes, running: 0 }
+}
+
+pub fn Matcher.start_burst(edit self) {
+  for at, state in @table.starts { @lanes[at] = Lane { state, code: 0 } }
+  @running = @lanes.size
+}
+
+// Takes the burst's next pulse or gap, as it was measured.
+pub fn Matcher.advance(edit self, micros: u32) {
+  var kept = 0
+  for at in 0..@running {
+    lane = @lanes[at]
+    steps = @table.states[lane.state].steps
+
+    // Bits are as good as random, so the step is picked by an index and not by a branch.
+    step = steps[Int(micros >= steps[1].shortest)]
+    if step.shortest <= micros <= step.longest {
+      @lanes[kept] = Lane { state: step.next, code: lane.code | step.bit }
+      kept += 1
+    }
+  }
+
+  @running = kept
+}
+
+// Says what the burst was, if its last pulse was the last duration to be taken.
+pub fn Matcher.verdict(self) -> Verdict {
+  var found: Button? = none
+  for lane in @lanes[..@running] {
+    :frame(protocol) = @table.states[lane.state].ending else continue
+    if found is some(first) {
+      return :ambiguous(Clash { first: first.protocol, second: protocol })
+    }
+
+    found = Button { protocol, code: lane.code }
+  }
+
+  if found is some(button) { :frame(button) } else { :noise }
+}

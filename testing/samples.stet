@@ -1,0 +1,17 @@
+// Invented protocols for the tests. No burst fits two of them.
+import ../protocol { Protocol }
+
+pub const lamp = Protocol {
+  header: [2400, 600],
+  coding: :pulse_width(zero: 600, one: 1200, gap: 600),
+  bits: 12,
+  order: :low_first,
+}
+
+pub const fan = Protocol {
+  header: [8000, 4000],
+  coding: :gap_width(zero: 500, one: 1500, pulse: 500),
+  bits: 32,
+}
+
+pub const all: List<Protocol> = [lamp, fan]
