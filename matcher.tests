@@ -1,7 +1,7 @@
 import sim
 import ./protocol { BitCount, BitOrder }
 import ./testing/remote
-import ./testing/samples { fan, lamp }
+import ./testing/samples { blinds, fan, lamp, radio }
 
 fn judge(protocols: [Protocol], burst: [u32], stretch: i32 = 0) -> Verdict {
   var matcher = Matcher.new(protocols, Options { stretch })
@@ -28,6 +28,29 @@ test "bits are read from the widths of gaps, and a 1 may be the shorter" {
     == frame_of(0, 0b100)
   expect judge([Protocol { coding: :gap_width(1500, 500, 500), bits: 3 }], burst)
     == frame_of(0, 0b011)
+}
+
+test "transitions are read after a header that ends with a pulse" {
+  protocols = [Protocol { ..radio, bits: 2 }]
+  expect judge(protocols, [1800, 900, 900]) == frame_of(0, 0b00)
+  expect judge(protocols, [1800, 1800, 900]) == frame_of(0, 0b01)
+  expect judge(protocols, [900, 900, 1800]) == frame_of(0, 0b10)
+  expect judge(protocols, [900, 900, 900, 900, 900]) == frame_of(0, 0b11)
+}
+
+test "transitions are read after a header that ends with a gap" {
+  protocols = [Protocol { ..blinds, bits: 2 }]
+  expect judge(protocols, [4400, 1040, 440, 440, 440]) == frame_of(0, 0b00)
+  expect judge(protocols, [4400, 1040, 880]) == frame_of(0, 0b01)
+  expect judge(protocols, [4400, 600, 440, 880, 440]) == frame_of(0, 0b10)
+  expect judge(protocols, [4400, 600, 440, 440, 440]) == frame_of(0, 0b11)
+}
+
+test "a bit with no transition in its middle is noise" {
+  protocols = [Protocol { ..radio, bits: 2 }]
+  expect judge(protocols, [900, 1800, 1800]) == :noise
+  expect judge(protocols, [1800, 900, 1800]) == :noise
+  expect judge(protocols, [1800, 1800, 1800]) == :noise
 }
 
 test "any code is read back at the edges of its tolerance" (

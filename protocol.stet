@@ -8,6 +8,7 @@ pub type BitCount = Int where 1 <= it <= 64
 pub type Percent = Int where 0 <= it < 100
 pub type Level = on | off
 pub type BitOrder = high_first | low_first
+pub type Direction = on_to_off | off_to_on
 
 pub fn Level.other(self) -> Level {
   if self is :on { :off } else { :on }
@@ -19,10 +20,14 @@ pub type Coding =
   | pulse_width(zero: Length, one: Length, gap: Length)
   // Each bit is a gap of one of two lengths, with the same pulse before and after each.
   | gap_width(zero: Length, one: Length, pulse: Length)
+  // Each bit is two halves, and the light changes between them: one way for a 1, and the other way
+  // for a 0. This is also known as Manchester coding.
+  | transition(half: Length, one: Direction)
 
 // A frame is a header and then a code's bits. Lengths are those that the remote sends.
 pub data Protocol {
-  // Pulses and gaps in turn, starting with a pulse and ending with a gap. It may be empty.
+  // Pulses and gaps in turn, starting with a pulse. Before widths, it's empty or ends with a gap.
+  // Before transitions it can't be empty, and its last duration may run into the first half bit.
   header: List<Length> = [],
   coding: Coding,
   bits: BitCount,
@@ -40,6 +45,7 @@ pub data Options {
 
 pub table Flaw         | advice: Str {
   header_ends_in_pulse | "its header has to end with a gap, or it would run into the first bit"
+  header_missing       | "it needs a header, or a first half bit with the light off couldn't be seen"
   lengths_overlap      | "a 0 could be taken for a 1, so lower its tolerance or spread its lengths"
   gap_too_long         | "one of its gaps could end the burst, so raise the option burst_gap"
   pulse_too_long       | "one of its pulses could be too long for 32 bits of microseconds"

@@ -6,6 +6,7 @@ import ./protocol
 
 pub type Protocol = protocol.Protocol
 pub type Coding = protocol.Coding
+pub type Direction = protocol.Direction
 pub type BitOrder = protocol.BitOrder
 pub type BitCount = protocol.BitCount
 pub type Length = protocol.Length

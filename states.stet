@@ -1,6 +1,6 @@
 // Compiles protocols into one table of states. Codings, bit order, tolerance and stretch are all
 // settled here, so that decoding takes the same few instructions for every protocol.
-import ./protocol { BadProtocol, Flaw, Level, Options, Protocol }
+import ./protocol { BadProtocol, Direction, Flaw, Level, Options, Protocol }
 
 // A measured duration from `shortest` to `longest` adds `bit` to the code, and leads to `next`.
 pub data Step { shortest: u32, longest: u32, next: Size, bit: u64 }
@@ -69,6 +69,7 @@ fn add_frame(edit states: List<State>, source: Source) fails Flaw {
   match source.protocol.coding {
     :pulse_width(zero, one, gap) => add_widths(edit states, source, :on, zero, one, gap)
     :gap_width(zero, one, pulse) => add_widths(edit states, source, :off, zero, one, pulse)
+    :transition(half, one) => add_transitions(edit states, source, half, one)
   }
 }
 
@@ -108,4 +109,55 @@ fn add_widths(
   }
 
   states.push(State { ..only(no_step), ending: :frame(source.index) })
+}
+
+// Adds a frame whose bits are transitions. After the header, it has two states for each number of
+// half bits that may have gone by, one that expects a pulse and one that expects a gap.
+fn add_transitions(edit states: List<State>, source: Source, half: u32, one: Direction) fails Flaw {
+  header = source.protocol.header
+  header_end = header.last() else fail :header_missing
+  add_fixed(edit states, source, header[..header.size - 1])
+
+  halves = Halves { source, first_state: states.size + 1, half, one }
+  states.push(halves.before_bit(0, level_at(header.size - 1), header_end))
+
+  total = 2 * source.protocol.bits
+  for done in 0..=total {
+    for level in Level.all {
+      var state = if done == total {
+        only(no_step)
+      } else if done % 2 == 0 {
+        only(halves.first_half(done / 2, level, 0))
+      } else if done == total - 1 {
+        only(source.step(level, half, halves.state_after(total, level)))
+      } else {
+        halves.before_bit(done / 2 + 1, level, half)
+      }
+
+      // If the last half bit has the light off, it's hidden in the silence after the burst.
+      if level is :off and done >= total - 1 { state.ending = :frame(source.index) }
+      states.push(state)
+    }
+  }
+}
+
+// The part of a frame that follows its header, when its bits are transitions.
+type Halves { source: Source, first_state: Size, half: u32, one: Direction }
+
+// Returns the state in which `done` half bits have gone by, the last of them at this level.
+fn Halves.state_after(self, done: Int, level: Level) -> Size {
+  @first_state + 2 * done + Int(level.other())
+}
+
+// Returns the step for a duration that ends with a bit's first half, and began `lead` earlier.
+fn Halves.first_half(self, position: Int, level: Level, lead: u32) -> Step fails Flaw {
+  is_one = (level is :on) == (@one is :on_to_off)
+  bit = if is_one { @source.bit(position) } else { 0 }
+  @source.step(level, Int(lead) + @half, @state_after(2 * position + 1, level), bit)
+}
+
+// Returns the state for the duration before a bit, which may run on through the bit's first half.
+fn Halves.before_bit(self, position: Int, level: Level, length: u32) -> State fails Flaw {
+  alone = @source.step(level, length, @state_after(2 * position, level))
+  either(alone, @first_half(position, level, length))
 }

@@ -23,6 +23,14 @@ test "no duration may be both a 0 and a 1" {
   expect flaw_of(Protocol { coding: :pulse_width(700, 600, 600), bits: 4 }) == :lengths_overlap
 }
 
+test "transitions need a header whose end can be told from one that runs into a bit" {
+  manchester = Protocol { coding: :transition(500, :on_to_off), bits: 8 }
+  expect flaw_of(manchester) == :header_missing
+  expect flaw_of(Protocol { ..manchester, header: [4000, 2000] }) == :lengths_overlap
+  expect flaw_of(Protocol { ..manchester, header: [4000, 2000, 500] }) is none
+  expect flaw_of(Protocol { ..manchester, header: [500], tolerance: 34 }) == :lengths_overlap
+}
+
 test "a gap inside a frame has to be shorter than the one that ends a burst" {
   expect flaw_of(slow_blink, Options { burst_gap: 2501 }) is none
   expect flaw_of(slow_blink, Options { burst_gap: 2500 }) == :gap_too_long

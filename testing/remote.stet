@@ -23,6 +23,17 @@ pub fn frame(protocol: Protocol, code: u64) -> List<Int> {
 
       sent.push(pulse)
     }
+    :transition(half, one) => {
+      for bit in bits {
+        starts_on = bit == (one is :on_to_off)
+        for is_on in [starts_on, not starts_on] {
+          was_on = sent.size % 2 == 1
+          if is_on == was_on { sent[sent.size - 1] += half } else { sent.push(half) }
+        }
+      }
+
+      if sent.size % 2 == 0 { _ = sent.pop() }
+    }
   }
 
   sent

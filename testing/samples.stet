@@ -14,4 +14,17 @@ pub const fan = Protocol {
   bits: 32,
 }
 
-pub const all: List<Protocol> = [lamp, fan]
+// This header ends with a pulse, and the next one ends with a gap.
+pub const radio = Protocol {
+  header: [900],
+  coding: :transition(half: 900, one: :off_to_on),
+  bits: 13,
+}
+
+pub const blinds = Protocol {
+  header: [4400, 600],
+  coding: :transition(half: 440, one: :on_to_off),
+  bits: 16,
+}
+
+pub const all: List<Protocol> = [lamp, fan, radio, blinds]
