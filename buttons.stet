@@ -1,0 +1,50 @@
+// Keeps track of which buttons are held, and turns frames and passing time into events.
+import ./matcher { Button, Clash }
+import ./protocol { Length }
+
+pub type Event =
+  // A frame came for a button that wasn't held.
+  | press(Button)
+  // A button that is held was heard again, and its timeout starts over.
+  | hold(Button)
+  // A button's timeout has passed since it was last heard.
+  | release(Button)
+  // A burst fitted two protocols, so it counts for neither.
+  | ambiguous(Clash)
+
+// Time is counted down, so there is no clock that could overflow.
+type Held { button: Button, time_left: Length }
+
+// The buttons are in the order in which they're due to be released.
+pub type Buttons { held: List<Held> }
+
+pub fn Buttons.new() -> Buttons { Buttons { held: [] } }
+
+// Returns the microseconds until a button is released, or none if it isn't held.
+pub fn Buttons.time_left(self, button: Button) -> Length? {
+  @held.first_where(held => held.button == button)?.time_left
+}
+
+// Returns the microseconds until the next release, or none if no button is held.
+pub fn Buttons.next_release(self) -> Length? { @held.first()?.time_left }
+
+// Lets time go by, and releases the buttons whose timeouts pass.
+pub fn Buttons.pass(edit self, micros: u32, edit events: List<Event>) {
+  while @held.size > 0 and @held[0].time_left <= micros {
+    events.push(:release(@held.remove(0).button))
+  }
+
+  for edit held in @held { held.time_left -= micros }
+}
+
+pub fn Buttons.hear_frame(edit self, button: Button, timeout: Length, edit events: List<Event>) {
+  if @held.find_where(held => held.button == button) is some(at) {
+    _ = @held.remove(at)
+    events.push(:hold(button))
+  } else {
+    events.push(:press(button))
+  }
+
+  place = @held.find_where(held => held.time_left > timeout) else @held.size
+  @held.insert(place, Held { button, time_left: timeout })
+}
