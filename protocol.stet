@@ -34,6 +34,8 @@ pub data Protocol {
   order: BitOrder = :high_first,
   // How far each duration may be from its length, once the stretch is taken out.
   tolerance: Percent = 25,
+  // A button is released when this long has passed since it was last reported as pressed or held.
+  timeout: Length = 150_000,
 }
 
 pub data Options {

@@ -1,7 +1,12 @@
 // Decodes infrared remote controls from the lengths of their pulses and gaps.
+//
+// Describe each protocol, make a Receiver, and feed it what the sensor measures, in microseconds.
+// It reports presses, holds and releases from whichever protocol a burst fits.
 
 pub module
 
+import ./buttons { Buttons }
+import ./matcher { Matcher }
 import ./protocol
 
 pub type Protocol = protocol.Protocol
@@ -11,3 +16,87 @@ pub type BitOrder = protocol.BitOrder
 pub type BitCount = protocol.BitCount
 pub type Length = protocol.Length
 pub type Percent = protocol.Percent
+pub type Level = protocol.Level
+pub type Options = protocol.Options
+pub type BadProtocol = protocol.BadProtocol
+pub type Flaw = protocol.Flaw
+pub type Button = matcher.Button
+pub type Clash = matcher.Clash
+pub type Event = buttons.Event
+
+pub type Receiver {
+  matcher: Matcher,
+  buttons: Buttons,
+  timeouts: List<Length>,
+  burst_gap: Length,
+  // The light has been at `level` for `elapsed`, which stops at the largest u32.
+  level: Level = :off,
+  elapsed: u32 = u32.max_value(),
+}
+
+// Returns a receiver that has heard only silence. Events name a protocol by its position here.
+pub fn Receiver.new(protocols: [Protocol], options: Options = Options {}) -> Receiver
+    fails BadProtocol {
+  Receiver {
+    matcher: Matcher.new(protocols, options),
+    buttons: Buttons.new(),
+    timeouts: protocols.map(each => each.timeout),
+    burst_gap: options.burst_gap,
+  }
+}
+
+// Says that the light was at this level for some more microseconds, and adds what happened in that
+// time to `events`. Calls with the same level add up. This is the receiver's only clock, so feed it
+// silence too, or the last burst will never end and its button will never be released.
+pub fn Receiver.feed(edit self, level: Level, micros: u32, edit events: List<Event>) {
+  if micros == 0 { return }
+  if level != @level {
+    if @is_silent() { @matcher.start_burst() } else { @matcher.advance(@elapsed) }
+    @level = level
+    @elapsed = 0
+  }
+
+  if @until_burst_ends() is some(wait) and wait <= micros {
+    @buttons.pass(wait, edit events)
+    @end_burst(edit events)
+    @buttons.pass(micros - wait, edit events)
+  } else {
+    @buttons.pass(micros, edit events)
+  }
+
+  @elapsed = @elapsed.saturating_add(micros)
+}
+
+// Feeds pulses and gaps in turn, starting with a duration at the level `first`.
+pub fn Receiver.feed_all(edit self, first: Level, durations: [u32], edit events: List<Event>) {
+  var level = first
+  for micros in durations {
+    @feed(level, micros, edit events)
+    level = level.other()
+  }
+}
+
+// Whether a button has been pressed, and not yet released.
+pub fn Receiver.is_held(self, button: Button) -> Bool { @buttons.time_left(button) is not none }
+
+// Returns how many more microseconds at the present level could bring an event, for setting a
+// timer. If it's none, there will be no event until the light changes.
+pub fn Receiver.wake_after(self) -> u32? {
+  burst_end = @until_burst_ends()
+  release = @buttons.next_release() else return burst_end
+  min(release, burst_end else release)
+}
+
+fn Receiver.is_silent(self) -> Bool { @level is :off and @elapsed >= @burst_gap }
+
+fn Receiver.until_burst_ends(self) -> u32? {
+  if @level is :off and @elapsed < @burst_gap { @burst_gap - @elapsed } else { none }
+}
+
+fn Receiver.end_burst(edit self, edit events: List<Event>) {
+  match @matcher.verdict() {
+    :noise => {}
+    :frame(button) => @buttons.hear_frame(button, @timeouts[button.protocol], edit events)
+    :ambiguous(clash) => events.push(:ambiguous(clash))
+  }
+}

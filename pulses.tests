@@ -1,0 +1,118 @@
+import ./testing/remote
+import ./testing/samples { fan, lamp }
+
+const burst_gap: u32 = 6_000
+const timeout: u32 = 150_000
+const lamp_on = Button { protocol: 0, code: 0x5a3 }
+const fan_up = Button { protocol: 1, code: 0xdead_beef }
+
+fn Receiver.hear(edit self, durations: [u32]) -> List<Event> {
+  var events = List<Event>()
+  @feed_all(:on, durations, edit events)
+  events
+}
+
+fn Receiver.stay(edit self, level: Level, micros: u32) -> List<Event> {
+  var events = List<Event>()
+  @feed(level, micros, edit events)
+  events
+}
+
+fn burst_of(button: Button, stretch: Int = 0) -> List<u32> {
+  remote.measured(remote.frame(samples.all[button.protocol], button.code), stretch)
+}
+
+// Sends a button's frame, and just enough silence to end it.
+fn Receiver.tap(edit self, button: Button) -> List<Event> { @hear(burst_of(button) + [burst_gap]) }
+
+test "a press comes when its burst ends, and its release a timeout later" {
+  button = Button { protocol: each(0..samples.all.size), code: 0x5a3 }
+  var receiver = Receiver.new(samples.all, Options { stretch: 200 })
+  expect receiver.hear(burst_of(button, 200)) == []
+  expect receiver.stay(:off, burst_gap - 1) == [] and not receiver.is_held(button)
+  expect receiver.stay(:off, 1) == [:press(button)] and receiver.is_held(button)
+  expect receiver.stay(:off, timeout - 1) == [] and receiver.is_held(button)
+  expect receiver.stay(:off, 1) == [:release(button)] and not receiver.is_held(button)
+  expect receiver.stay(:off, u32.max_value()) == []
+}
+
+test "one long silence brings both the press and the release" {
+  var receiver = Receiver.new(samples.all)
+  expect receiver.hear(burst_of(fan_up) + [burst_gap + timeout])
+    == [:press(fan_up), :release(fan_up)]
+}
+
+test "a frame holds its button only if it ends before the timeout has passed" {
+  var receiver = Receiver.new(samples.all)
+  pause = timeout - burst_gap - u32(burst_of(lamp_on).sum())
+  expect receiver.tap(lamp_on) == [:press(lamp_on)]
+  expect receiver.stay(:off, pause - 1) + receiver.tap(lamp_on) == [:hold(lamp_on)]
+  expect receiver.stay(:off, pause) + receiver.tap(lamp_on) == [:release(lamp_on), :press(lamp_on)]
+}
+
+test "each protocol has its own timeout" {
+  var receiver = Receiver.new([lamp, Protocol { ..fan, timeout: 1_000 }])
+  expect receiver.tap(lamp_on) + receiver.tap(fan_up) == [:press(lamp_on), :press(fan_up)]
+  expect receiver.stay(:off, timeout) == [:release(fan_up), :release(lamp_on)]
+}
+
+test "an ambiguous burst neither presses nor holds" {
+  rival = Protocol { ..lamp, coding: :pulse_width(zero: 800, one: 1400, gap: 600) }
+  var receiver = Receiver.new([lamp, rival])
+  clash = Event.ambiguous(Clash { first: 0, second: 1 })
+  expect receiver.tap(lamp_on) == [clash] and receiver.wake_after() is none
+
+  // Pulses that are a little short fit only the lamp.
+  expect receiver.hear(burst_of(lamp_on, -50) + [burst_gap]) == [:press(lamp_on)]
+  expect receiver.tap(lamp_on) == [clash]
+  expect receiver.stay(:off, timeout - burst_gap - u32(burst_of(lamp_on).sum()))
+    == [:release(lamp_on)]
+}
+
+test "a light that stays on doesn't put off a release, or wrap around to a good pulse" {
+  var receiver = Receiver.new(samples.all)
+  _ = receiver.tap(lamp_on)
+  expect receiver.stay(:on, u32.max_value()) == [:release(lamp_on)]
+  expect receiver.stay(:on, 1) + receiver.tap(lamp_on) == []
+  expect receiver.tap(lamp_on) == [:press(lamp_on)]
+}
+
+test "a frame that follows noise needs a burst gap before it" {
+  var receiver = Receiver.new(samples.all)
+  expect receiver.hear([50, burst_gap - 1]) + receiver.tap(fan_up) == []
+  expect receiver.hear([50, burst_gap]) + receiver.tap(fan_up) == [:press(fan_up)]
+}
+
+test "a duration may come in pieces, and one of no length changes nothing" {
+  var receiver = Receiver.new(samples.all)
+  pieces = burst_of(fan_up).flat_map(micros => [micros - 7, 0, 7])
+  expect receiver.hear(pieces + [burst_gap]) == [:press(fan_up)]
+}
+
+test "a capture may start with a gap" {
+  var receiver = Receiver.new(samples.all), events = List<Event>()
+  burst = burst_of(fan_up)
+  receiver.feed_all(:on, burst[..5], edit events)
+  receiver.feed_all(:off, burst[5..] + [burst_gap], edit events)
+  expect events == [:press(fan_up)]
+}
+
+test "wake_after says when to feed it next" {
+  var receiver = Receiver.new(samples.all)
+  expect receiver.wake_after() is none
+  _ = receiver.hear(burst_of(lamp_on) + [1_000])
+  expect receiver.wake_after() == burst_gap - 1_000
+  _ = receiver.stay(:off, burst_gap - 1_000)
+  expect receiver.wake_after() == timeout
+  _ = receiver.hear([10, 10])
+  expect receiver.wake_after() == burst_gap - 10
+  _ = receiver.hear([timeout - 30, 1])
+  expect receiver.wake_after() == 9
+  _ = receiver.stay(:off, burst_gap)
+  expect receiver.wake_after() is none
+}
+
+test "a receiver with no protocols reports nothing" {
+  var receiver = Receiver.new([])
+  expect receiver.tap(lamp_on) == []
+}
