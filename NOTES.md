@@ -16,3 +16,14 @@
 5. Every press gets exactly one release, when its timeout has passed and not before.
 6. No signal, however long or noisy, crashes my gadget or makes it store the waveform.
 7. How I cut the signal into calls doesn't change what is reported.
+
+## Other rules
+- A repeat signal is for the button in its protocol's latest frame. After an ambiguous burst, repeat
+  signals count for nothing until a new frame comes, since that burst may have been another button.
+- A burst that fits nothing changes nothing, so a flicker doesn't end a hold. If a new button's frame
+  is lost while the old one is still held, its repeat signals hold the old one.
+- A burst counts at the moment that it ends. If a timeout passes at that same microsecond or earlier,
+  the release comes first: a frame is then a new press, and a repeat signal is ignored.
+- Buttons that are due at the same microsecond are released in the order they were last heard.
+- A new receiver takes the time before its first pulse to have been silent.
+- A tolerance is rounded down to whole microseconds, and both of its ends are accepted.

@@ -13,7 +13,8 @@ pub type Event =
   | ambiguous(Clash)
 
 // Time is counted down, so there is no clock that could overflow.
-type Held { button: Button, time_left: Length }
+// A repeat signal has no code, so it's taken to be for the button in its protocol's latest frame.
+type Held { button: Button, time_left: Length, takes_repeats: Bool }
 
 // The buttons are in the order in which they're due to be released.
 pub type Buttons { held: List<Held> }
@@ -45,6 +46,22 @@ pub fn Buttons.hear_frame(edit self, button: Button, timeout: Length, edit event
     events.push(:press(button))
   }
 
+  for edit held in @held {
+    if held.button.protocol == button.protocol { held.takes_repeats = false }
+  }
+
   place = @held.find_where(held => held.time_left > timeout) else @held.size
-  @held.insert(place, Held { button, time_left: timeout })
+  @held.insert(place, Held { button, time_left: timeout, takes_repeats: true })
+}
+
+pub fn Buttons.hear_repeat(edit self, protocol: Size, timeout: Length, edit events: List<Event>) {
+  at = @held.find_where(held => held.takes_repeats and held.button.protocol == protocol) else return
+  @hear_frame(@held[at].button, timeout, edit events)
+}
+
+// The burst may have been another button's frame, and then any repeats that follow are that
+// button's.
+pub fn Buttons.hear_clash(edit self, clash: Clash, edit events: List<Event>) {
+  for edit held in @held { held.takes_repeats = false }
+  events.push(:ambiguous(clash))
 }

@@ -8,9 +8,9 @@ pub data Button { protocol: Size, code: u64 }
 // Two protocols that a burst fits. If it fits more, these are the first two in the caller's list.
 pub data Clash { first: Size, second: Size }
 
-pub type Verdict = noise | frame(Button) | ambiguous(Clash)
+pub type Verdict = noise | frame(Button) | repeat(protocol: Size) | ambiguous(Clash)
 
-// All that is kept about a frame that the burst may still turn out to be.
+// All that is kept about a frame or a repeat signal that the burst may still turn out to be.
 type Lane { state: Size, code: u64 }
 
 // The first `running` lanes are those that haven't dropped out, in the order of their protocols.
@@ -45,17 +45,20 @@ pub fn Matcher.advance(edit self, micros: u32) {
   @running = kept
 }
 
-// Says what the burst was, if its last pulse was the last duration to be taken.
+// Says what the burst was, if its last pulse was the last duration to be taken. No burst fits both
+// a protocol's frame and its repeat signal, so two lanes that fit are of two protocols.
 pub fn Matcher.verdict(self) -> Verdict {
-  var found: Button? = none
+  var verdict = Verdict.noise, fitted: Size? = none
   for lane in @lanes[..@running] {
-    :frame(protocol) = @table.states[lane.state].ending else continue
-    if found is some(first) {
-      return :ambiguous(Clash { first: first.protocol, second: protocol })
+    (protocol, fit) = match @table.states[lane.state].ending {
+      :nothing => continue
+      :frame(protocol) => (protocol, Verdict.frame(Button { protocol, code: lane.code }))
+      :repeat(protocol) => (protocol, Verdict.repeat(protocol))
     }
 
-    found = Button { protocol, code: lane.code }
+    if fitted is some(first) { return :ambiguous(Clash { first, second: protocol }) }
+    (verdict, fitted) = (fit, protocol)
   }
 
-  if found is some(button) { :frame(button) } else { :noise }
+  verdict
 }

@@ -32,6 +32,9 @@ pub data Protocol {
   coding: Coding,
   bits: BitCount,
   order: BitOrder = :high_first,
+  // The pulses and gaps that the remote sends, in place of the frame, to say that its button is
+  // still down. They start and end with a pulse. Leave it empty if the remote resends the frame.
+  repeat: List<Length> = [],
   // How far each duration may be from its length, once the stretch is taken out.
   tolerance: Percent = 25,
   // A button is released when this long has passed since it was last reported as pressed or held.
@@ -48,6 +51,8 @@ pub data Options {
 pub table Flaw         | advice: Str {
   header_ends_in_pulse | "its header has to end with a gap, or it would run into the first bit"
   header_missing       | "it needs a header, or a first half bit with the light off couldn't be seen"
+  repeat_ends_in_gap   | "its repeat signal has to end with a pulse"
+  repeat_fits_frame    | "its repeat signal could be taken for one of its frames"
   lengths_overlap      | "a 0 could be taken for a 1, so lower its tolerance or spread its lengths"
   gap_too_long         | "one of its gaps could end the burst, so raise the option burst_gap"
   pulse_too_long       | "one of its pulses could be too long for 32 bits of microseconds"

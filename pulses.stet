@@ -97,6 +97,7 @@ fn Receiver.end_burst(edit self, edit events: List<Event>) {
   match @matcher.verdict() {
     :noise => {}
     :frame(button) => @buttons.hear_frame(button, @timeouts[button.protocol], edit events)
-    :ambiguous(clash) => events.push(:ambiguous(clash))
+    :repeat(protocol) => @buttons.hear_repeat(protocol, @timeouts[protocol], edit events)
+    :ambiguous(clash) => @buttons.hear_clash(clash, edit events)
   }
 }

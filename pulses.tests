@@ -5,6 +5,8 @@ const burst_gap: u32 = 6_000
 const timeout: u32 = 150_000
 const lamp_on = Button { protocol: 0, code: 0x5a3 }
 const fan_up = Button { protocol: 1, code: 0xdead_beef }
+const fan_down = Button { protocol: 1, code: 7 }
+const fan_repeat: List<u32> = [8000, 2000, 500, burst_gap]
 
 fn Receiver.hear(edit self, durations: [u32]) -> List<Event> {
   var events = List<Event>()
@@ -67,6 +69,48 @@ test "an ambiguous burst neither presses nor holds" {
   expect receiver.tap(lamp_on) == [clash]
   expect receiver.stay(:off, timeout - burst_gap - u32(burst_of(lamp_on).sum()))
     == [:release(lamp_on)]
+}
+
+test "a repeat signal counts only while its button is held" {
+  var receiver = Receiver.new(samples.all)
+  pause = timeout - u32(fan_repeat.sum())
+  expect receiver.hear(fan_repeat) == []
+  expect receiver.tap(fan_up) == [:press(fan_up)]
+  for _ in 0..3 {
+    expect receiver.stay(:off, pause - 1) + receiver.hear(fan_repeat) == [:hold(fan_up)]
+  }
+
+  expect receiver.stay(:off, pause) + receiver.hear(fan_repeat) == [:release(fan_up)]
+  expect receiver.hear(fan_repeat) == []
+}
+
+test "a repeat signal is for the latest button of its own protocol" {
+  var receiver =
+    Receiver.new([Protocol { ..lamp, timeout: 900_000 }, Protocol { ..fan, timeout: 900_000 }])
+  _ = receiver.tap(lamp_on)
+  expect receiver.hear(fan_repeat) == []
+  _ = receiver.tap(fan_up) + receiver.tap(fan_down) + receiver.tap(lamp_on)
+  expect receiver.is_held(fan_up) and receiver.hear(fan_repeat) == [:hold(fan_down)]
+}
+
+test "a flicker between repeat signals doesn't end a hold" {
+  var receiver = Receiver.new(samples.all)
+  _ = receiver.tap(fan_up)
+  expect receiver.hear([40, burst_gap]) + receiver.hear(fan_repeat) == [:hold(fan_up)]
+}
+
+test "the repeats of an ambiguous frame don't hold the button before it" {
+  rival = Protocol { ..fan, coding: :gap_width(zero: 500, one: 3000, pulse: 500), repeat: [] }
+  var receiver = Receiver.new([rival, fan])
+  expect receiver.tap(fan_up) == [:press(fan_up)]
+  expect receiver.tap(Button { ..fan_up, code: 0 }) == [:ambiguous(Clash { first: 0, second: 1 })]
+  expect receiver.hear(fan_repeat) == [] and receiver.is_held(fan_up)
+}
+
+test "a repeat signal that two protocols share is ambiguous" {
+  var receiver = Receiver.new([Protocol { ..fan, bits: 16 }, fan])
+  expect receiver.tap(fan_up) == [:press(fan_up)]
+  expect receiver.hear(fan_repeat) == [:ambiguous(Clash { first: 0, second: 1 })]
 }
 
 test "a light that stays on doesn't put off a release, or wrap around to a good pulse" {

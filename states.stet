@@ -6,7 +6,7 @@ import ./protocol { BadProtocol, Direction, Flaw, Level, Options, Protocol }
 pub data Step { shortest: u32, longest: u32, next: Size, bit: u64 }
 
 // What a burst was, if it ends in some state.
-pub type Ending = nothing | frame(protocol: Size)
+pub type Ending = nothing | frame(protocol: Size) | repeat(protocol: Size)
 
 // A state offers two steps. Either they're the same, or the second takes only longer durations.
 pub data State { steps: [Step; 2], ending: Ending = :nothing }
@@ -19,8 +19,7 @@ const no_step = Step { shortest: 1, longest: 0, next: 0, bit: 0 }
 pub fn compile(protocols: [Protocol], options: Options) -> Table fails BadProtocol {
   var states = List<State>(), starts = List<Size>()
   for index, protocol in protocols {
-    starts.push(states.size)
-    add_frame(edit states, Source { protocol, index, options }) catch flaw {
+    add_protocol(edit states, edit starts, Source { protocol, index, options }) catch flaw {
       fail BadProtocol { protocol: index, flaw }
     }
   }
@@ -54,15 +53,52 @@ fn Source.bit(self, position: Int) -> u64 {
   }
 }
 
+fn overlap(a: Step, b: Step) -> Bool { max(a.shortest, b.shortest) <= min(a.longest, b.longest) }
+
 fn only(step: Step) -> State { State { steps: [step, step] } }
 
 fn either(a: Step, b: Step) -> State fails Flaw {
-  if a.shortest <= b.longest and b.shortest <= a.longest { fail :lengths_overlap }
+  if overlap(a, b) { fail :lengths_overlap }
   State { steps: if a.shortest < b.shortest { [a, b] } else { [b, a] } }
 }
 
 fn level_at(position: Int) -> Level {
   if position % 2 == 0 { :on } else { :off }
+}
+
+fn add_protocol(edit states: List<State>, edit starts: List<Size>, source: Source) fails Flaw {
+  frame_start = states.size
+  starts.push(frame_start)
+  add_frame(edit states, source)
+
+  repeat = source.protocol.repeat
+  if repeat.is_empty() { return }
+  if repeat.size % 2 == 0 { fail :repeat_ends_in_gap }
+  repeat_start = states.size
+  starts.push(repeat_start)
+  add_fixed(edit states, source, repeat)
+
+  // Otherwise holding one button could press another.
+  signal = states[repeat_start..].map(state => state.steps[0])
+  if can_fit(states, frame_start, signal) { fail :repeat_fits_frame }
+  states.push(State { ..only(no_step), ending: :repeat(source.index) })
+}
+
+// Whether some burst that takes these steps also leads from `start` to an ending.
+fn can_fit(states: [State], start: Size, signal: [Step]) -> Bool {
+  var reached: List<Size> = [start]
+  for wanted in signal {
+    var next = List<Size>()
+    for state in reached {
+      for step in states[state].steps {
+        if overlap(step, wanted) { next.push_unique(step.next) }
+      }
+    }
+
+    reached = next
+  }
+
+  reached.any(state => states[state].ending is not :nothing)
 }
 
 fn add_frame(edit states: List<State>, source: Source) fails Flaw {

@@ -31,6 +31,16 @@ test "transitions need a header whose end can be told from one that runs into a 
   expect flaw_of(Protocol { ..manchester, header: [500], tolerance: 34 }) == :lengths_overlap
 }
 
+test "a repeat signal ends with a pulse, and can't be mistaken for a frame" {
+  expect flaw_of(Protocol { ..slow_blink, repeat: [4000, 2000] }) == :repeat_ends_in_gap
+  expect flaw_of(Protocol { ..slow_blink, repeat: [4000, 2000, 500] }) is none
+
+  two_bits = Protocol { coding: :pulse_width(400, 1200, 400), bits: 2 }
+  expect flaw_of(Protocol { ..two_bits, repeat: [2000, 400, 400] }) == :repeat_fits_frame
+  expect flaw_of(Protocol { ..two_bits, repeat: [2001, 400, 400] }) is none
+  expect flaw_of(Protocol { ..two_bits, repeat: [400, 400, 400, 400, 400] }) is none
+}
+
 test "a gap inside a frame has to be shorter than the one that ends a burst" {
   expect flaw_of(slow_blink, Options { burst_gap: 2501 }) is none
   expect flaw_of(slow_blink, Options { burst_gap: 2500 }) == :gap_too_long

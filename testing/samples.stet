@@ -12,6 +12,7 @@ pub const fan = Protocol {
   header: [8000, 4000],
   coding: :gap_width(zero: 500, one: 1500, pulse: 500),
   bits: 32,
+  repeat: [8000, 2000, 500],
 }
 
 // This header ends with a pulse, and the next one ends with a gap.
