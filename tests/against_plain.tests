@@ -1,0 +1,150 @@
+// Plays random scenes to the receiver and to the plain decoder. Lengths are only a few
+// microseconds, so that protocols often clash, and durations and timeouts often fall right on a
+// boundary.
+import pulses { Coding, Event, Length, Level, Options, Protocol, Receiver }
+import random { Rng }
+import ../testing/remote
+import ./plain { Piece }
+
+data Scene { protocols: List<Protocol>, options: Options, signal: List<Piece> }
+
+fn draw_length(edit rng: Rng) -> Length { u32(4 * (1 + rng.below(4))) }
+
+fn draw_lengths(edit rng: Rng, count: Size) -> List<Length> {
+  List.filled_by(count, _ => draw_length(edit rng))
+}
+
+fn draw_coding(edit rng: Rng) -> Coding {
+  match rng.below(3) {
+    0 => :pulse_width(draw_length(edit rng), draw_length(edit rng), draw_length(edit rng))
+    1 => :gap_width(draw_length(edit rng), draw_length(edit rng), draw_length(edit rng))
+    else =>
+      :transition(draw_length(edit rng), if rng.chance(0.5) { :on_to_off } else { :off_to_on })
+  }
+}
+
+fn draw_protocol(edit rng: Rng) -> Protocol {
+  Protocol {
+    header: draw_lengths(edit rng, rng.below(4)),
+    coding: draw_coding(edit rng),
+    bits: 1 + rng.below(4),
+    order: if rng.chance(0.5) { :high_first } else { :low_first },
+    repeat: draw_lengths(edit rng, rng.below(4)),
+    tolerance: rng.below(40),
+    timeout: u32(1 + rng.below(500)),
+  }
+}
+
+// Returns up to four protocols that the receiver accepts, of which some are much like the last.
+fn draw_protocols(edit rng: Rng, options: Options) -> List<Protocol> {
+  var protocols = List<Protocol>()
+  count = 1 + rng.below(4)
+  while protocols.size < count {
+    var protocol = draw_protocol(edit rng)
+    if protocols.last() is some(last) and rng.chance(0.3) {
+      protocol = Protocol { ..protocol, header: last.header, coding: last.coding, bits: last.bits }
+    }
+
+    _ = Receiver.new([protocol], options) catch _ { continue }
+    protocols.push(protocol)
+  }
+
+  protocols
+}
+
+// Returns a frame, a repeat signal or noise, which is sometimes damaged.
+fn draw_burst(edit rng: Rng, protocol: Protocol, stretch: Int) -> List<u32> {
+  var sent = match rng.below(8) {
+    0 => draw_lengths(edit rng, 1 + rng.below(6)).map(length => Int(length))
+    1..=3 if not protocol.repeat.is_empty() => protocol.repeat.map(length => Int(length))
+    else => remote.frame(protocol, rng.next())
+  }
+
+  if rng.chance(0.4) { sent[rng.below(sent.size)] += rng.below(9) - 2 }
+  if rng.chance(0.05) { sent.truncate(rng.below(sent.size)) }
+  remote.measured(sent, stretch)
+}
+
+// Adds a duration in one or more pieces, sometimes with an empty one of the other level after each.
+fn add_pieces(edit rng: Rng, edit signal: List<Piece>, level: Level, micros: u32) {
+  var left = micros
+  while left > 0 {
+    piece = if rng.chance(0.7) { left } else { u32(rng.below(left)) }
+    signal.push(Piece { level, micros: piece })
+    if rng.chance(0.1) { signal.push(Piece { level: level.other(), micros: 0 }) }
+    left -= piece
+  }
+}
+
+fn scene_for(seed: u64) -> Scene {
+  var rng = random.new(seed), signal = List<Piece>()
+  options = Options { stretch: i32(rng.below(5) - 2), burst_gap: u32(20 + rng.below(30)) }
+  protocols = draw_protocols(edit rng, options)
+  var remote_in_use = 0
+  for _ in 0..40 {
+    if rng.chance(0.3) { remote_in_use = rng.below(protocols.size) }
+    for at, micros in draw_burst(edit rng, protocols[remote_in_use], options.stretch) {
+      add_pieces(edit rng, edit signal, if at % 2 == 0 { :on } else { :off }, micros)
+    }
+
+    pause = if rng.chance(0.8) { rng.below(12) - 1 } else { rng.below(300) }
+    add_pieces(edit rng, edit signal, :off, u32(options.burst_gap + pause))
+  }
+
+  add_pieces(edit rng, edit signal, :off, 1_000)
+  Scene { protocols, options, signal }
+}
+
+// Expects each event from the very call in which it's due, and returns them all.
+fn play(scene: Scene) -> List<Event> {
+  expected = plain.decode(scene.protocols, scene.options, scene.signal)
+  var receiver = Receiver.new(scene.protocols, scene.options), events = List<Event>(), now = 0
+  for piece in scene.signal {
+    before = events.size
+    receiver.feed(piece.level, piece.micros, edit events)
+    due = expected.filter(each => now < each.at <= now + piece.micros)
+    expect events[before..] == due.map(each => each.event)
+    now += piece.micros
+
+    // A caller who sleeps for as long as it's told to isn't late for the next event.
+    var sleeper = copy receiver, missed = List<Event>()
+    if piece.micros > 0 {
+      sleeper.feed(piece.level, (receiver.wake_after() else u32.max_value()) - 1, edit missed)
+    }
+
+    expect missed == []
+  }
+
+  expect receiver.wake_after() is none
+  events
+}
+
+test "the receiver agrees with the plain decoder" (seed: u64) { _ = play(scene_for(seed)) }
+
+test "the scenes have plenty of each kind of event, and a release for each press" {
+  events = List.filled_by(200, seed => play(scene_for(u64(seed)))).flat_map(each => each)
+  presses = events.count(event => event is :press(_))
+  expect presses > 500 and events.count(event => event is :release(_)) == presses
+  expect events.count(event => event is :hold(_)) > 200
+  expect events.count(event => event is :ambiguous(_)) > 100
+}
+
+test "captures of any size give the same events as single durations" (seed: u64) {
+  scene = scene_for(seed)
+  var capture = List<u32>()
+  for piece in scene.signal {
+    if (piece.level is :on) != (capture.size % 2 == 0) { capture.push(0) }
+    capture.push(piece.micros)
+  }
+
+  expected = plain.decode(scene.protocols, scene.options, scene.signal)
+  var receiver = Receiver.new(scene.protocols, scene.options), events = List<Event>()
+  var rng = random.new(seed), at = 0, now = 0
+  while at < capture.size {
+    end = min(at + rng.below(40), capture.size)
+    receiver.feed_all(if at % 2 == 0 { :on } else { :off }, capture[at..end], edit events)
+    now += capture[at..end].sum(micros => Int(micros))
+    expect events == expected.filter(each => each.at <= now).map(each => each.event)
+    at = end
+  }
+}

@@ -1,0 +1,97 @@
+// A slow decoder that is written from the rules alone. It stores the whole waveform, keeps a clock,
+// and compares each burst with the frame of every possible code.
+import pulses { Button, Clash, Event, Level, Options, Protocol }
+import ../testing/remote
+
+pub data Piece { level: Level, micros: u32 }
+pub data Timed { at: Int, event: Event }
+
+// A burst's pulses and gaps, and the moment at which the silence after it became long enough.
+data Burst { durations: List<Int>, ends_at: Int }
+
+// What a burst is to one protocol. A repeat signal has no code.
+data Reading { protocol: Size, code: u64? }
+
+data Down { button: Button, until: Int }
+
+fn bursts_in(signal: [Piece], burst_gap: Int) -> List<Burst> {
+  var bursts = List<Burst>(), durations = List<Int>(), now = 0
+  pieces = signal.filter(piece => piece.micros > 0)
+  for run in pieces.chunks_by(piece => piece.level) {
+    length = run.sum(piece => Int(piece.micros))
+    if run[0].level is :on or (not durations.is_empty() and length < burst_gap) {
+      durations.push(length)
+    } else if not durations.is_empty() {
+      bursts.push(Burst { durations: replace(edit durations, []), ends_at: now + burst_gap })
+    }
+
+    now += length
+  }
+
+  bursts
+}
+
+fn fits(measured: [Int], sent: [Int], tolerance: Int, stretch: Int) -> Bool {
+  if measured.size != sent.size { return false }
+  for at, length in sent {
+    corrected = if at % 2 == 0 { measured[at] - stretch } else { measured[at] + stretch }
+    if (corrected - length).abs() * 100 > length * tolerance { return false }
+  }
+
+  true
+}
+
+fn readings_of(measured: [Int], protocols: [Protocol], stretch: Int) -> List<Reading> {
+  var readings = List<Reading>()
+  for index, protocol in protocols {
+    for code in 0..1 << protocol.bits {
+      if fits(measured, remote.frame(protocol, u64(code)), protocol.tolerance, stretch) {
+        readings.push(Reading { protocol: index, code: u64(code) })
+      }
+    }
+
+    if fits(measured, protocol.repeat.map(length => Int(length)), protocol.tolerance, stretch) {
+      readings.push(Reading { protocol: index, code: none })
+    }
+  }
+
+  readings
+}
+
+fn release_until(now: Int, edit down: List<Down>, edit events: List<Timed>) {
+  for due in down.filter(each => each.until <= now).sorted_by(each => each.until) {
+    events.push(Timed { at: due.until, event: :release(due.button) })
+  }
+
+  down.retain(each => each.until > now)
+}
+
+pub fn decode(protocols: [Protocol], options: Options, signal: [Piece]) -> List<Timed> {
+  var events = List<Timed>(), down = List<Down>(), latest_code = Map<Size, u64>()
+  for burst in bursts_in(signal, options.burst_gap) {
+    now = burst.ends_at
+    release_until(now, edit down, edit events)
+    match readings_of(burst.durations, protocols, options.stretch) {
+      [] => {}
+      [first, second, ..] => {
+        expect first.protocol != second.protocol
+        clash = Clash { first: first.protocol, second: second.protocol }
+        events.push(Timed { at: now, event: :ambiguous(clash) })
+        latest_code.clear()
+      }
+      [reading] => {
+        code = reading.code else latest_code.get(reading.protocol) else continue
+        latest_code[reading.protocol] = code
+        button = Button { protocol: reading.protocol, code }
+        is_down = down.any(each => each.button == button)
+        if reading.code is none and not is_down { continue }
+        events.push(Timed { at: now, event: if is_down { :hold(button) } else { :press(button) } })
+        down.retain(each => each.button != button)
+        down.push(Down { button, until: now + protocols[reading.protocol].timeout })
+      }
+    }
+  }
+
+  release_until(signal.sum(piece => Int(piece.micros)), edit down, edit events)
+  events
+}
