@@ -1,6 +1,6 @@
 // Follows one burst through every protocol at once, without storing its durations.
 import ./protocol { BadProtocol, Options, Protocol }
-import ./states { Table }
+import ./states { State, Table }
 
 // A code, and the position of its protocol in the caller's list.
 pub data Button { protocol: Size, code: u64 }
@@ -27,22 +27,33 @@ pub fn Matcher.start_burst(edit self) {
   @running = @lanes.size
 }
 
-// Takes the burst's next pulse or gap, as it was measured.
-pub fn Matcher.advance(edit self, micros: u32) {
+// Takes the burst's next pulses and gaps, as they were measured.
+pub inline fn Matcher.advance(edit self, durations: [u32]) {
   var kept = 0
   for at in 0..@running {
-    lane = @lanes[at]
-    steps = @table.states[lane.state].steps
-
-    // Bits are as good as random, so the step is picked by an index and not by a branch.
-    step = steps[Int(micros >= steps[1].shortest)]
-    if step.shortest <= micros <= step.longest {
-      @lanes[kept] = Lane { state: step.next, code: lane.code | step.bit }
-      kept += 1
-    }
+    @lanes[kept] = follow(@table.states, @lanes[at], durations) else continue
+    kept += 1
   }
 
   @running = kept
+}
+
+// Returns the lane after these durations, or none if it drops out.
+inline fn follow(all: [State], start: Lane, durations: [u32]) -> Lane? {
+  var lane = start
+  for micros in durations {
+    steps = all[lane.state].steps[..]
+
+    // Bits are as good as random, so the step is picked without a branch. The next duration has to
+    // wait for the next state, which is quicker to pick by a mask than to load by an index.
+    which = Int(micros >= steps[1].shortest)
+    step = steps[which]
+    if not (step.shortest <= micros <= step.longest) { return none }
+    next = steps[0].next ^ ((steps[0].next ^ steps[1].next) & -which)
+    lane = Lane { state: next, code: lane.code | step.bit }
+  }
+
+  lane
 }
 
 // Says what the burst was, if its last pulse was the last duration to be taken. No burst fits both

@@ -6,7 +6,7 @@ import ./testing/samples { blinds, fan, lamp, radio }
 fn judge(protocols: [Protocol], burst: [u32], stretch: i32 = 0) -> Verdict {
   var matcher = Matcher.new(protocols, Options { stretch })
   matcher.start_burst()
-  for micros in burst { matcher.advance(micros) }
+  matcher.advance(burst)
   matcher.verdict()
 }
 

@@ -51,7 +51,7 @@ pub fn Receiver.new(protocols: [Protocol], options: Options = Options {}) -> Rec
 pub fn Receiver.feed(edit self, level: Level, micros: u32, edit events: List<Event>) {
   if micros == 0 { return }
   if level != @level {
-    if @is_silent() { @matcher.start_burst() } else { @matcher.advance(@elapsed) }
+    if @is_silent() { @matcher.start_burst() } else { @matcher.advance([@elapsed]) }
     @level = level
     @elapsed = 0
   }
@@ -69,11 +69,35 @@ pub fn Receiver.feed(edit self, level: Level, micros: u32, edit events: List<Eve
 
 // Feeds pulses and gaps in turn, starting with a duration at the level `first`.
 pub fn Receiver.feed_all(edit self, first: Level, durations: [u32], edit events: List<Event>) {
-  var level = first
-  for micros in durations {
-    @feed(level, micros, edit events)
-    level = level.other()
+  var at = 0
+  while at < durations.size {
+    level = if at % 2 == 0 { first } else { first.other() }
+    @feed(level, durations[at], edit events)
+    at += 1
+    if @level == level and not @is_silent() {
+      at += @feed_inside_burst(durations[at..], edit events)
+    }
   }
+}
+
+// Feeds durations, starting at the other level, for as long as none could end the burst or join two
+// others. Returns how many that was. No burst ends among them, so each lane can run through them
+// all in one go, and their time can pass at once.
+fn Receiver.feed_inside_burst(edit self, durations: [u32], edit events: List<Event>) -> Size {
+  var count = 0, total: u32 = 0
+  for micros in durations {
+    if micros == 0 or micros >= @burst_gap { break }
+    total = total.checked_add(micros) else break
+    count += 1
+  }
+
+  if count == 0 { return 0 }
+  @matcher.advance([@elapsed])
+  @matcher.advance(durations[..count - 1])
+  @buttons.pass(total, edit events)
+  if count % 2 == 1 { @level = @level.other() }
+  @elapsed = durations[count - 1]
+  count
 }
 
 // Whether a button has been pressed, and not yet released.

@@ -141,6 +141,15 @@ test "a capture may start with a gap" {
   expect events == [:press(fan_up)]
 }
 
+test "a capture may add up to more than 32 bits of microseconds" {
+  huge: u32 = 3_000_000_000
+  slow = Protocol { coding: :gap_width(1, huge, huge), bits: 3, timeout: u32.max_value() }
+  var receiver = Receiver.new([slow], Options { burst_gap: 4_000_000_000 })
+  button = Button { protocol: 0, code: 0b101 }
+  burst: List<u32> = [huge, huge, huge, 1, huge, huge, huge, 4_000_000_000]
+  expect receiver.hear(burst + burst) == [:press(button), :release(button), :press(button)]
+}
+
 test "wake_after says when to feed it next" {
   var receiver = Receiver.new(samples.all)
   expect receiver.wake_after() is none
