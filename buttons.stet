@@ -18,8 +18,37 @@ type Held { button: Button, time_left: Length, takes_repeats: Bool }
 
 // The buttons are in the order in which they're due to be released.
 pub type Buttons { held: List<Held> }
+  claim every i in 0..@held.size {
+    every j in 0..i {
+      @held[j].time_left <= @held[i].time_left and @held[j].button != @held[i].button
+    }
+  }
 
-pub fn Buttons.new() -> Buttons { Buttons { held: [] } }
+// The number of a button's presses that have had no release.
+pub spec fn unreleased(events: [Event], button: Button) -> Int {
+  events.count(event => event == :press(button)) - events.count(event => event == :release(button))
+}
+
+// Events were only added, and they tell of each change in which buttons are held.
+pub spec fn accounts_for(
+  earlier: [Event],
+  events: [Event],
+  before: Buttons,
+  after: Buttons,
+) -> Bool {
+  earlier.is_prefix_of(events) and every button: Button {
+    unreleased(events, button) - unreleased(earlier, button)
+      == Int(after.is_held(button)) - Int(before.is_held(button))
+  }
+}
+
+pub fn Buttons.new() -> Buttons {
+  claim every button: Button { not result.is_held(button) }
+
+  Buttons { held: [] }
+}
+
+pub fn Buttons.is_held(self, button: Button) -> Bool { @held.any(held => held.button == button) }
 
 // Returns the microseconds until a button is released, or none if it isn't held.
 pub fn Buttons.time_left(self, button: Button) -> Length? {
@@ -31,6 +60,16 @@ pub fn Buttons.next_release(self) -> Length? { @held.first()?.time_left }
 
 // Lets time go by, and releases the buttons whose timeouts pass.
 pub fn Buttons.pass(edit self, micros: u32, edit events: List<Event>) {
+  claim accounts_for(old events, events, old self, self)
+  claim every event in events[(old events).size..] { event is :release(_) }
+  claim every button: Button {
+    if (old self).time_left(button) is some(left) and left > micros {
+      @time_left(button) is some(now) and now == left - micros
+    } else {
+      not @is_held(button)
+    }
+  }
+
   while @held.size > 0 and @held[0].time_left <= micros {
     events.push(:release(@held.remove(0).button))
   }
@@ -39,6 +78,13 @@ pub fn Buttons.pass(edit self, micros: u32, edit events: List<Event>) {
 }
 
 pub fn Buttons.hear_frame(edit self, button: Button, timeout: Length, edit events: List<Event>) {
+  claim accounts_for(old events, events, old self, self)
+  claim events
+    == old events + [if (old self).is_held(button) { :hold(button) } else { :press(button) }]
+  claim every other: Button {
+    @time_left(other) == if other == button { timeout } else { (old self).time_left(other) }
+  }
+
   if @held.find_where(held => held.button == button) is some(at) {
     _ = @held.remove(at)
     events.push(:hold(button))
@@ -55,6 +101,12 @@ pub fn Buttons.hear_frame(edit self, button: Button, timeout: Length, edit event
 }
 
 pub fn Buttons.hear_repeat(edit self, protocol: Size, timeout: Length, edit events: List<Event>) {
+  claim accounts_for(old events, events, old self, self)
+  claim every button: Button { @is_held(button) == (old self).is_held(button) }
+  claim every event in events[(old events).size..] {
+    event is :hold(button) and button.protocol == protocol and (old self).is_held(button)
+  }
+
   at = @held.find_where(held => held.takes_repeats and held.button.protocol == protocol) else return
   @hear_frame(@held[at].button, timeout, edit events)
 }
@@ -62,6 +114,10 @@ pub fn Buttons.hear_repeat(edit self, protocol: Size, timeout: Length, edit even
 // The burst may have been another button's frame, and then any repeats that follow are that
 // button's.
 pub fn Buttons.hear_clash(edit self, clash: Clash, edit events: List<Event>) {
+  claim accounts_for(old events, events, old self, self)
+  claim events == old events + [:ambiguous(clash)]
+  claim every button: Button { @time_left(button) == (old self).time_left(button) }
+
   for edit held in @held { held.takes_repeats = false }
   events.push(:ambiguous(clash))
 }

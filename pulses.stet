@@ -101,7 +101,7 @@ fn Receiver.feed_inside_burst(edit self, durations: [u32], edit events: List<Eve
 }
 
 // Whether a button has been pressed, and not yet released.
-pub fn Receiver.is_held(self, button: Button) -> Bool { @buttons.time_left(button) is not none }
+pub fn Receiver.is_held(self, button: Button) -> Bool { @buttons.is_held(button) }
 
 // Returns how many more microseconds at the present level could bring an event, for setting a
 // timer. If it's none, there will be no event until the light changes.
