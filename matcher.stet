@@ -15,6 +15,10 @@ type Lane { state: Size, code: u64 }
 
 // The first `running` lanes are those that haven't dropped out, in the order of their protocols.
 pub type Matcher { table: Table, lanes: List<Lane>, running: Size }
+  claim @running <= @lanes.size and @lanes.size == @table.starts.size
+  claim every lane in @lanes { lane.state < @table.states.size }
+
+pub spec fn Matcher.protocol_count(self) -> Int { @table.protocol_count }
 
 pub fn Matcher.new(protocols: [Protocol], options: Options) -> Matcher fails BadProtocol {
   compiled = states.compile(protocols, options)
@@ -56,9 +60,17 @@ inline fn follow(all: [State], start: Lane, durations: [u32]) -> Lane? {
   lane
 }
 
+// The number of frames and repeat signals that the burst fits.
+pub spec fn Matcher.fit_count(self) -> Int {
+  @lanes[..@running].count(lane => @table.states[lane.state].ending is not :nothing)
+}
+
 // Says what the burst was, if its last pulse was the last duration to be taken. No burst fits both
 // a protocol's frame and its repeat signal, so two lanes that fit are of two protocols.
 pub fn Matcher.verdict(self) -> Verdict {
+  claim (result is :noise) == (@fit_count() == 0)
+  claim (result is :ambiguous(_)) == (@fit_count() >= 2)
+
   var verdict = Verdict.noise, fitted: Size? = none
   for lane in @lanes[..@running] {
     (protocol, fit) = match @table.states[lane.state].ending {

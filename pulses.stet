@@ -5,7 +5,7 @@
 
 pub module
 
-import ./buttons { Buttons }
+import ./buttons { Buttons, accounts_for }
 import ./matcher { Matcher }
 import ./protocol
 
@@ -33,10 +33,15 @@ pub type Receiver {
   level: Level = :off,
   elapsed: u32 = u32.max_value(),
 }
+  claim @timeouts.size == @matcher.protocol_count()
 
 // Returns a receiver that has heard only silence. Events name a protocol by its position here.
 pub fn Receiver.new(protocols: [Protocol], options: Options = Options {}) -> Receiver
     fails BadProtocol {
+  claim if succeeds {
+    every button: Button { not result.is_held(button) }
+  }
+
   Receiver {
     matcher: Matcher.new(protocols, options),
     buttons: Buttons.new(),
@@ -49,6 +54,12 @@ pub fn Receiver.new(protocols: [Protocol], options: Options = Options {}) -> Rec
 // time to `events`. Calls with the same level add up. This is the receiver's only clock, so feed it
 // silence too, or the last burst will never end and its button will never be released.
 pub fn Receiver.feed(edit self, level: Level, micros: u32, edit events: List<Event>) {
+  claim never panics
+  claim terminates
+
+  // Each press leaves its button held, and only a release ends that.
+  claim accounts_for(old events, events, old @buttons, @buttons)
+
   if micros == 0 { return }
   if level != @level {
     if @is_silent() { @matcher.start_burst() } else { @matcher.advance([@elapsed]) }
@@ -69,8 +80,14 @@ pub fn Receiver.feed(edit self, level: Level, micros: u32, edit events: List<Eve
 
 // Feeds pulses and gaps in turn, starting with a duration at the level `first`.
 pub fn Receiver.feed_all(edit self, first: Level, durations: [u32], edit events: List<Event>) {
+  claim never panics
+  claim terminates
+  claim accounts_for(old events, events, old @buttons, @buttons)
+
   var at = 0
   while at < durations.size {
+    invariant accounts_for(old events, events, old @buttons, @buttons)
+
     level = if at % 2 == 0 { first } else { first.other() }
     @feed(level, durations[at], edit events)
     at += 1
@@ -84,6 +101,8 @@ pub fn Receiver.feed_all(edit self, first: Level, durations: [u32], edit events:
 // others. Returns how many that was. No burst ends among them, so each lane can run through them
 // all in one go, and their time can pass at once.
 fn Receiver.feed_inside_burst(edit self, durations: [u32], edit events: List<Event>) -> Size {
+  claim accounts_for(old events, events, old @buttons, @buttons)
+
   var count = 0, total: u32 = 0
   for micros in durations {
     if micros == 0 or micros >= @burst_gap { break }
@@ -118,6 +137,27 @@ fn Receiver.until_burst_ends(self) -> u32? {
 }
 
 fn Receiver.end_burst(edit self, edit events: List<Event>) {
+  spec start = (old events).size
+  spec fits = (old @matcher).fit_count()
+
+  claim accounts_for(old events, events, old @buttons, @buttons)
+  claim if fits == 0 { events[start..] == [] }
+  claim if fits >= 2 { events[start..] is [:ambiguous(_)] }
+  claim if fits != 1 {
+    every button: Button {
+      @buttons.time_left(button) == (old @buttons).time_left(button)
+    }
+  }
+
+  // Only a burst that is one protocol's frame, and nothing else, can press a button.
+  claim every event in events[start..] {
+    if event is :press(button) { fits == 1 and (old @matcher).verdict() == :frame(button) }
+  }
+
+  claim every event in events[start..] {
+    if event is :hold(button) { (old self).is_held(button) }
+  }
+
   match @matcher.verdict() {
     :noise => {}
     :frame(button) => @buttons.hear_frame(button, @timeouts[button.protocol], edit events)

@@ -12,7 +12,17 @@ pub type Ending = nothing | frame(protocol: Size) | repeat(protocol: Size)
 pub data State { steps: [Step; 2], ending: Ending = :nothing }
 
 // A burst is followed from each of the states in `starts`.
-pub data Table { states: List<State>, starts: List<Size> }
+// Its links are checked once, as it's made, so that no signal can lead out of it.
+pub data Table { states: List<State>, starts: List<Size>, protocol_count: Size }
+  where starts.all(start => start < states.size)
+    and states.all(state => state.stays_within(states.size, protocol_count))
+
+fn State.stays_within(self, state_count: Size, protocol_count: Size) -> Bool {
+  @steps[0].next < state_count and @steps[1].next < state_count and match @ending {
+    :nothing => true
+    :frame(protocol) | :repeat(protocol) => protocol < protocol_count
+  }
+}
 
 const no_step = Step { shortest: 1, longest: 0, next: 0, bit: 0 }
 
@@ -24,7 +34,7 @@ pub fn compile(protocols: [Protocol], options: Options) -> Table fails BadProtoc
     }
   }
 
-  Table { states, starts }
+  Table { states, starts, protocol_count: protocols.size }
 }
 
 // The protocol that is being compiled.
