@@ -42,6 +42,20 @@ pub spec fn accounts_for(
   }
 }
 
+// Whether these events start a button's timeout over.
+pub spec fn renews(events: [Event], button: Button) -> Bool {
+  events.has(:press(button)) or events.has(:hold(button))
+}
+
+// A button's timeout ran for exactly this long, and it's still held only if some of that is left.
+pub spec fn counted_down(before: Buttons, after: Buttons, button: Button, micros: Int) -> Bool {
+  if before.time_left(button) is some(left) and left > micros {
+    after.time_left(button) is some(now) and now == left - micros
+  } else {
+    not after.is_held(button)
+  }
+}
+
 pub fn Buttons.new() -> Buttons {
   claim every button: Button { not result.is_held(button) }
 
@@ -62,13 +76,7 @@ pub fn Buttons.next_release(self) -> Length? { @held.first()?.time_left }
 pub fn Buttons.pass(edit self, micros: u32, edit events: List<Event>) {
   claim accounts_for(old events, events, old self, self)
   claim every event in events[(old events).size..] { event is :release(_) }
-  claim every button: Button {
-    if (old self).time_left(button) is some(left) and left > micros {
-      @time_left(button) is some(now) and now == left - micros
-    } else {
-      not @is_held(button)
-    }
-  }
+  claim every button: Button { counted_down(old self, self, button, micros) }
 
   while @held.size > 0 and @held[0].time_left <= micros {
     events.push(:release(@held.remove(0).button))
@@ -103,6 +111,15 @@ pub fn Buttons.hear_frame(edit self, button: Button, timeout: Length, edit event
 pub fn Buttons.hear_repeat(edit self, protocol: Size, timeout: Length, edit events: List<Event>) {
   claim accounts_for(old events, events, old self, self)
   claim every button: Button { @is_held(button) == (old self).is_held(button) }
+  claim every button: Button {
+    @time_left(button)
+      == if renews(events[(old events).size..], button) {
+        timeout
+      } else {
+        (old self).time_left(button)
+      }
+  }
+
   claim every event in events[(old events).size..] {
     event is :hold(button) and button.protocol == protocol and (old self).is_held(button)
   }

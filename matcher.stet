@@ -27,12 +27,16 @@ pub fn Matcher.new(protocols: [Protocol], options: Options) -> Matcher fails Bad
 }
 
 pub fn Matcher.start_burst(edit self) {
+  claim never allocates
+
   for at, state in @table.starts { @lanes[at] = Lane { state, code: 0 } }
   @running = @lanes.size
 }
 
 // Takes the burst's next pulses and gaps, as they were measured.
 pub inline fn Matcher.advance(edit self, durations: [u32]) {
+  claim never allocates
+
   var kept = 0
   for at in 0..@running {
     @lanes[kept] = follow(@table.states, @lanes[at], durations) else continue

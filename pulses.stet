@@ -5,7 +5,7 @@
 
 pub module
 
-import ./buttons { Buttons, accounts_for }
+import ./buttons { Buttons, accounts_for, counted_down, renews }
 import ./matcher { Matcher }
 import ./protocol
 
@@ -59,6 +59,12 @@ pub fn Receiver.feed(edit self, level: Level, micros: u32, edit events: List<Eve
 
   // Each press leaves its button held, and only a release ends that.
   claim accounts_for(old events, events, old @buttons, @buttons)
+
+  // A button that isn't heard again is released when its timeout passes, and not before.
+  claim every button: Button {
+    renews(events[(old events).size..], button)
+      or counted_down(old @buttons, @buttons, button, micros)
+  }
 
   if micros == 0 { return }
   if level != @level {
@@ -143,10 +149,14 @@ fn Receiver.end_burst(edit self, edit events: List<Event>) {
   claim accounts_for(old events, events, old @buttons, @buttons)
   claim if fits == 0 { events[start..] == [] }
   claim if fits >= 2 { events[start..] is [:ambiguous(_)] }
-  claim if fits != 1 {
-    every button: Button {
-      @buttons.time_left(button) == (old @buttons).time_left(button)
-    }
+  claim if (old @matcher).verdict() is :frame(button) { renews(events[start..], button) }
+  claim every button: Button {
+    @buttons.time_left(button)
+      == if renews(events[start..], button) {
+        @timeouts.get(button.protocol)
+      } else {
+        (old @buttons).time_left(button)
+      }
   }
 
   // Only a burst that is one protocol's frame, and nothing else, can press a button.
