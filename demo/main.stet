@@ -1,0 +1,68 @@
+// A gadget that understands four invented remotes. It plays a recording in place of a sensor.
+import pulses { Button, Event, Options, Protocol, Receiver }
+
+const names: List<Text> = ["lamp", "fan", "radio", "heater"]
+
+const protocols: List<Protocol> = [
+  Protocol { header: [2400, 600], coding: :pulse_width(zero: 600, one: 1200, gap: 600), bits: 4 },
+  Protocol {
+    header: [4000, 2000],
+    coding: :gap_width(zero: 500, one: 1500, pulse: 500),
+    bits: 4,
+    repeat: [4000, 1000, 500],
+  },
+  Protocol { header: [900], coding: :transition(half: 900, one: :off_to_on), bits: 4 },
+  // The heater differs from the lamp only in its 1s, so code 0 could be from either.
+  Protocol { header: [2400, 600], coding: :pulse_width(zero: 600, one: 2100, gap: 600), bits: 4 },
+]
+
+// Microseconds on and off in turn, from a sensor that stretches each pulse by about 200.
+data Scene { title: Text, durations: List<u32> }
+
+const recording: List<Scene> = [
+  Scene {
+    title: "The lamp's button 9 is tapped",
+    durations: [2610, 395, 1390, 410, 805, 390, 790, 405, 1420, 300_000],
+  },
+  Scene {
+    title: "The fan's button 5 goes down",
+    durations: [4190, 1810, 705, 290, 690, 1310, 710, 305, 695, 1290, 700, 90_000],
+  },
+  Scene {
+    title: "It stays down, and sends two repeat signals",
+    durations: [4210, 790, 700, 100_000, 4195, 810, 705, 100_000],
+  },
+  Scene { title: "It's let go", durations: [0, 200_000] },
+  Scene { title: "A repeat signal comes too late", durations: [4205, 800, 695, 100_000] },
+  Scene { title: "The sun flickers", durations: [90, 3100, 260, 45, 1210, 50_000] },
+  Scene {
+    title: "The radio's button 12 is tapped",
+    durations: [1110, 690, 1095, 705, 2010, 700, 1090, 300_000],
+  },
+  Scene {
+    title: "The lamp or the heater sends code 0",
+    durations: [2590, 410, 795, 400, 810, 395, 800, 405, 790, 300_000],
+  },
+]
+
+fn name_of(button: Button) -> Text { "{names[button.protocol]} {button.code}" }
+
+fn describe(event: Event) -> Text {
+  match event {
+    :press(button) => "press {name_of(button)}"
+    :hold(button) => "hold {name_of(button)}"
+    :release(button) => "release {name_of(button)}"
+    :ambiguous(clash) => "ambiguous: {names[clash.first]} or {names[clash.second]}"
+  }
+}
+
+fn main() {
+  var receiver = Receiver.new(protocols, Options { stretch: 200 }), events = List<Event>()
+  for scene in recording {
+    receiver.feed_all(:on, scene.durations, edit events)
+    Console.print(scene.title)
+    for event in events { Console.print("  {describe(event)}") }
+    if events.is_empty() { Console.print("  nothing") }
+    events.clear()
+  }
+}
