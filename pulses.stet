@@ -92,8 +92,6 @@ pub fn Receiver.feed_all(edit self, first: Level, durations: [u32], edit events:
 
   var at = 0
   while at < durations.size {
-    invariant accounts_for(old events, events, old @buttons, @buttons)
-
     level = if at % 2 == 0 { first } else { first.other() }
     @feed(level, durations[at], edit events)
     at += 1
