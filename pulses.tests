@@ -165,6 +165,24 @@ test "wake_after says when to feed it next" {
   expect receiver.wake_after() is none
 }
 
+test "a thousand protocols can run at once, each with a button held" {
+  protocols = List.filled_by(1000, n => Protocol {
+    ..lamp,
+    header: [u32(2400 + n), 600],
+    tolerance: 0,
+    timeout: 60_000_000,
+  })
+
+  buttons = List.filled_by(1000, n => Button { protocol: n, code: u64(n) })
+  var receiver = Receiver.new(protocols)
+  for button in buttons {
+    burst = remote.measured(remote.frame(protocols[button.protocol], button.code))
+    expect receiver.hear(burst + [burst_gap]) == [:press(button)]
+  }
+
+  expect receiver.stay(:off, 60_000_000) == buttons.map(button => Event.release(button))
+}
+
 test "a receiver with no protocols reports nothing" {
   var receiver = Receiver.new([])
   expect receiver.tap(lamp_on) == []
