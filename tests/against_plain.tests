@@ -1,7 +1,7 @@
 // Plays random scenes to the receiver and to the plain decoder. Lengths are only a few
 // microseconds, so that protocols often clash, and durations and timeouts often fall right on a
 // boundary.
-import pulses { Coding, Event, Length, Level, Options, Protocol, Receiver }
+import pulses { BitCount, Coding, Event, Length, Level, Options, Protocol, Receiver }
 import random { Rng }
 import ../testing/remote
 import ./plain { Piece }
@@ -23,24 +23,25 @@ fn draw_coding(edit rng: Rng) -> Coding {
   }
 }
 
-fn draw_protocol(edit rng: Rng) -> Protocol {
+// The code has `fewest_bits`, or up to three more. Longer frames get longer timeouts.
+fn draw_protocol(edit rng: Rng, fewest_bits: BitCount) -> Protocol {
   Protocol {
     header: draw_lengths(edit rng, rng.below(4)),
     coding: draw_coding(edit rng),
-    bits: 1 + rng.below(4),
+    bits: min(fewest_bits + rng.below(4), 64),
     order: if rng.chance(0.5) { :high_first } else { :low_first },
     repeat: draw_lengths(edit rng, rng.below(4)),
     tolerance: rng.below(40),
-    timeout: u32(1 + rng.below(500)),
+    timeout: u32(1 + rng.below(450 + 50 * fewest_bits)),
   }
 }
 
 // Returns up to four protocols that the receiver accepts, of which some are much like the last.
-fn draw_protocols(edit rng: Rng, options: Options) -> List<Protocol> {
+fn draw_protocols(edit rng: Rng, options: Options, fewest_bits: BitCount) -> List<Protocol> {
   var protocols = List<Protocol>()
   count = 1 + rng.below(4)
   while protocols.size < count {
-    var protocol = draw_protocol(edit rng)
+    var protocol = draw_protocol(edit rng, fewest_bits)
     if protocols.last() is some(last) and rng.chance(0.3) {
       protocol = Protocol { ..protocol, header: last.header, coding: last.coding, bits: last.bits }
     }
@@ -76,10 +77,10 @@ fn add_pieces(edit rng: Rng, edit signal: List<Piece>, level: Level, micros: u32
   }
 }
 
-fn scene_for(seed: u64) -> Scene {
+fn scene_for(seed: u64, fewest_bits: BitCount = 1) -> Scene {
   var rng = random.new(seed), signal = List<Piece>()
   options = Options { stretch: i32(rng.below(5) - 2), burst_gap: u32(20 + rng.below(30)) }
-  protocols = draw_protocols(edit rng, options)
+  protocols = draw_protocols(edit rng, options, fewest_bits)
   var remote_in_use = 0
   for _ in 0..40 {
     if rng.chance(0.3) { remote_in_use = rng.below(protocols.size) }
@@ -91,7 +92,7 @@ fn scene_for(seed: u64) -> Scene {
     add_pieces(edit rng, edit signal, :off, u32(options.burst_gap + pause))
   }
 
-  add_pieces(edit rng, edit signal, :off, 1_000)
+  add_pieces(edit rng, edit signal, :off, u32(950 + 50 * fewest_bits))
   Scene { protocols, options, signal }
 }
 
@@ -119,18 +120,8 @@ fn play(scene: Scene) -> List<Event> {
   events
 }
 
-test "the receiver agrees with the plain decoder" (seed: u64) { _ = play(scene_for(seed)) }
-
-test "the scenes have plenty of each kind of event, and a release for each press" {
-  events = List.filled_by(200, seed => play(scene_for(u64(seed)))).flat_map(each => each)
-  presses = events.count(event => event is :press(_))
-  expect presses > 500 and events.count(event => event is :release(_)) == presses
-  expect events.count(event => event is :hold(_)) > 200
-  expect events.count(event => event is :ambiguous(_)) > 100
-}
-
-test "captures of any size give the same events as single durations" (seed: u64) {
-  scene = scene_for(seed)
+// Does the same with captures of random sizes.
+fn play_in_captures(scene: Scene, seed: u64) {
   var capture = List<u32>()
   for piece in scene.signal {
     if (piece.level is :on) != (capture.size % 2 == 0) { capture.push(0) }
@@ -147,4 +138,33 @@ test "captures of any size give the same events as single durations" (seed: u64)
     expect events == expected.filter(each => each.at <= now).map(each => each.event)
     at = end
   }
+}
+
+test "the receiver agrees with the plain decoder" (seed: u64) { _ = play(scene_for(seed)) }
+
+test "the scenes have plenty of each kind of event, and a release for each press" {
+  events = List.filled_by(200, seed => play(scene_for(u64(seed)))).flat_map(each => each)
+  presses = events.count(event => event is :press(_))
+  expect presses > 500 and events.count(event => event is :release(_)) == presses
+  expect events.count(event => event is :hold(_)) > 200
+  expect events.count(event => event is :ambiguous(_)) > 100
+}
+
+test "captures of any size give the same events as single durations" (seed: u64) {
+  play_in_captures(scene_for(seed), seed)
+}
+
+test "they agree on codes of any length" (seed: u64, fewest_bits: BitCount) {
+  set_time_limit(120s)
+  scene = scene_for(seed, fewest_bits)
+  _ = play(scene)
+  play_in_captures(scene, seed)
+}
+
+test "the scenes with the longest codes have each kind of event, and use all 64 bits" {
+  set_time_limit(120s)
+  events = List.filled_by(20, seed => play(scene_for(u64(seed), 64))).flat_map(each => each)
+  expect events.count(event => event is :press(button) and button.code >> 63 == 1) > 20
+  expect events.count(event => event is :hold(_)) > 10
+  expect events.count(event => event is :ambiguous(_)) > 10
 }

@@ -1,5 +1,5 @@
 // A slow decoder that is written from the rules alone. It stores the whole waveform, keeps a clock,
-// and compares each burst with the frame of every possible code.
+// and compares each burst with the frame of every code that it could be.
 import pulses { Button, Clash, Event, Level, Options, Protocol }
 import ../testing/remote
 
@@ -41,12 +41,35 @@ fn fits(measured: [Int], sent: [Int], tolerance: Int, stretch: Int) -> Bool {
   true
 }
 
+// Returns the codes that are worth trying. A short code's are all tried. A longer one is guessed a
+// bit at a time, and a guess is dropped once the burst doesn't start as that shorter frame does.
+fn candidates(measured: [Int], protocol: Protocol, stretch: Int) -> List<u64> {
+  if protocol.bits <= 4 { return List.filled_by(1 << protocol.bits, code => u64(code)) }
+
+  var guesses: List<u64> = [0]
+  for known in 0..protocol.bits {
+    guesses = guesses.flat_map(code => match protocol.order {
+      :high_first => [2 * code, 2 * code + 1]
+      :low_first => [code, code + (u64(1) << known)]
+    })
+
+    shorter = Protocol { ..protocol, bits: known + 1 }
+    guesses.retain(code => {
+      // The next bit may lengthen the last pulse, so that one isn't compared yet.
+      sent = remote.frame(shorter, code)
+      fits(measured.first_items(sent.size - 1), sent[..sent.size - 1], protocol.tolerance, stretch)
+    })
+  }
+
+  guesses
+}
+
 fn readings_of(measured: [Int], protocols: [Protocol], stretch: Int) -> List<Reading> {
   var readings = List<Reading>()
   for index, protocol in protocols {
-    for code in 0..1 << protocol.bits {
-      if fits(measured, remote.frame(protocol, u64(code)), protocol.tolerance, stretch) {
-        readings.push(Reading { protocol: index, code: u64(code) })
+    for code in candidates(measured, protocol, stretch) {
+      if fits(measured, remote.frame(protocol, code), protocol.tolerance, stretch) {
+        readings.push(Reading { protocol: index, code })
       }
     }
 
