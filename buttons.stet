@@ -24,12 +24,27 @@ pub type Buttons { held: List<Held> }
     }
   }
 
-// The number of a button's presses that have had no release.
-pub spec fn unreleased(events: [Event], button: Button) -> Int {
-  events.count(event => event == :press(button)) - events.count(event => event == :release(button))
+// Says whether a button is down after these events. It's none if one of them comes out of turn: a
+// press while the button is down, or a hold or a release while it's up.
+pub spec fn is_down_after(events: [Event], button: Button, was_down: Bool) -> Bool? {
+  last = events.last() else return was_down
+  is_down = try is_down_after(events[..events.size - 1], button, was_down)
+  if last == :press(button) {
+    return if is_down { none } else { true }
+  }
+
+  if last == :hold(button) {
+    return if is_down { true } else { none }
+  }
+
+  if last == :release(button) {
+    return if is_down { false } else { none }
+  }
+
+  is_down
 }
 
-// Events were only added, and they tell of each change in which buttons are held.
+// Events were only added, and they tell of each change in which buttons are held, in turn.
 pub spec fn accounts_for(
   earlier: [Event],
   events: [Event],
@@ -37,8 +52,36 @@ pub spec fn accounts_for(
   after: Buttons,
 ) -> Bool {
   earlier.is_prefix_of(events) and every button: Button {
-    unreleased(events, button) - unreleased(earlier, button)
-      == Int(after.is_held(button)) - Int(before.is_held(button))
+    is_down_after(events[earlier.size..], button, before.is_held(button)) == after.is_held(button)
+  }
+}
+
+pub proof fn turns_add_up(first: [Event], second: [Event], button: Button, was_down: Bool) {
+  claim if is_down_after(first, button, was_down) is some(is_down) {
+    is_down_after(first + second, button, was_down) == is_down_after(second, button, is_down)
+  }
+}
+
+pub proof fn accounts_add_up(
+  earlier: [Event],
+  between: [Event],
+  events: [Event],
+  before: Buttons,
+  middle: Buttons,
+  after: Buttons,
+) {
+  about accounts_for(earlier, between, before, middle), accounts_for(between, events, middle, after)
+
+  require accounts_for(earlier, between, before, middle),
+    accounts_for(between, events, middle, after)
+
+  claim accounts_for(earlier, events, before, after)
+
+  prove events[earlier.size..] == between[earlier.size..] + events[between.size..]
+  prove every button: Button {
+    is_down_after(events[earlier.size..], button, before.is_held(button)) == after.is_held(button)
+  } by {
+    turns_add_up(between[earlier.size..], events[between.size..], button, before.is_held(button))
   }
 }
 
