@@ -1,6 +1,8 @@
 // Follows one burst through every protocol at once, without storing its durations.
+part proofs/matcher
+
 import ./protocol { BadProtocol, Options, Protocol }
-import ./states { State, Table }
+import ./states { Lane, State, Table, walk }
 
 // A code, and the position of its protocol in the caller's list.
 pub data Button { protocol: Size, code: u64 }
@@ -10,46 +12,81 @@ pub data Clash { first: Size, second: Size }
 
 pub type Verdict = noise | frame(Button) | repeat(protocol: Size) | ambiguous(Clash)
 
-// All that is kept about a frame or a repeat signal that the burst may still turn out to be.
-type Lane { state: Size, code: u64 }
-
 // The first `running` lanes are those that haven't dropped out, in the order of their protocols.
-pub type Matcher { table: Table, lanes: List<Lane>, running: Size }
+// Only proofs can see `burst`, the durations so far. It takes no memory.
+pub type Matcher {
+  table: Table,
+  lanes: List<Lane>,
+  running: Size,
+  pub readonly burst: ProofOnly<List<u32>>,
+}
   claim @running <= @lanes.size and @lanes.size == @table.starts.size
   claim every lane in @lanes { lane.state < @table.states.size }
+  claim @lanes[..@running] == survivors(@table.states, first_lanes(@table.starts), @burst)
+
+spec fn first_lanes(starts: [Size]) -> [Lane] { starts.map(state => Lane { state, code: 0 }) }
+
+// What becomes of the lanes that don't drop out.
+spec fn survivors(all: [State], lanes: [Lane], durations: [u32]) -> [Lane] {
+  last = lanes.last() else return []
+  survivors(all, lanes[..lanes.size - 1], durations)
+    + if walk(all, last, durations) is some(lane) { [lane] } else { [] }
+}
 
 pub spec fn Matcher.protocol_count(self) -> Int { @table.protocol_count }
 
 pub fn Matcher.new(protocols: [Protocol], options: Options) -> Matcher fails BadProtocol {
   compiled = states.compile(protocols, options)
   lanes = compiled.starts.map(state => Lane { state, code: 0 })
-  Matcher { table: compiled, lanes, running: 0 }
+  proof all_survive_nothing(compiled.states, lanes)
+  Matcher { table: compiled, running: lanes.size, lanes, burst: proof_only([]) }
 }
 
 pub fn Matcher.start_burst(edit self) {
   claim never allocates
+  claim @burst == []
 
   for at, state in @table.starts { @lanes[at] = Lane { state, code: 0 } }
   @running = @lanes.size
+  @burst = proof_only([])
+  prove @lanes == first_lanes(@table.starts)
+  proof all_survive_nothing(@table.states, @lanes)
 }
 
 // Takes the burst's next pulses and gaps, as they were measured.
 pub inline fn Matcher.advance(edit self, durations: [u32]) {
   claim never allocates
+  claim @burst == old @burst + durations
 
+  spec before = @lanes
   var kept = 0
   for at in 0..@running {
+    invariant 0 <= kept <= at and @lanes.size == before.size
+    invariant every i in at..@lanes.size { @lanes[i] == before[i] }
+    invariant every lane in @lanes { lane.state < @table.states.size }
+    invariant @lanes[..kept] == survivors(@table.states, before[..at], durations)
+
     @lanes[kept] = follow(@table.states, @lanes[at], durations) else continue
     kept += 1
   }
 
+  proof survivors_add_up(@table.states, first_lanes(@table.starts), @burst, durations)
   @running = kept
+  @burst = proof_only(@burst + durations)
 }
 
 // Returns the lane after these durations, or none if it drops out.
 inline fn follow(all: [State], start: Lane, durations: [u32]) -> Lane? {
+  claim result == walk(all, start, durations)
+  claim if start.state < all.size and states.are_linked(all) and result is some(lane) {
+    lane.state < all.size
+  }
+
   var lane = start
-  for micros in durations {
+  for at, micros in durations {
+    invariant if start.state < all.size and states.are_linked(all) { lane.state < all.size }
+    invariant walk(all, lane, durations[at..]) == walk(all, start, durations)
+
     steps = all[lane.state].steps[..]
 
     // Bits are as good as random, so the step is picked without a branch. The next duration has to

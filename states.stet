@@ -1,15 +1,34 @@
 // Compiles protocols into one table of states. Codings, bit order, tolerance and stretch are all
 // settled here, so that decoding takes the same few instructions for every protocol.
+import ./frames { is_inside_burst, is_within }
 import ./protocol { BadProtocol, Direction, Flaw, Level, Options, Protocol }
 
 // A measured duration from `shortest` to `longest` adds `bit` to the code, and leads to `next`.
 pub data Step { shortest: u32, longest: u32, next: Size, bit: u64 }
+
+pub spec fn Step.takes(self, micros: Int) -> Bool { @shortest <= micros <= @longest }
 
 // What a burst was, if it ends in some state.
 pub type Ending = nothing | frame(protocol: Size) | repeat(protocol: Size)
 
 // A state offers two steps. Either they're the same, or the second takes only longer durations.
 pub data State { steps: [Step; 2], ending: Ending = :nothing }
+
+pub spec fn State.step_for(self, micros: Int) -> Step? {
+  step = if micros >= @steps[1].shortest { @steps[1] } else { @steps[0] }
+  if step.takes(micros) { step } else { none }
+}
+
+// All that is kept about a frame or a repeat signal that the burst may still turn out to be.
+pub data Lane { state: Size, code: u64 }
+
+// The lane after these durations, or none if it drops out.
+pub spec fn walk(states: [State], lane: Lane, durations: [u32]) -> Lane? {
+  micros = durations.first() else return lane
+  state = try states.get(lane.state)
+  step = try state.step_for(micros)
+  walk(states, Lane { state: step.next, code: lane.code | step.bit }, durations[1..])
+}
 
 // A burst is followed from each of the states in `starts`.
 // Its links are checked once, as it's made, so that no signal can lead out of it.
@@ -21,6 +40,12 @@ fn State.stays_within(self, state_count: Size, protocol_count: Size) -> Bool {
   @steps[0].next < state_count and @steps[1].next < state_count and match @ending {
     :nothing => true
     :frame(protocol) | :repeat(protocol) => protocol < protocol_count
+  }
+}
+
+pub spec fn are_linked(states: [State]) -> Bool {
+  every state in states {
+    state.steps[0].next < states.size and state.steps[1].next < states.size
   }
 }
 
@@ -41,7 +66,15 @@ pub fn compile(protocols: [Protocol], options: Options) -> Table fails BadProtoc
 type Source { protocol: read Protocol, index: Size, options: Options }
 
 // Returns the step that accepts what the sensor may measure when the remote sends this length.
-fn Source.step(self, level: Level, length: Int, next: Size, bit: u64 = 0) -> Step fails Flaw {
+fn Source.step(self, level: Level, length: Size, next: Size, bit: u64 = 0) -> Step fails Flaw {
+  claim if succeeds { result.next == next and result.bit == bit }
+  claim if succeeds {
+    every micros: u32 {
+      result.takes(micros) == is_within(@protocol, @options, level, length, micros)
+        and if result.takes(micros) { is_inside_burst(@options, level, micros) }
+    }
+  }
+
   stretch = Int(@options.stretch)
   measured = if level is :on { length + stretch } else { length - stretch }
   if measured <= 0 { fail :lost_to_stretch }
