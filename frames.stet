@@ -1,6 +1,6 @@
 // Says which bursts fit a protocol, for claims to use. None of it runs, and it knows nothing of the
 // table of states, which is proved to agree with it.
-import ./protocol { Level, Options, Protocol }
+import ./protocol { Direction, Level, Options, Protocol }
 
 // Whether a measured duration is within tolerance of a length, once the stretch is taken out.
 pub spec fn is_within(
@@ -18,4 +18,100 @@ pub spec fn is_within(
 // Whether a duration can be counted in full, and doesn't end its burst.
 pub spec fn is_inside_burst(options: Options, level: Level, micros: Int) -> Bool {
   0 < micros < u32.max_value() and (level is :on or micros < options.burst_gap)
+}
+
+// Whether these durations, which start at `level`, are all inside one burst and end with a pulse.
+pub spec fn is_burst(options: Options, level: Level, durations: [u32]) -> Bool {
+  micros = durations.first() else return level is :off
+  is_inside_burst(options, level, micros) and is_burst(options, level.other(), durations[1..])
+}
+
+// Whether there is one duration for each length that was sent, and each is within tolerance.
+pub spec fn fits(
+  protocol: Protocol,
+  options: Options,
+  level: Level,
+  sent: [Int],
+  durations: [u32],
+) -> Bool {
+  if sent.is_empty() or durations.is_empty() { return sent.size == durations.size }
+  is_within(protocol, options, level, sent[0], durations[0])
+    and fits(protocol, options, level.other(), sent[1..], durations[1..])
+}
+
+// Whether the bit that is sent at this position is a 1.
+pub spec fn sends_one(protocol: Protocol, code: u64, position: Int) -> Bool {
+  has_bit(code, if protocol.order is :high_first { protocol.bits - 1 - position } else { position })
+}
+
+pub spec fn is_code(protocol: Protocol, code: u64) -> Bool { code < 1 << protocol.bits }
+
+// The width of each bit from this position on, with a spacer between each two.
+pub spec fn widths(
+  protocol: Protocol,
+  code: u64,
+  zero: Int,
+  one: Int,
+  spacer: Int,
+  position: Int,
+) -> [Int] {
+  decreases protocol.bits - position
+
+  width = if sends_one(protocol, code, position) { one } else { zero }
+  if position + 1 >= protocol.bits { return [width] }
+  [width, spacer] + widths(protocol, code, zero, one, spacer, position + 1)
+}
+
+// The level of the duration at this position in a burst.
+pub spec fn level_of(position: Int) -> Level {
+  if position % 2 == 0 { :on } else { :off }
+}
+
+// The durations from the half bit `done` on, if the light has been at `level` for `length`. Halves
+// at the same level run together, and a last gap is lost in the silence.
+pub spec fn halves(
+  protocol: Protocol,
+  code: u64,
+  half: Int,
+  one: Direction,
+  done: Int,
+  level: Level,
+  length: Int,
+) -> [Int] {
+  decreases 2 * protocol.bits - done
+
+  if done >= 2 * protocol.bits {
+    return if level is :on { [length] } else { [] }
+  }
+
+  starts_on = sends_one(protocol, code, done / 2) == (one is :on_to_off)
+  is_on = starts_on == (done % 2 == 0)
+  if is_on == (level is :on) {
+    return halves(protocol, code, half, one, done + 1, level, length + half)
+  }
+
+  [length] + halves(protocol, code, half, one, done + 1, level.other(), half)
+}
+
+// The pulses and gaps that a remote sends for a code, from its first pulse to its last.
+pub spec fn frame(protocol: Protocol, code: u64) -> [Int] {
+  header = protocol.header
+  match protocol.coding {
+    :pulse_width(zero, one, gap) => header + widths(protocol, code, zero, one, gap, 0)
+    :gap_width(zero, one, pulse) =>
+      header + ([pulse] + (widths(protocol, code, zero, one, pulse, 0) + [pulse]))
+    :transition(half, one) => {
+      last = header.last() else return []
+      at = header.size - 1
+      header[..at] + halves(protocol, code, half, one, 0, level_of(at), last)
+    }
+  }
+}
+
+pub spec fn fits_frame(protocol: Protocol, options: Options, code: u64, burst: [u32]) -> Bool {
+  is_code(protocol, code) and fits(protocol, options, :on, frame(protocol, code), burst)
+}
+
+pub spec fn fits_repeat(protocol: Protocol, options: Options, burst: [u32]) -> Bool {
+  not protocol.repeat.is_empty() and fits(protocol, options, :on, protocol.repeat, burst)
 }

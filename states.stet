@@ -1,6 +1,8 @@
 // Compiles protocols into one table of states. Codings, bit order, tolerance and stretch are all
 // settled here, so that decoding takes the same few instructions for every protocol.
-import ./frames { is_inside_burst, is_within }
+part proofs/states, proofs/codes, proofs/widths, proofs/transitions, proofs/table
+
+import ./frames { fits, is_burst, is_code, is_inside_burst, is_within, level_of, sends_one }
 import ./protocol { BadProtocol, Direction, Flaw, Level, Options, Protocol }
 
 // A measured duration from `shortest` to `longest` adds `bit` to the code, and leads to `next`.
@@ -28,6 +30,19 @@ pub spec fn walk(states: [State], lane: Lane, durations: [u32]) -> Lane? {
   state = try states.get(lane.state)
   step = try state.step_for(micros)
   walk(states, Lane { state: step.next, code: lane.code | step.bit }, durations[1..])
+}
+
+// Whether these durations lead a lane to a state with this ending, and leave it with this code.
+pub spec fn ends_as(
+  states: [State],
+  lane: Lane,
+  durations: [u32],
+  ending: Ending,
+  code: u64,
+) -> Bool {
+  walk(states, lane, durations) is some(end)
+    and end.code == code
+    and states.get(end.state)?.ending == ending
 }
 
 // A burst is followed from each of the states in `starts`.
@@ -90,6 +105,8 @@ fn Source.step(self, level: Level, length: Size, next: Size, bit: u64 = 0) -> St
 
 // Returns the code's bit that is sent at this position.
 fn Source.bit(self, position: Int) -> u64 {
+  claim if 0 <= position < @protocol.bits { result == @bit_at(position) }
+
   match @protocol.order {
     :high_first => u64(1) << (@protocol.bits - 1 - position)
     :low_first => u64(1) << position
@@ -145,6 +162,9 @@ fn can_fit(states: [State], start: Size, signal: [Step]) -> Bool {
 }
 
 fn add_frame(edit states: List<State>, source: Source) fails Flaw {
+  claim (old states).is_prefix_of(states)
+  claim if succeeds { source.has_frame(states, (old states).size) }
+
   match source.protocol.coding {
     :pulse_width(zero, one, gap) => add_widths(edit states, source, :on, zero, one, gap)
     :gap_width(zero, one, pulse) => add_widths(edit states, source, :off, zero, one, pulse)
@@ -154,7 +174,16 @@ fn add_frame(edit states: List<State>, source: Source) fails Flaw {
 
 // Adds a state for each of some pulses and gaps, which leads to the state that is added next.
 fn add_fixed(edit states: List<State>, source: Source, lengths: [u32]) fails Flaw {
+  claim (old states).is_prefix_of(states)
+  claim if succeeds {
+    states.size == (old states).size + lengths.size
+      and source.has_fixed(states, (old states).size, lengths)
+  }
+
   for position, length in lengths {
+    invariant (old states).is_prefix_of(states) and states.size == (old states).size + position
+    invariant source.has_fixed(states, (old states).size, lengths[..position])
+
     states.push(only(source.step(level_at(position), length, states.size + 1)))
   }
 }
@@ -168,12 +197,22 @@ fn add_widths(
   one: u32,
   spacer: u32,
 ) fails Flaw {
+  spec start = (old states).size
+  spec layout = Widths { first: start + source.protocol.header.size, level, zero, one, spacer }
+
+  claim (old states).is_prefix_of(states)
+  claim if succeeds { source.has_header_and_widths(states, start, layout) }
+
   if source.protocol.header.size % 2 != 0 { fail :header_ends_in_pulse }
   add_fixed(edit states, source, source.protocol.header)
 
   // A frame starts and ends with a pulse.
   durations = 2 * source.protocol.bits + if level is :on { -1 } else { 1 }
+  spec with_header = states
   for position in 0..durations {
+    invariant with_header.is_prefix_of(states) and states.size == layout.first + position
+    invariant every done in 0..position { source.is_width(states, layout, done) }
+
     next = states.size + 1
     states.push(
       if level_at(position) == level {
@@ -193,6 +232,12 @@ fn add_widths(
 // Adds a frame whose bits are transitions. After the header, it has two states for each number of
 // half bits that may have gone by, one that expects a pulse and one that expects a gap.
 fn add_transitions(edit states: List<State>, source: Source, half: u32, one: Direction) fails Flaw {
+  spec start = (old states).size
+  spec layout = Transitions { first: start + source.protocol.header.size, half, one }
+
+  claim (old states).is_prefix_of(states)
+  claim if succeeds { source.has_header_and_transitions(states, start, layout) }
+
   header = source.protocol.header
   header_end = header.last() else fail :header_missing
   add_fixed(edit states, source, header[..header.size - 1])
@@ -201,8 +246,15 @@ fn add_transitions(edit states: List<State>, source: Source, half: u32, one: Dir
   states.push(halves.before_bit(0, level_at(header.size - 1), header_end))
 
   total = 2 * source.protocol.bits
-  for done in 0..=total {
-    for level in Level.all {
+  spec with_header = states
+  for done in 0..total + 1 {
+    invariant with_header.is_prefix_of(states) and states.size == layout.first + 2 * done
+    invariant source.has_halves(states, layout, 2 * done)
+
+    for side, level in Level.all {
+      invariant with_header.is_prefix_of(states) and states.size == layout.first + 2 * done + side
+      invariant source.has_halves(states, layout, 2 * done + side)
+
       var state = if done == total {
         only(no_step)
       } else if done % 2 == 0 {
@@ -215,6 +267,7 @@ fn add_transitions(edit states: List<State>, source: Source, half: u32, one: Dir
 
       // If the last half bit has the light off, it's hidden in the silence after the burst.
       if level is :off and done >= total - 1 { state.ending = :frame(source.index) }
+      prove source.is_half(state, layout, done, level)
       states.push(state)
     }
   }
