@@ -115,3 +115,37 @@ pub spec fn fits_frame(protocol: Protocol, options: Options, code: u64, burst: [
 pub spec fn fits_repeat(protocol: Protocol, options: Options, burst: [u32]) -> Bool {
   not protocol.repeat.is_empty() and fits(protocol, options, :on, protocol.repeat, burst)
 }
+
+pub spec fn fits_protocol(protocol: Protocol, options: Options, burst: [u32]) -> Bool {
+  fits_repeat(protocol, options, burst)
+    or any code: u64 { fits_frame(protocol, options, code, burst) }
+}
+
+// What a burst is to the protocol at some position in the list. A repeat signal has no code.
+pub spec data Reading { protocol: Size, code: u64? }
+
+// Whether a burst can be read in this way by its protocol, and in no other.
+pub spec fn is_reading(protocol: Protocol, options: Options, burst: [u32], code: u64?) -> Bool {
+  fits_repeat(protocol, options, burst) == (code is none) and every other: u64 {
+    fits_frame(protocol, options, other, burst) == (code == other)
+  }
+}
+
+// There is one reading for each protocol that the burst fits, in their order.
+pub spec fn are_readings(
+  protocols: [Protocol],
+  options: Options,
+  burst: [u32],
+  readings: [Reading],
+) -> Bool {
+  (every reading in readings {
+    reading.protocol < protocols.size
+      and is_reading(protocols[reading.protocol], options, burst, reading.code)
+  })
+    and (every i in 0..readings.size {
+      every j in 0..i { readings[j].protocol < readings[i].protocol }
+    })
+    and every at, protocol in protocols {
+      fits_protocol(protocol, options, burst) == any reading in readings { reading.protocol == at }
+    }
+}

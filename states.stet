@@ -2,7 +2,10 @@
 // settled here, so that decoding takes the same few instructions for every protocol.
 part proofs/states, proofs/codes, proofs/widths, proofs/transitions, proofs/table
 
-import ./frames { fits, is_burst, is_code, is_inside_burst, is_within, level_of, sends_one }
+import ./frames {
+  Reading, are_readings, fits, fits_frame, fits_protocol, fits_repeat, is_burst, is_code,
+  is_inside_burst, is_reading, is_within, level_of, sends_one,
+}
 import ./protocol { BadProtocol, Direction, Flaw, Level, Options, Protocol }
 
 // A measured duration from `shortest` to `longest` adds `bit` to the code, and leads to `next`.
@@ -45,11 +48,48 @@ pub spec fn ends_as(
     and states.get(end.state)?.ending == ending
 }
 
+// What a burst was, if it has brought a lane here.
+pub spec fn reading_of(states: [State], lane: Lane) -> Reading? {
+  match (try states.get(lane.state)).ending {
+    :nothing => none
+    :frame(protocol) => Reading { protocol, code: lane.code }
+    :repeat(protocol) => Reading { protocol, code: none }
+  }
+}
+
+pub spec fn reading_from(states: [State], start: Size, burst: [u32]) -> Reading? {
+  reading_of(states, try walk(states, Lane { state: start, code: 0 }, burst))
+}
+
+pub spec fn readings_from(states: [State], starts: [Size], burst: [u32]) -> [Reading] {
+  last = starts.last() else return []
+  readings_from(states, starts[..starts.size - 1], burst)
+    + if reading_from(states, last, burst) is some(reading) { [reading] } else { [] }
+}
+
 // A burst is followed from each of the states in `starts`.
 // Its links are checked once, as it's made, so that no signal can lead out of it.
-pub data Table { states: List<State>, starts: List<Size>, protocol_count: Size }
+pub type Table {
+  pub readonly states: List<State>,
+  pub readonly starts: List<Size>,
+  pub readonly protocol_count: Size,
+  // What it was compiled from, which only proofs can see.
+  pub readonly protocols: ProofOnly<List<Protocol>>,
+  pub readonly options: ProofOnly<Options>,
+}
   where starts.all(start => start < states.size)
     and states.all(state => state.stays_within(states.size, protocol_count))
+  claim @protocols.size == @protocol_count and is_compiled(@states, @starts, @protocols, @options)
+
+// The table reads every burst just as the protocols' rules do, and what it reads is a whole burst.
+pub proof fn Table.reads_by_the_rules(self, burst: [u32]) {
+  spec found = readings_from(@states, @starts, burst)
+
+  claim are_readings(@protocols, @options, burst, found)
+  claim found.is_empty() or is_burst(@options, :on, burst)
+
+  reads_all(@states, @starts, @protocols, @options, burst)
+}
 
 fn State.stays_within(self, state_count: Size, protocol_count: Size) -> Bool {
   @steps[0].next < state_count and @steps[1].next < state_count and match @ending {
@@ -67,14 +107,32 @@ pub spec fn are_linked(states: [State]) -> Bool {
 const no_step = Step { shortest: 1, longest: 0, next: 0, bit: 0 }
 
 pub fn compile(protocols: [Protocol], options: Options) -> Table fails BadProtocol {
+  claim if succeeds { result.protocols == protocols and result.options == options }
+
   var states = List<State>(), starts = List<Size>()
   for index, protocol in protocols {
+    invariant is_compiled(states, starts, protocols[..index], options)
+
+    spec (earlier_states, earlier_starts) = (states, starts)
     add_protocol(edit states, edit starts, Source { protocol, index, options }) catch flaw {
       fail BadProtocol { protocol: index, flaw }
     }
+
+    proof {
+      stays_compiled(earlier_states, states, earlier_starts, protocols[..index], options)
+      prove starts[..earlier_starts.size] == earlier_starts
+      prove protocols[..index + 1][..index] == protocols[..index]
+      unfold is_compiled(states, starts, protocols[..index + 1], options)
+    }
   }
 
-  Table { states, starts, protocol_count: protocols.size }
+  Table {
+    states,
+    starts,
+    protocol_count: protocols.size,
+    protocols: proof_only(protocols),
+    options: proof_only(options),
+  }
 }
 
 // The protocol that is being compiled.
@@ -127,6 +185,12 @@ fn level_at(position: Int) -> Level {
 }
 
 fn add_protocol(edit states: List<State>, edit starts: List<Size>, source: Source) fails Flaw {
+  claim (old states).is_prefix_of(states) and (old starts).is_prefix_of(starts)
+  claim if succeeds {
+    starts.size == (old starts).size + lane_count(source.protocol)
+      and source.has_protocol(states, starts[(old starts).size..])
+  }
+
   frame_start = states.size
   starts.push(frame_start)
   add_frame(edit states, source)
@@ -134,6 +198,7 @@ fn add_protocol(edit states: List<State>, edit starts: List<Size>, source: Sourc
   repeat = source.protocol.repeat
   if repeat.is_empty() { return }
   if repeat.size % 2 == 0 { fail :repeat_ends_in_gap }
+  spec with_frame = states
   repeat_start = states.size
   starts.push(repeat_start)
   add_fixed(edit states, source, repeat)
@@ -141,20 +206,35 @@ fn add_protocol(edit states: List<State>, edit starts: List<Size>, source: Sourc
   // Otherwise holding one button could press another.
   signal = states[repeat_start..].map(state => state.steps[0])
   if can_fit(states, frame_start, signal) { fail :repeat_fits_frame }
+  proof source.frame_stays(with_frame, states, frame_start)
+  proof source.repeat_is_distinct(states, frame_start, repeat_start, signal)
   states.push(State { ..only(no_step), ending: :repeat(source.index) })
+  proof source.frame_stays(with_frame, states, frame_start)
 }
 
 // Whether some burst that takes these steps also leads from `start` to an ending.
 fn can_fit(states: [State], start: Size, signal: [Step]) -> Bool {
+  claim every burst: List<u32> {
+    if all_take(signal, burst) and can_end(states, start, burst) { result }
+  }
+
   var reached: List<Size> = [start]
-  for wanted in signal {
+  for at, wanted in signal {
+    invariant has_all_reached(reached, states, start, signal[..at])
+
     var next = List<Size>()
-    for state in reached {
+    for done, state in reached {
+      invariant every earlier in reached[..done] {
+        earlier < states.size and has_next(next, states[earlier].steps, wanted)
+      }
+
       for step in states[state].steps {
         if overlap(step, wanted) { next.push_unique(step.next) }
       }
     }
 
+    proof one_more_reached(reached, next, states, start, signal[..at], wanted)
+    prove signal[..at] + [wanted] == signal[..at + 1]
     reached = next
   }
 
@@ -180,8 +260,11 @@ fn add_fixed(edit states: List<State>, source: Source, lengths: [u32]) fails Fla
       and source.has_fixed(states, (old states).size, lengths)
   }
 
+  claim every state in states[(old states).size..] { state.steps[0] == state.steps[1] }
+
   for position, length in lengths {
     invariant (old states).is_prefix_of(states) and states.size == (old states).size + position
+    invariant every state in states[(old states).size..] { state.steps[0] == state.steps[1] }
     invariant source.has_fixed(states, (old states).size, lengths[..position])
 
     states.push(only(source.step(level_at(position), length, states.size + 1)))

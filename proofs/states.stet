@@ -198,7 +198,7 @@ proof fn Goal.through_fixed(
   }
 }
 
-pub proof fn Goal.through_repeat(self, start: Int, burst: [u32]) {
+proof fn Goal.through_repeat(self, start: Int, burst: [u32]) {
   spec repeat = @source.protocol.repeat
   spec is_open = @ending == :repeat(@source.index) and @code == 0
 
@@ -212,4 +212,17 @@ pub proof fn Goal.through_repeat(self, start: Int, burst: [u32]) {
 
   @through_fixed(start, repeat, 0, Rest { is_open, level: :off, sent: [] }, burst)
   prove repeat[0..] + [] == repeat
+}
+
+pub proof fn walks_add_up(all: [State], start: Lane, first: [u32], second: [u32]) {
+  decreases first.size
+  claim walk(all, start, first + second)
+    == if walk(all, start, first) is some(lane) { walk(all, lane, second) } else { none }
+
+  if first.size > 0
+      and all.get(start.state) is some(state)
+      and state.step_for(first[0]) is some(step) {
+    prove (first + second)[1..] == first[1..] + second
+    walks_add_up(all, Lane { state: step.next, code: start.code | step.bit }, first[1..], second)
+  }
 }

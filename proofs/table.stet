@@ -34,7 +34,7 @@ spec fn Source.has_frame(self, states: [State], start: Int) -> Bool {
   }
 }
 
-pub proof fn Goal.through_frame(self, start: Int, burst: [u32]) {
+proof fn Goal.through_frame(self, start: Int, burst: [u32]) {
   require @source.has_frame(@states, start)
   claim @expects(
     start,
@@ -79,4 +79,290 @@ pub proof fn Goal.through_frame(self, start: Int, burst: [u32]) {
     )
     prove header[..last][0..] == header[..last]
   }
+}
+
+spec fn Source.is_repeat_distinct(self) -> Bool {
+  opaque
+
+  every burst: List<u32> {
+    every code: u64 {
+      not (fits_repeat(@protocol, @options, burst) and fits_frame(@protocol, @options, code, burst))
+    }
+  }
+}
+
+spec fn lane_count(protocol: Protocol) -> Int {
+  if protocol.repeat.is_empty() { 1 } else { 2 }
+}
+
+spec fn Source.has_protocol(self, states: [State], starts: [Size]) -> Bool {
+  opaque
+
+  starts.size == lane_count(@protocol)
+    and @has_frame(states, starts[0])
+    and (starts.size == 1 or @has_repeat(states, starts[1]) and @is_repeat_distinct())
+}
+
+spec fn is_compiled(
+  states: [State],
+  starts: [Size],
+  protocols: [Protocol],
+  options: Options,
+) -> Bool {
+  opaque
+
+  protocol = protocols.last() else return starts.is_empty()
+  index = protocols.size - 1
+  own = starts.size - lane_count(protocol)
+  own >= 0
+    and index <= 1 << 56
+    and Source { protocol, index, options }.has_protocol(states, starts[own..])
+    and is_compiled(states, starts[..own], protocols[..index], options)
+}
+
+proof fn Source.frame_stays(self, states: [State], more: [State], start: Int) {
+  require states.is_prefix_of(more), @has_frame(states, start)
+  claim @has_frame(more, start)
+}
+
+proof fn Source.protocol_stays(self, states: [State], more: [State], starts: [Size]) {
+  require states.is_prefix_of(more), @has_protocol(states, starts)
+  claim @has_protocol(more, starts)
+
+  unfold @has_protocol(states, starts)
+  unfold @has_protocol(more, starts)
+  @frame_stays(states, more, starts[0])
+}
+
+proof fn stays_compiled(
+  states: [State],
+  more: [State],
+  starts: [Size],
+  protocols: [Protocol],
+  options: Options,
+) {
+  require states.is_prefix_of(more), is_compiled(states, starts, protocols, options)
+  claim is_compiled(more, starts, protocols, options)
+
+  unfold is_compiled(states, starts, protocols, options)
+  unfold is_compiled(more, starts, protocols, options)
+  protocol = protocols.last() else return
+  index = protocols.size - 1
+  own = starts.size - lane_count(protocol)
+  Source { protocol, index, options }.protocol_stays(states, more, starts[own..])
+  stays_compiled(states, more, starts[..own], protocols[..index], options)
+}
+
+// Whether each duration is one that its step takes.
+spec fn all_take(steps: [Step], durations: [u32]) -> Bool {
+  steps.size == durations.size and every at, step in steps { step.takes(durations[at]) }
+}
+
+spec fn can_end(states: [State], start: Size, burst: [u32]) -> Bool {
+  reading_from(states, start, burst) is not none
+}
+
+// `reached` has every state that a burst which takes these steps can lead to.
+spec fn has_all_reached(reached: [Size], states: [State], start: Size, signal: [Step]) -> Bool {
+  every burst: List<u32> {
+    if all_take(signal, burst)
+        and walk(states, Lane { state: start, code: 0 }, burst) is some(end) {
+      reached.has(end.state)
+    }
+  }
+}
+
+spec fn has_next(next: [Size], steps: [Step], wanted: Step) -> Bool {
+  every step in steps {
+    if overlap(step, wanted) { next.has(step.next) }
+  }
+}
+
+proof fn one_more_reached(
+  reached: [Size],
+  next: [Size],
+  states: [State],
+  start: Size,
+  signal: [Step],
+  wanted: Step,
+) {
+  spec first = Lane { state: start, code: 0 }
+
+  require has_all_reached(reached, states, start, signal)
+  require every state in reached {
+    state < states.size and has_next(next, states[state].steps, wanted)
+  }
+
+  claim has_all_reached(next, states, start, signal + [wanted])
+
+  prove every burst: List<u32> {
+    if all_take(signal + [wanted], burst) and walk(states, first, burst) is some(end) {
+      next.has(end.state)
+    }
+  } by {
+    (earlier, micros) = (burst[..signal.size], burst[signal.size])
+    prove burst == earlier + [micros]
+    walks_add_up(states, first, earlier, [micros])
+    prove all_take(signal, earlier) and wanted.takes(micros)
+    if walk(states, first, earlier) is some(lane) {
+      prove reached.has(lane.state)
+      prove lane.state < states.size and has_next(next, states[lane.state].steps, wanted)
+      unfold walk(states, lane, [micros]) 2
+    }
+  }
+}
+
+proof fn fits_each(protocol: Protocol, options: Options, from: Int, sent: [Int], durations: [u32]) {
+  require fits(protocol, options, level_of(from), sent, durations)
+  decreases sent.size
+  claim sent.size == durations.size
+  claim every at in 0..sent.size {
+    is_within(protocol, options, level_of(from + at), sent[at], durations[at])
+  }
+
+  if sent.size > 0 {
+    fits_each(protocol, options, from + 1, sent[1..], durations[1..])
+  }
+}
+
+// What the lane that starts at a state makes of a burst is just what the rules do.
+proof fn Source.reads_frame(self, states: [State], start: Size, burst: [u32]) {
+  spec reading = reading_from(states, start, burst)
+
+  require @has_frame(states, start)
+
+  claim if reading is some(found) {
+    found.protocol == @index and found.code is not none and is_burst(@options, :on, burst)
+  }
+
+  claim every code: u64 {
+    fits_frame(@protocol, @options, code, burst) == (reading?.code == code)
+  }
+
+  prove is_state(states, start)
+  if walk(states, Lane { state: start, code: 0 }, burst) is some(end)
+      and states.get(end.state) is some(state)
+      and state.ending is not :nothing {
+    Goal { source: self, states, ending: state.ending, code: end.code }.through_frame(start, burst)
+  }
+
+  prove every code: u64 {
+    fits_frame(@protocol, @options, code, burst) == (reading?.code == code)
+  } by {
+    Goal { source: self, states, ending: :frame(@index), code }.through_frame(start, burst)
+  }
+}
+
+proof fn Source.reads_repeat(self, states: [State], start: Size, burst: [u32]) {
+  spec is_repeat = fits_repeat(@protocol, @options, burst)
+
+  require @has_repeat(states, start)
+
+  claim reading_from(states, start, burst)
+    == if is_repeat { some(Reading { protocol: @index, code: none }) } else { none }
+  claim if is_repeat { is_burst(@options, :on, burst) }
+
+  if walk(states, Lane { state: start, code: 0 }, burst) is some(end)
+      and states.get(end.state) is some(state)
+      and state.ending is not :nothing {
+    Goal { source: self, states, ending: state.ending, code: end.code }.through_repeat(start, burst)
+  }
+
+  Goal { source: self, states, ending: :repeat(@index), code: 0 }.through_repeat(start, burst)
+}
+
+proof fn Source.repeat_is_distinct(
+  self,
+  states: [State],
+  frame_start: Size,
+  repeat_start: Size,
+  signal: [Step],
+) {
+  require @has_frame(states, frame_start), @has_fixed(states, repeat_start, @protocol.repeat)
+  require signal.size == @protocol.repeat.size
+  require every at, step in signal {
+    repeat_start + at < states.size and states[repeat_start + at].steps == [step, step]
+  }
+
+  require every burst: List<u32> {
+    if all_take(signal, burst) { not can_end(states, frame_start, burst) }
+  }
+
+  claim @is_repeat_distinct()
+
+  prove every burst: List<u32> {
+    if fits_repeat(@protocol, @options, burst) {
+      every code: u64 { not fits_frame(@protocol, @options, code, burst) }
+    }
+  } by {
+    fits_each(@protocol, @options, 0, @protocol.repeat, burst)
+    prove every at in 0..signal.size { signal[at].takes(burst[at]) } by {
+      prove @is_fixed(states, repeat_start + at, level_of(at), @protocol.repeat[at])
+      choice = Choice { length: @protocol.repeat[at], next: repeat_start + at + 1 }
+      unfold @offers(states[repeat_start + at], level_of(at), choice, choice)
+      prove states[repeat_start + at].step_for(burst[at]) is not none
+    }
+
+    prove all_take(signal, burst)
+    @reads_frame(states, frame_start, burst)
+  }
+
+  unfold @is_repeat_distinct()
+}
+
+proof fn Source.reads_protocol(self, states: [State], starts: [Size], burst: [u32]) {
+  spec found = readings_from(states, starts, burst)
+
+  require @has_protocol(states, starts)
+
+  claim found.size == Int(fits_protocol(@protocol, @options, burst))
+  claim if found.first() is some(reading) {
+    reading.protocol == @index
+      and is_reading(@protocol, @options, burst, reading.code)
+      and is_burst(@options, :on, burst)
+  }
+
+  unfold @has_protocol(states, starts)
+  unfold readings_from(states, starts, burst) 3
+  @reads_frame(states, starts[0], burst)
+  if reading_from(states, starts[0], burst)?.code is some(code) {
+    prove fits_frame(@protocol, @options, code, burst)
+  }
+
+  if starts.size == 2 {
+    @reads_repeat(states, starts[1], burst)
+    if fits_repeat(@protocol, @options, burst) {
+      fits_each(@protocol, @options, 0, @protocol.repeat, burst)
+      unfold @is_repeat_distinct()
+    }
+  }
+}
+
+proof fn readings_add_up(states: [State], first: [Size], second: [Size], burst: [u32]) {
+  claim readings_from(states, first + second, burst)
+    == readings_from(states, first, burst) + readings_from(states, second, burst)
+}
+
+proof fn reads_all(
+  states: [State],
+  starts: [Size],
+  protocols: [Protocol],
+  options: Options,
+  burst: [u32],
+) {
+  spec found = readings_from(states, starts, burst)
+
+  require is_compiled(states, starts, protocols, options)
+
+  claim are_readings(protocols, options, burst, found)
+  claim found.is_empty() or is_burst(options, :on, burst)
+
+  unfold is_compiled(states, starts, protocols, options)
+  protocol = protocols.last() else return
+  index = protocols.size - 1
+  own = starts.size - lane_count(protocol)
+  reads_all(states, starts[..own], protocols[..index], options, burst)
+  Source { protocol, index, options }.reads_protocol(states, starts[own..], burst)
+  readings_add_up(states, starts[..own], starts[own..], burst)
+  prove starts[..own] + starts[own..] == starts
 }
