@@ -1,8 +1,9 @@
 // Follows one burst through every protocol at once, without storing its durations.
 part proofs/matcher
 
+import ./frames { Reading, fits_protocol, is_burst, is_reading }
 import ./protocol { BadProtocol, Options, Protocol }
-import ./states { Lane, State, Table, walk }
+import ./states { Lane, State, Table, reading_of, readings_from, walk }
 
 // A code, and the position of its protocol in the caller's list.
 pub data Button { protocol: Size, code: u64 }
@@ -12,10 +13,63 @@ pub data Clash { first: Size, second: Size }
 
 pub type Verdict = noise | frame(Button) | repeat(protocol: Size) | ambiguous(Clash)
 
+// Whether this is what the protocols' rules make of a burst. They allow only one verdict.
+pub spec fn is_verdict(
+  protocols: [Protocol],
+  options: Options,
+  burst: [u32],
+  verdict: Verdict,
+) -> Bool {
+  match verdict {
+    :noise => every protocol in protocols { not fits_protocol(protocol, options, burst) }
+    :frame(button) => is_only_reading(protocols, options, burst, button.protocol, button.code)
+    :repeat(protocol) => is_only_reading(protocols, options, burst, protocol, none)
+    :ambiguous(clash) => clash.first < clash.second < protocols.size
+      and every at in 0..=clash.second {
+        fits_protocol(protocols[at], options, burst) == (at == clash.first or at == clash.second)
+      }
+  }
+}
+
+spec fn is_only_reading(
+  protocols: [Protocol],
+  options: Options,
+  burst: [u32],
+  only: Size,
+  code: u64?,
+) -> Bool {
+  only < protocols.size
+    and is_reading(protocols[only], options, burst, code)
+    and every at, protocol in protocols { fits_protocol(protocol, options, burst) == (at == only) }
+}
+
+// What a table makes of a burst. For what that means, see `verdict_is_right`.
+pub spec fn verdict_on(compiled: Table, burst: [u32]) -> Verdict {
+  opaque
+
+  verdict_for(readings_from(compiled.states, compiled.starts, burst))
+}
+
+pub proof fn verdict_is_right(compiled: Table, burst: [u32]) {
+  spec verdict = verdict_on(compiled, burst)
+
+  claim is_verdict(compiled.protocols, compiled.options, burst, verdict)
+  claim verdict is :noise or is_burst(compiled.options, :on, burst)
+
+  unfold verdict_on(compiled, burst)
+  compiled.reads_by_the_rules(burst)
+  readings_decide(
+    compiled.protocols,
+    compiled.options,
+    burst,
+    readings_from(compiled.states, compiled.starts, burst),
+  )
+}
+
 // The first `running` lanes are those that haven't dropped out, in the order of their protocols.
 // Only proofs can see `burst`, the durations so far. It takes no memory.
 pub type Matcher {
-  table: Table,
+  pub readonly table: Table,
   lanes: List<Lane>,
   running: Size,
   pub readonly burst: ProofOnly<List<u32>>,
@@ -36,6 +90,12 @@ spec fn survivors(all: [State], lanes: [Lane], durations: [u32]) -> [Lane] {
 pub spec fn Matcher.protocol_count(self) -> Int { @table.protocol_count }
 
 pub fn Matcher.new(protocols: [Protocol], options: Options) -> Matcher fails BadProtocol {
+  claim if succeeds {
+    result.table.protocols == protocols and result.table.options == options
+  }
+
+  claim if succeeds { result.burst == [] }
+
   compiled = states.compile(protocols, options)
   lanes = compiled.starts.map(state => Lane { state, code: 0 })
   proof all_survive_nothing(compiled.states, lanes)
@@ -111,9 +171,22 @@ pub spec fn Matcher.fit_count(self) -> Int {
 pub fn Matcher.verdict(self) -> Verdict {
   claim (result is :noise) == (@fit_count() == 0)
   claim (result is :ambiguous(_)) == (@fit_count() >= 2)
+  claim result == verdict_on(@table, @burst)
+
+  proof survivors_are_read(@table.states, @table.starts, @burst)
+  proof unfold verdict_on(@table, @burst)
 
   var verdict = Verdict.noise, fitted: Size? = none
-  for lane in @lanes[..@running] {
+  for at, lane in @lanes[..@running] {
+    spec so_far = readings_of(@table.states, @lanes[..at])
+
+    invariant so_far.size <= 1
+      and verdict == verdict_for(so_far)
+      and fitted == so_far.first()?.protocol
+
+    proof readings_grow(@table.states, @lanes[..@running], at + 1)
+    prove @lanes[..@running][..at + 1] == @lanes[..at + 1]
+      and @lanes[..at + 1][..at] == @lanes[..at]
     (protocol, fit) = match @table.states[lane.state].ending {
       :nothing => continue
       :frame(protocol) => (protocol, Verdict.frame(Button { protocol, code: lane.code }))

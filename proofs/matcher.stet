@@ -13,3 +13,52 @@ proof fn survivors_add_up(all: [State], lanes: [Lane], first: [u32], second: [u3
     states.walks_add_up(all, last, first, second)
   }
 }
+
+spec fn readings_of(all: [State], lanes: [Lane]) -> [Reading] {
+  last = lanes.last() else return []
+  readings_of(all, lanes[..lanes.size - 1])
+    + if reading_of(all, last) is some(reading) { [reading] } else { [] }
+}
+
+spec fn verdict_for(readings: [Reading]) -> Verdict {
+  first = readings.first() else return :noise
+  if readings.get(1) is some(second) {
+    return :ambiguous(Clash { first: first.protocol, second: second.protocol })
+  }
+
+  if first.code is some(code) {
+    :frame(Button { protocol: first.protocol, code })
+  } else {
+    :repeat(first.protocol)
+  }
+}
+
+proof fn readings_grow(all: [State], lanes: [Lane], count: Int) {
+  require 0 <= count <= lanes.size
+  claim readings_of(all, lanes[..count]).is_prefix_of(readings_of(all, lanes))
+
+  if count < lanes.size {
+    readings_grow(all, lanes[..lanes.size - 1], count)
+    prove lanes[..lanes.size - 1][..count] == lanes[..count]
+  }
+}
+
+proof fn survivors_are_read(all: [State], starts: [Size], burst: [u32]) {
+  claim readings_of(all, survivors(all, first_lanes(starts), burst))
+    == readings_from(all, starts, burst)
+
+  if starts.size > 0 {
+    survivors_are_read(all, starts[..starts.size - 1], burst)
+    prove first_lanes(starts)[..starts.size - 1] == first_lanes(starts[..starts.size - 1])
+  }
+}
+
+proof fn readings_decide(
+  protocols: [Protocol],
+  options: Options,
+  burst: [u32],
+  readings: [Reading],
+) {
+  require frames.are_readings(protocols, options, burst, readings)
+  claim is_verdict(protocols, options, burst, verdict_for(readings))
+}
