@@ -1,5 +1,6 @@
 // Keeps track of which buttons are held, and turns frames and passing time into events.
 import ./matcher { Button, Clash }
+import ./model { Down, Report }
 import ./protocol { Length }
 
 pub type Event =
@@ -16,13 +17,31 @@ pub type Event =
 // A repeat signal has no code, so it's taken to be for the button in its protocol's latest frame.
 type Held { button: Button, time_left: Length, takes_repeats: Bool }
 
+spec data Elapsed { micros: Int }
+
 // The buttons are in the order in which they're due to be released.
-pub type Buttons { held: List<Held> }
+// Only proofs can see `clock`, the time that has passed since the start.
+pub type Buttons { held: List<Held>, clock: ProofOnly<Elapsed> }
   claim every i in 0..@held.size {
     every j in 0..i {
       @held[j].time_left <= @held[i].time_left and @held[j].button != @held[i].button
     }
   }
+
+pub spec fn Buttons.now(self) -> Int { @clock.micros }
+
+// These buttons and events, as the model sees them.
+pub spec fn Buttons.report(self, events: [Event]) -> Report {
+  Report { down: as_down(@held, @now()), events }
+}
+
+spec fn as_down(all: [Held], now: Int) -> [Down] {
+  all.map(held => Down {
+    button: held.button,
+    due: now + held.time_left,
+    takes_repeats: held.takes_repeats,
+  })
+}
 
 // Says whether a button is down after these events. It's none if one of them comes out of turn: a
 // press while the button is down, or a hold or a release while it's up.
@@ -102,7 +121,7 @@ pub spec fn counted_down(before: Buttons, after: Buttons, button: Button, micros
 pub fn Buttons.new() -> Buttons {
   claim every button: Button { not result.is_held(button) }
 
-  Buttons { held: [] }
+  Buttons { held: [], clock: proof_only(Elapsed { micros: 0 }) }
 }
 
 pub fn Buttons.is_held(self, button: Button) -> Bool { @held.any(held => held.button == button) }
@@ -120,12 +139,22 @@ pub fn Buttons.pass(edit self, micros: u32, edit events: List<Event>) {
   claim accounts_for(old events, events, old self, self)
   claim every event in events[(old events).size..] { event is :release(_) }
   claim every button: Button { counted_down(old self, self, button, micros) }
+  claim @now() == (old self).now() + micros
+  claim @report(events) == (old self).report(old events).until(@now())
 
+  spec now = @now() + micros
   while @held.size > 0 and @held[0].time_left <= micros {
+    invariant Report { down: as_down(@held, now - micros), events }.until(now)
+      == (old self).report(old events).until(now)
+
+    prove as_down(@held[1..], now - micros) == as_down(@held, now - micros)[1..]
     events.push(:release(@held.remove(0).button))
   }
 
+  spec left = as_down(@held, now - micros)
   for edit held in @held { held.time_left -= micros }
+  @clock = proof_only(Elapsed { micros: now })
+  prove as_down(@held, now) == left
 }
 
 pub fn Buttons.hear_frame(edit self, button: Button, timeout: Length, edit events: List<Event>) {
@@ -135,6 +164,9 @@ pub fn Buttons.hear_frame(edit self, button: Button, timeout: Length, edit event
   claim every other: Button {
     @time_left(other) == if other == button { timeout } else { (old self).time_left(other) }
   }
+
+  claim @now() == (old self).now()
+  claim @report(events) == (old self).report(old events).hear_frame(button, @now() + timeout)
 
   if @held.find_where(held => held.button == button) is some(at) {
     _ = @held.remove(at)
@@ -167,6 +199,9 @@ pub fn Buttons.hear_repeat(edit self, protocol: Size, timeout: Length, edit even
     event is :hold(button) and button.protocol == protocol and (old self).is_held(button)
   }
 
+  claim @now() == (old self).now()
+  claim @report(events) == (old self).report(old events).hear_repeat(protocol, @now() + timeout)
+
   at = @held.find_where(held => held.takes_repeats and held.button.protocol == protocol) else return
   @hear_frame(@held[at].button, timeout, edit events)
 }
@@ -177,6 +212,8 @@ pub fn Buttons.hear_clash(edit self, clash: Clash, edit events: List<Event>) {
   claim accounts_for(old events, events, old self, self)
   claim events == old events + [:ambiguous(clash)]
   claim every button: Button { @time_left(button) == (old self).time_left(button) }
+  claim @now() == (old self).now()
+  claim @report(events) == (old self).report(old events).hear_clash(clash)
 
   for edit held in @held { held.takes_repeats = false }
   events.push(:ambiguous(clash))
