@@ -1,6 +1,59 @@
 // Says what a receiver reports, for claims to use. None of it runs, so it can keep a clock.
+// The signal is cut into bursts, and then each burst's verdict is heard at the moment that it ends.
+part proofs/model
+
 import ./buttons { Event }
-import ./matcher { Button, Clash }
+import ./matcher { Button, Clash, verdict_on }
+import ./protocol { Level }
+import ./states { Table }
+
+// A burst's pulses and gaps, and the moment at which the silence after it became long enough.
+pub spec data Burst { durations: List<u32>, ends_at: Int }
+
+// The light has been at `level` for `elapsed`, after the durations in `burst`.
+pub spec data Signal { burst_gap: u32, now: Int, level: Level, elapsed: u32, burst: List<u32> }
+
+pub spec fn Signal.is_silent(self) -> Bool { @level is :off and @elapsed >= @burst_gap }
+
+spec fn Signal.switched(self, level: Level) -> Signal {
+  if level == @level { return self }
+  Signal { ..self, level, elapsed: 0, burst: if @is_silent() { [] } else { @burst + [@elapsed] } }
+}
+
+pub spec fn Signal.after_one(self, level: Level, micros: u32) -> Signal {
+  if micros == 0 { return self }
+  signal = @switched(level)
+  Signal { ..signal, now: @now + micros, elapsed: signal.elapsed.saturating_add(micros) }
+}
+
+// The burst that ends during this time at one level, if any does.
+pub spec fn Signal.ended_by_one(self, level: Level, micros: u32) -> [Burst] {
+  signal = @switched(level)
+  wait = @burst_gap - signal.elapsed
+  if level is :off and 0 < wait <= micros {
+    [Burst { durations: signal.burst, ends_at: @now + wait }]
+  } else {
+    []
+  }
+}
+
+// The signal after pulses and gaps in turn, of which the first is at the level `first`.
+pub spec fn Signal.after(self, first: Level, durations: [u32]) -> Signal {
+  decreases durations.size
+  claim result.now == @now + durations.sum() and result.burst_gap == @burst_gap
+
+  micros = durations.first() else return self
+  @after_one(first, micros).after(first.other(), durations[1..])
+}
+
+// The bursts that end during those.
+pub spec fn Signal.ended_by(self, first: Level, durations: [u32]) -> [Burst] {
+  decreases durations.size
+  claim every burst in result { @now < burst.ends_at <= @now + durations.sum() }
+
+  micros = durations.first() else return []
+  @ended_by_one(first, micros) + @after_one(first, micros).ended_by(first.other(), durations[1..])
+}
 
 // A button that is held, and the moment at which it's due to be released.
 pub spec data Down { button: Button, due: Int, takes_repeats: Bool }
@@ -43,4 +96,25 @@ pub spec fn Report.hear_clash(self, clash: Clash) -> Report {
     down: @down.map(each => Down { ..each, takes_repeats: false }),
     events: @events + [:ambiguous(clash)],
   }
+}
+
+pub spec fn timeout_of(compiled: Table, protocol: Size) -> Int {
+  compiled.protocols.get(protocol)?.timeout else 0
+}
+
+pub spec fn Report.hear(self, compiled: Table, burst: Burst) -> Report {
+  match verdict_on(compiled, burst.durations) {
+    :noise => self
+    :frame(button) => @hear_frame(button, burst.ends_at + timeout_of(compiled, button.protocol))
+    :repeat(protocol) => @hear_repeat(protocol, burst.ends_at + timeout_of(compiled, protocol))
+    :ambiguous(clash) => @hear_clash(clash)
+  }
+}
+
+// Hears some bursts, and waits until `now`. A release that is due as a burst ends comes first.
+pub spec fn Report.play(self, compiled: Table, bursts: [Burst], now: Int) -> Report {
+  decreases bursts.size
+
+  burst = bursts.first() else return @until(now)
+  @until(burst.ends_at).hear(compiled, burst).play(compiled, bursts[1..], now)
 }

@@ -5,9 +5,13 @@
 
 pub module
 
+part proofs/pulses
+
 import ./buttons { Buttons, accounts_for, counted_down, renews }
 import ./matcher { Matcher }
+import ./model { Burst, Signal, level_after }
 import ./protocol
+import ./states { Table }
 
 pub type Protocol = protocol.Protocol
 pub type Coding = protocol.Coding
@@ -34,12 +38,48 @@ pub type Receiver {
   elapsed: u32 = u32.max_value(),
 }
   claim @timeouts.size == @matcher.protocol_count()
+  claim every at, each in @matcher.table.protocols { @timeouts.get(at) == each.timeout }
+  claim @burst_gap == @matcher.table.options.burst_gap
+
+internal spec fn Receiver.compiled(self) -> Table { @matcher.table }
+
+internal spec fn Receiver.signal(self) -> Signal {
+  Signal {
+    burst_gap: @burst_gap,
+    now: @buttons.now(),
+    level: @level,
+    elapsed: @elapsed,
+    burst: @matcher.burst,
+  }
+}
+
+// The receiver's state and its events are exactly what model.stet makes of these durations.
+internal spec fn follows_model(
+  before: Receiver,
+  after: Receiver,
+  earlier: [Event],
+  events: [Event],
+  first: Level,
+  durations: [u32],
+) -> Bool {
+  bursts = before.signal().ended_by(first, durations)
+  identical(after.compiled(), before.compiled())
+    and after.signal() == before.signal().after(first, durations)
+    and after.buttons.report(events)
+      == before.buttons.report(earlier).play(before.compiled(), bursts, after.signal().now)
+}
 
 // Returns a receiver that has heard only silence. Events name a protocol by its position here.
 pub fn Receiver.new(protocols: [Protocol], options: Options = Options {}) -> Receiver
     fails BadProtocol {
   claim if succeeds {
     every button: Button { not result.is_held(button) }
+  }
+
+  claim if succeeds {
+    result.compiled().protocols == protocols
+      and result.compiled().options == options
+      and result.signal().is_silent()
   }
 
   Receiver {
@@ -56,6 +96,7 @@ pub fn Receiver.new(protocols: [Protocol], options: Options = Options {}) -> Rec
 pub fn Receiver.feed(edit self, level: Level, micros: u32, edit events: List<Event>) {
   claim never panics
   claim terminates
+  claim follows_model(old self, self, old events, events, level, [micros])
 
   // Each press leaves its button held, and only a release ends that.
   claim accounts_for(old events, events, old @buttons, @buttons)
@@ -66,6 +107,7 @@ pub fn Receiver.feed(edit self, level: Level, micros: u32, edit events: List<Eve
       or counted_down(old @buttons, @buttons, button, micros)
   }
 
+  proof @signal().takes_one(level, micros)
   if micros == 0 { return }
   if level != @level {
     if @is_silent() { @matcher.start_burst() } else { @matcher.advance([@elapsed]) }
@@ -88,15 +130,46 @@ pub fn Receiver.feed(edit self, level: Level, micros: u32, edit events: List<Eve
 pub fn Receiver.feed_all(edit self, first: Level, durations: [u32], edit events: List<Event>) {
   claim never panics
   claim terminates
+  claim follows_model(old self, self, old events, events, first, durations)
   claim accounts_for(old events, events, old @buttons, @buttons)
 
   var at = 0
   while at < durations.size {
+    invariant 0 <= at <= durations.size
+    invariant follows_model(old self, self, old events, events, first, durations[..at])
+    invariant accounts_for(old events, events, old @buttons, @buttons)
+
     level = if at % 2 == 0 { first } else { first.other() }
+    spec (before, earlier) = (self, events)
     @feed(level, durations[at], edit events)
+    proof calls_add_up(
+      old self,
+      before,
+      self,
+      old events,
+      earlier,
+      events,
+      first,
+      durations[..at],
+      [durations[at]],
+    )
+    prove durations[..at] + [durations[at]] == durations[..at + 1]
     at += 1
     if @level == level and not @is_silent() {
+      spec (between, so_far, start) = (self, events, at)
       at += @feed_inside_burst(durations[at..], edit events)
+      proof calls_add_up(
+        old self,
+        between,
+        self,
+        old events,
+        so_far,
+        events,
+        first,
+        durations[..start],
+        durations[start..][..at - start],
+      )
+      prove durations[..start] + durations[start..][..at - start] == durations[..at]
     }
   }
 }
@@ -105,16 +178,24 @@ pub fn Receiver.feed_all(edit self, first: Level, durations: [u32], edit events:
 // others. Returns how many that was. No burst ends among them, so each lane can run through them
 // all in one go, and their time can pass at once.
 fn Receiver.feed_inside_burst(edit self, durations: [u32], edit events: List<Event>) -> Size {
+  proved require not @is_silent()
+  claim result <= durations.size
+  claim follows_model(old self, self, old events, events, (old @level).other(), durations[..result])
   claim accounts_for(old events, events, old @buttons, @buttons)
 
   var count = 0, total: u32 = 0
-  for micros in durations {
+  for at, micros in durations {
+    invariant count == at and total == durations[..count].sum()
+    invariant every each in durations[..count] { 0 < each < @burst_gap }
+
     if micros == 0 or micros >= @burst_gap { break }
     total = total.checked_add(micros) else break
     count += 1
   }
 
   if count == 0 { return 0 }
+  proof @signal().stays_inside(durations[..count])
+  prove durations[..count][..count - 1] == durations[..count - 1]
   @matcher.advance([@elapsed])
   @matcher.advance(durations[..count - 1])
   @buttons.pass(total, edit events)
@@ -145,6 +226,9 @@ fn Receiver.end_burst(edit self, edit events: List<Event>) {
   spec fits = (old @matcher).fit_count()
 
   claim accounts_for(old events, events, old @buttons, @buttons)
+  claim @buttons.now() == (old @buttons).now()
+  claim @buttons.report(events) == (old @buttons).report(old events)
+    .hear(@compiled(), Burst { durations: @matcher.burst, ends_at: @buttons.now() })
   claim if fits == 0 { events[start..] == [] }
   claim if fits >= 2 { events[start..] is [:ambiguous(_)] }
   claim if (old @matcher).verdict() is :frame(button) { renews(events[start..], button) }

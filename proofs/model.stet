@@ -1,0 +1,74 @@
+// Shows that the model can be fed in parts.
+part of model
+
+pub spec fn level_after(first: Level, count: Int) -> Level {
+  if count % 2 == 0 { first } else { first.other() }
+}
+
+pub proof fn Signal.captures_add_up(self, first: Level, head: [u32], tail: [u32]) {
+  spec middle = @after(first, head)
+  spec next = level_after(first, head.size)
+
+  decreases head.size
+
+  claim @after(first, head + tail) == middle.after(next, tail)
+  claim @ended_by(first, head + tail) == @ended_by(first, head) + middle.ended_by(next, tail)
+
+  if head.size > 0 {
+    prove (head + tail)[1..] == head[1..] + tail
+    @after_one(first, head[0]).captures_add_up(first.other(), head[1..], tail)
+  }
+}
+
+pub proof fn Signal.takes_one(self, level: Level, micros: u32) {
+  claim @after(level, [micros]) == @after_one(level, micros)
+  claim @ended_by(level, [micros]) == @ended_by_one(level, micros)
+}
+
+// Short durations that start at the other level only add to the burst.
+pub proof fn Signal.stays_inside(self, durations: [u32]) {
+  spec last = durations.size - 1
+
+  require not @is_silent(), last >= 0, every micros in durations { 0 < micros < @burst_gap }
+  decreases durations.size
+
+  claim @ended_by(@level.other(), durations) == []
+  claim @after(@level.other(), durations) == Signal {
+    ..self,
+    now: @now + durations.sum(),
+    level: level_after(@level, durations.size),
+    elapsed: durations[last],
+    burst: @burst + [@elapsed] + durations[..last],
+  }
+
+  if last > 0 {
+    @after_one(@level.other(), durations[0]).stays_inside(durations[1..])
+    prove [durations[0]] + durations[1..][..last - 1] == durations[..last]
+  }
+}
+
+proof fn Report.waits_add_up(self, sooner: Int, later: Int) {
+  require sooner <= later
+  decreases @down.size
+  claim @until(sooner).until(later) == @until(later)
+}
+
+pub proof fn Report.plays_add_up(
+  self,
+  compiled: Table,
+  head: [Burst],
+  middle: Int,
+  tail: [Burst],
+  now: Int,
+) {
+  require middle <= now, every burst in tail { middle <= burst.ends_at }
+  decreases head.size
+  claim @play(compiled, head, middle).play(compiled, tail, now) == @play(compiled, head + tail, now)
+
+  if head.first() is some(burst) {
+    prove (head + tail)[1..] == head[1..] + tail
+    @until(burst.ends_at).hear(compiled, burst).plays_add_up(compiled, head[1..], middle, tail, now)
+  } else {
+    @waits_add_up(middle, tail.first()?.ends_at else now)
+  }
+}
