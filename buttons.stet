@@ -199,6 +199,7 @@ pub fn Buttons.hear_repeat(edit self, protocol: Size, timeout: Length, edit even
     event is :hold(button) and button.protocol == protocol and (old self).is_held(button)
   }
 
+  claim events.size <= (old events).size + 1
   claim @now() == (old self).now()
   claim @report(events) == (old self).report(old events).hear_repeat(protocol, @now() + timeout)
 

@@ -11,6 +11,7 @@ import ./buttons { Buttons, accounts_for, counted_down, renews }
 import ./matcher { Matcher }
 import ./model { Burst, Signal, level_after }
 import ./protocol
+import ./rules { bursts_explain }
 import ./states { Table }
 
 pub type Protocol = protocol.Protocol
@@ -94,11 +95,17 @@ pub fn Receiver.new(protocols: [Protocol], options: Options = Options {}) -> Rec
 // time to `events`. Calls with the same level add up. This is the receiver's only clock, so feed it
 // silence too, or the last burst will never end and its button will never be released.
 pub fn Receiver.feed(edit self, level: Level, micros: u32, edit events: List<Event>) {
+  spec bursts = (old self).signal().ended_by(level, [micros])
+  spec start = (old events).size
+
   claim never panics
   claim terminates
   claim follows_model(old self, self, old events, events, level, [micros])
 
-  // Each press leaves its button held, and only a release ends that.
+  // A burst that is ambiguous presses nothing, and nor does a repeat signal.
+  claim bursts_explain(@compiled(), bursts, events[start..])
+
+  // Only a button that is held gets a hold or a release, and only one that isn't gets a press.
   claim accounts_for(old events, events, old @buttons, @buttons)
 
   // A button that isn't heard again is released when its timeout passes, and not before.
@@ -117,10 +124,22 @@ pub fn Receiver.feed(edit self, level: Level, micros: u32, edit events: List<Eve
 
   if @until_burst_ends() is some(wait) and wait <= micros {
     @buttons.pass(wait, edit events)
+    spec before_burst = events
     @end_burst(edit events)
+    spec after_burst = events
     @buttons.pass(micros - wait, edit events)
+    proof {
+      (early, heard, late) =
+        (before_burst[start..], after_burst[before_burst.size..], events[after_burst.size..])
+      rules.releases_need_no_burst(@compiled(), early)
+      rules.releases_need_no_burst(@compiled(), late)
+      rules.explanations_add_up(@compiled(), [], bursts, early, heard)
+      rules.explanations_add_up(@compiled(), bursts, [], early + heard, late)
+      prove events[start..] == early + heard + late
+    }
   } else {
     @buttons.pass(micros, edit events)
+    proof rules.releases_need_no_burst(@compiled(), events[start..])
   }
 
   @elapsed = @elapsed.saturating_add(micros)
@@ -128,16 +147,20 @@ pub fn Receiver.feed(edit self, level: Level, micros: u32, edit events: List<Eve
 
 // Feeds pulses and gaps in turn, starting with a duration at the level `first`.
 pub fn Receiver.feed_all(edit self, first: Level, durations: [u32], edit events: List<Event>) {
+  spec bursts = (old self).signal().ended_by(first, durations)
+
   claim never panics
   claim terminates
   claim follows_model(old self, self, old events, events, first, durations)
+
+  // It keeps the rules that `feed` does.
+  claim bursts_explain(@compiled(), bursts, events[(old events).size..])
   claim accounts_for(old events, events, old @buttons, @buttons)
 
   var at = 0
   while at < durations.size {
     invariant 0 <= at <= durations.size
-    invariant follows_model(old self, self, old events, events, first, durations[..at])
-    invariant accounts_for(old events, events, old @buttons, @buttons)
+    invariant has_fed(old self, self, old events, events, first, durations[..at])
 
     level = if at % 2 == 0 { first } else { first.other() }
     spec (before, earlier) = (self, events)
@@ -180,7 +203,7 @@ pub fn Receiver.feed_all(edit self, first: Level, durations: [u32], edit events:
 fn Receiver.feed_inside_burst(edit self, durations: [u32], edit events: List<Event>) -> Size {
   proved require not @is_silent()
   claim result <= durations.size
-  claim follows_model(old self, self, old events, events, (old @level).other(), durations[..result])
+  claim has_fed(old self, self, old events, events, (old @level).other(), durations[..result])
   claim accounts_for(old events, events, old @buttons, @buttons)
 
   var count = 0, total: u32 = 0
@@ -199,6 +222,7 @@ fn Receiver.feed_inside_burst(edit self, durations: [u32], edit events: List<Eve
   @matcher.advance([@elapsed])
   @matcher.advance(durations[..count - 1])
   @buttons.pass(total, edit events)
+  proof rules.releases_need_no_burst(@compiled(), events[(old events).size..])
   if count % 2 == 1 { @level = @level.other() }
   @elapsed = durations[count - 1]
   count
@@ -224,11 +248,12 @@ fn Receiver.until_burst_ends(self) -> u32? {
 fn Receiver.end_burst(edit self, edit events: List<Event>) {
   spec start = (old events).size
   spec fits = (old @matcher).fit_count()
+  spec burst = Burst { durations: old @matcher.burst, ends_at: (old @buttons).now() }
 
   claim accounts_for(old events, events, old @buttons, @buttons)
   claim @buttons.now() == (old @buttons).now()
-  claim @buttons.report(events) == (old @buttons).report(old events)
-    .hear(@compiled(), Burst { durations: @matcher.burst, ends_at: @buttons.now() })
+  claim @buttons.report(events) == (old @buttons).report(old events).hear(@compiled(), burst)
+  claim bursts_explain(@compiled(), [burst], events[start..])
   claim if fits == 0 { events[start..] == [] }
   claim if fits >= 2 { events[start..] is [:ambiguous(_)] }
   claim if (old @matcher).verdict() is :frame(button) { renews(events[start..], button) }
