@@ -7,11 +7,11 @@ pub module
 
 part proofs/pulses
 
-import ./buttons { Buttons, accounts_for, counted_down, renews }
+import ./buttons { Buttons, accounts_for, renews }
 import ./matcher { Matcher }
 import ./model { Burst, Signal, level_after }
 import ./protocol
-import ./rules { bursts_explain }
+import ./rules { Span, bursts_explain, keeps_time }
 import ./states { Table }
 
 pub type Protocol = protocol.Protocol
@@ -108,10 +108,18 @@ pub fn Receiver.feed(edit self, level: Level, micros: u32, edit events: List<Eve
   // Only a button that is held gets a hold or a release, and only one that isn't gets a press.
   claim accounts_for(old events, events, old @buttons, @buttons)
 
-  // A button that isn't heard again is released when its timeout passes, and not before.
-  claim every button: Button {
-    renews(events[(old events).size..], button)
-      or counted_down(old @buttons, @buttons, button, micros)
+  // A button is released when its timeout has passed since it was last heard, and not before.
+  claim @signal().now == (old self).signal().now + micros
+  claim keeps_time(@compiled(), bursts, events[start..], old @buttons, @buttons)
+
+  // That goes for a timeout that passes before this call's burst ends, too. So it's too late for a
+  // hold.
+  claim every burst in bursts {
+    every button: Button {
+      is_in_time = (old @buttons).time_left(button) is some(left)
+        and (old self).signal().now + left > burst.ends_at
+      not events[start..].has(if is_in_time { :press(button) } else { :hold(button) })
+    }
   }
 
   proof @signal().takes_one(level, micros)
@@ -124,22 +132,29 @@ pub fn Receiver.feed(edit self, level: Level, micros: u32, edit events: List<Eve
 
   if @until_burst_ends() is some(wait) and wait <= micros {
     @buttons.pass(wait, edit events)
-    spec before_burst = events
+    spec early = waited(old @buttons, @buttons, events[start..])
     @end_burst(edit events)
-    spec after_burst = events
+    spec heard = Span {
+      before: early.after,
+      after: @buttons,
+      bursts,
+      added: events[start + early.added.size..],
+    }
+
+    spec so_far = early.join(heard)
     @buttons.pass(micros - wait, edit events)
     proof {
-      (early, heard, late) =
-        (before_burst[start..], after_burst[before_burst.size..], events[after_burst.size..])
-      rules.releases_need_no_burst(@compiled(), early)
-      rules.releases_need_no_burst(@compiled(), late)
-      rules.explanations_add_up(@compiled(), [], bursts, early, heard)
-      rules.explanations_add_up(@compiled(), bursts, [], early + heard, late)
-      prove events[start..] == early + heard + late
+      late = waited(heard.after, @buttons, events[start + so_far.added.size..])
+      early.only_waits(@compiled())
+      heard.hears_one(@compiled())
+      late.only_waits(@compiled())
+      early.adds_up(heard, @compiled())
+      so_far.adds_up(late, @compiled())
+      prove events[start..] == so_far.join(late).added
     }
   } else {
     @buttons.pass(micros, edit events)
-    proof rules.releases_need_no_burst(@compiled(), events[start..])
+    proof waited(old @buttons, @buttons, events[start..]).only_waits(@compiled())
   }
 
   @elapsed = @elapsed.saturating_add(micros)
@@ -156,6 +171,8 @@ pub fn Receiver.feed_all(edit self, first: Level, durations: [u32], edit events:
   // It keeps the rules that `feed` does.
   claim bursts_explain(@compiled(), bursts, events[(old events).size..])
   claim accounts_for(old events, events, old @buttons, @buttons)
+  claim @signal().now == (old self).signal().now + durations.sum()
+  claim keeps_time(@compiled(), bursts, events[(old events).size..], old @buttons, @buttons)
 
   var at = 0
   while at < durations.size {
@@ -222,7 +239,7 @@ fn Receiver.feed_inside_burst(edit self, durations: [u32], edit events: List<Eve
   @matcher.advance([@elapsed])
   @matcher.advance(durations[..count - 1])
   @buttons.pass(total, edit events)
-  proof rules.releases_need_no_burst(@compiled(), events[(old events).size..])
+  proof waited(old @buttons, @buttons, events[(old events).size..]).only_waits(@compiled())
   if count % 2 == 1 { @level = @level.other() }
   @elapsed = durations[count - 1]
   count

@@ -1,9 +1,11 @@
 // What a call's events have to say about the bursts that ended in it. These rules don't use the
 // model of the buttons, so a mistake that it shared with the code would still have to get past
 // them.
-import ./buttons { Event }
+part proofs/rules
+
+import ./buttons { Buttons, Event, counted_down, renews }
 import ./matcher { Button, Clash, Verdict, verdict_on }
-import ./model { Burst }
+import ./model { Burst, timeout_of }
 import ./states { Table }
 
 spec fn verdict_count(compiled: Table, bursts: [Burst], verdict: Verdict) -> Int {
@@ -26,18 +28,42 @@ pub spec fn bursts_explain(compiled: Table, bursts: [Burst], added: [Event]) -> 
     }
 }
 
-pub proof fn explanations_add_up(
+// A button that was pressed or held is released one timeout after the end of the burst that did so.
+// Any other goes on counting down.
+pub spec fn keeps_time(
   compiled: Table,
-  head: [Burst],
-  tail: [Burst],
-  first: [Event],
-  second: [Event],
-) {
-  require bursts_explain(compiled, head, first), bursts_explain(compiled, tail, second)
-  claim bursts_explain(compiled, head + tail, first + second)
+  bursts: [Burst],
+  added: [Event],
+  before: Buttons,
+  after: Buttons,
+) -> Bool {
+  every button: Button {
+    if renews(added, button) {
+      any at in 0..bursts.size { is_timed_from(compiled, bursts, at, after, button) }
+    } else {
+      counted_down(before, after, button, after.now() - before.now())
+    }
+  }
 }
 
-pub proof fn releases_need_no_burst(compiled: Table, added: [Event]) {
-  require every event in added { event is :release(_) }
-  claim bursts_explain(compiled, [], added)
+// This burst is the button's last frame or a repeat signal since then, and its timeout ran from
+// there.
+spec fn is_timed_from(
+  compiled: Table,
+  bursts: [Burst],
+  at: Int,
+  after: Buttons,
+  button: Button,
+) -> Bool {
+  require 0 <= at < bursts.size
+
+  verdict = verdict_on(compiled, bursts[at].durations)
+  left = bursts[at].ends_at + timeout_of(compiled, button.protocol) - after.now()
+  (verdict == :frame(button) or verdict == :repeat(button.protocol))
+    and verdict_count(compiled, bursts[at + 1..], :frame(button)) == 0
+    and if left > 0 {
+      after.time_left(button) is some(time) and time == left
+    } else {
+      not after.is_held(button)
+    }
 }

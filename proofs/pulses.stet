@@ -1,5 +1,24 @@
 part of pulses
 
+spec fn waited(before: Buttons, after: Buttons, added: [Event]) -> Span {
+  Span { before, after, bursts: [], added }
+}
+
+spec fn span_of(
+  before: Receiver,
+  after: Receiver,
+  added: [Event],
+  first: Level,
+  durations: [u32],
+) -> Span {
+  Span {
+    before: before.buttons,
+    after: after.buttons,
+    bursts: before.signal().ended_by(first, durations),
+    added,
+  }
+}
+
 // All that `feed_all` claims, of some of its durations.
 spec fn has_fed(
   before: Receiver,
@@ -9,10 +28,10 @@ spec fn has_fed(
   first: Level,
   durations: [u32],
 ) -> Bool {
-  bursts = before.signal().ended_by(first, durations)
   follows_model(before, after, earlier, events, first, durations)
     and accounts_for(earlier, events, before.buttons, after.buttons)
-    and bursts_explain(before.compiled(), bursts, events[earlier.size..])
+    and span_of(before, after, events[earlier.size..], first, durations)
+      .keeps_rules(before.compiled())
 }
 
 proof fn calls_add_up(
@@ -43,7 +62,7 @@ proof fn calls_add_up(
   )
 
   (added, more) = (so_far[earlier.size..], events[so_far.size..])
-  (bursts, later) = (before.signal().ended_by(first, head), between.signal().ended_by(next, tail))
   prove events[earlier.size..] == added + more
-  rules.explanations_add_up(before.compiled(), bursts, later, added, more)
+  span_of(before, between, added, first, head)
+    .adds_up(span_of(between, after, more, next, tail), before.compiled())
 }
