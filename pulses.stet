@@ -9,7 +9,7 @@ part proofs/pulses
 
 import ./buttons { Buttons, accounts_for, renews }
 import ./matcher { Matcher }
-import ./model { Burst, Signal, level_after }
+import ./model { Burst, Report, Signal, level_after }
 import ./protocol
 import ./rules { Span, bursts_explain, keeps_time }
 import ./states { Table }
@@ -54,6 +54,8 @@ internal spec fn Receiver.signal(self) -> Signal {
   }
 }
 
+internal spec fn Receiver.report(self, events: [Event]) -> Report { @buttons.report(events) }
+
 // The receiver's state and its events are exactly what model.stet makes of these durations.
 internal spec fn follows_model(
   before: Receiver,
@@ -66,8 +68,8 @@ internal spec fn follows_model(
   bursts = before.signal().ended_by(first, durations)
   identical(after.compiled(), before.compiled())
     and after.signal() == before.signal().after(first, durations)
-    and after.buttons.report(events)
-      == before.buttons.report(earlier).play(before.compiled(), bursts, after.signal().now)
+    and after.report(events)
+      == before.report(earlier).play(before.compiled(), bursts, after.signal().now)
 }
 
 // Returns a receiver that has heard only silence. Events name a protocol by its position here.

@@ -72,3 +72,16 @@ pub proof fn Report.plays_add_up(
     @waits_add_up(middle, tail.first()?.ends_at else now)
   }
 }
+
+pub proof fn Signal.pieces_add_up(self, level: Level, head: u32, tail: u32, whole: u32) {
+  spec middle = @after(level, [head])
+
+  require whole == head + tail
+
+  claim @after(level, [whole]) == middle.after(level, [tail])
+  claim @ended_by(level, [whole]) == @ended_by(level, [head]) + middle.ended_by(level, [tail])
+
+  @takes_one(level, whole)
+  @takes_one(level, head)
+  middle.takes_one(level, tail)
+}

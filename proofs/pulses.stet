@@ -34,6 +34,34 @@ spec fn has_fed(
       .keeps_rules(before.compiled())
 }
 
+internal proof fn models_add_up(
+  before: Receiver,
+  between: Receiver,
+  after: Receiver,
+  earlier: [Event],
+  so_far: [Event],
+  events: [Event],
+  first: Level,
+  head: [u32],
+  tail: [u32],
+) {
+  spec next = level_after(first, head.size)
+
+  require follows_model(before, between, earlier, so_far, first, head)
+  require follows_model(between, after, so_far, events, next, tail)
+
+  claim follows_model(before, after, earlier, events, first, head + tail)
+
+  before.signal().captures_add_up(first, head, tail)
+  before.buttons.report(earlier).plays_add_up(
+    before.compiled(),
+    before.signal().ended_by(first, head),
+    between.signal().now,
+    between.signal().ended_by(next, tail),
+    after.signal().now,
+  )
+}
+
 proof fn calls_add_up(
   before: Receiver,
   between: Receiver,
@@ -52,15 +80,8 @@ proof fn calls_add_up(
 
   claim has_fed(before, after, earlier, events, first, head + tail)
 
+  models_add_up(before, between, after, earlier, so_far, events, first, head, tail)
   before.signal().captures_add_up(first, head, tail)
-  before.buttons.report(earlier).plays_add_up(
-    before.compiled(),
-    before.signal().ended_by(first, head),
-    between.signal().now,
-    between.signal().ended_by(next, tail),
-    after.signal().now,
-  )
-
   (added, more) = (so_far[earlier.size..], events[so_far.size..])
   prove events[earlier.size..] == added + more
   span_of(before, between, added, first, head)
