@@ -81,6 +81,14 @@ pub proof fn turns_add_up(first: [Event], second: [Event], button: Button, was_d
   }
 }
 
+// A button that is up can't be held until it has been pressed.
+pub proof fn stays_up(events: [Event], button: Button) {
+  claim if is_down_after(events, button, false) is some(is_down)
+      and not events.has(:press(button)) {
+    not is_down and not events.has(:hold(button))
+  }
+}
+
 pub proof fn accounts_add_up(
   earlier: [Event],
   between: [Event],

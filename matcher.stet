@@ -13,7 +13,7 @@ pub data Clash { first: Size, second: Size }
 
 pub type Verdict = noise | frame(Button) | repeat(protocol: Size) | ambiguous(Clash)
 
-// Whether this is what the protocols' rules make of a burst. They allow only one verdict.
+// Whether this is what the protocols' rules make of a burst.
 pub spec fn is_verdict(
   protocols: [Protocol],
   options: Options,

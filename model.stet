@@ -4,7 +4,8 @@ part proofs/model
 
 import ./buttons { Event }
 import ./matcher { Button, Clash, verdict_on }
-import ./protocol { Level }
+import ./frames { is_burst }
+import ./protocol { Level, Options }
 import ./states { Table }
 
 // A burst's pulses and gaps, and the moment at which the silence after it became long enough.

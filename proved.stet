@@ -1,6 +1,149 @@
 // The rules of NOTES.md that take several calls, or that are best said without the model. Each
 // function makes the real calls, so that its claims are about them. Nothing runs these.
-import ./pulses { Event, Level, Receiver }
+import ./buttons { renews }
+import ./rules
+import ./frames { fits_frame, fits_protocol, fits_repeat }
+import ./matcher { Verdict }
+import ./pulses { Button, Event, Level, Options, Protocol, Receiver }
+
+// The burst fits no protocol but the one at this position.
+spec fn fits_no_other(protocols: [Protocol], options: Options, burst: [u32], only: Int) -> Bool {
+  every at, protocol in protocols { at == only or not fits_protocol(protocol, options, burst) }
+}
+
+// The burst is within tolerance of this button's frame, and fits no other protocol.
+spec fn is_frame_of(protocols: [Protocol], options: Options, burst: [u32], button: Button) -> Bool {
+  button.protocol < protocols.size
+    and fits_frame(protocols[button.protocol], options, button.code, burst)
+    and fits_no_other(protocols, options, burst, button.protocol)
+}
+
+// Rules 1 and 3: what is reported for a burst that has silence before and after it.
+pub fn send(edit receiver: Receiver, burst: [u32], silence: u32) -> List<Event> {
+  spec compiled = (old receiver).compiled()
+  spec protocols = compiled.protocols
+  spec options = compiled.options
+  spec is_apart = (old receiver).signal().is_silent() and silence >= options.burst_gap
+
+  // A button's frame presses or holds it, and no other. It's a press unless it was held already.
+  claim every button: Button {
+    if is_apart and is_frame_of(protocols, options, burst, button) {
+      (result.has(:press(button)) or (old receiver).is_held(button) and result.has(:hold(button)))
+        and every event in result {
+          event is :release(_) or event == :press(button) or event == :hold(button)
+        }
+    }
+  }
+
+  // A burst that fits two protocols is reported, with two that it fits, and presses and holds
+  // nothing.
+  claim every second, protocol in protocols {
+    if is_apart
+        and fits_protocol(protocol, options, burst)
+        and not fits_no_other(protocols, options, burst, second) {
+      (any event in result { event is :ambiguous(_) }) and every event in result {
+        event is :release(_)
+          or event is :ambiguous(clash)
+            and clash.first < clash.second < protocols.size
+            and fits_protocol(protocols[clash.first], options, burst)
+            and fits_protocol(protocols[clash.second], options, burst)
+      }
+    }
+  }
+
+  spec signal = receiver.signal()
+  spec verdict = matcher.verdict_on(compiled, burst)
+  var events = List<Event>()
+  receiver.feed_all(:on, burst, edit events)
+  spec during = events
+  receiver.feed(:off, silence, edit events)
+  proof {
+    matcher.verdict_is_right(compiled, burst)
+    prove every button: Button {
+      if is_frame_of(protocols, options, burst, button) { verdict == :frame(button) }
+    } by {
+      frame_is_found(protocols, options, burst, verdict, button)
+    }
+
+    if is_apart and verdict is not :noise {
+      signal.takes_a_burst(options, burst, silence)
+      heard = events[during.size..]
+      bursts = signal.after(:on, burst).ended_by(:off, [silence])
+      prove events == during + heard and during[0..] == during
+      rules.each_has_a_burst(compiled, [], during)
+      rules.each_has_a_burst(compiled, bursts, heard)
+      prove every event in during { event is :release(_) }
+      if verdict is :frame(button) {
+        prove renews(heard, button)
+        prove buttons.is_down_after(events[0..], button, (old receiver).is_held(button)) is not none
+        prove events[0..] == events
+        buttons.stays_up(events, button)
+        prove events.has(:press(button))
+          or (old receiver).is_held(button) and events.has(:hold(button))
+      }
+
+      if verdict is :ambiguous(clash) { prove heard.has(:ambiguous(clash)) }
+    }
+  }
+
+  events
+}
+
+proof fn frame_is_found(
+  protocols: [Protocol],
+  options: Options,
+  burst: [u32],
+  verdict: Verdict,
+  button: Button,
+) {
+  require matcher.is_verdict(protocols, options, burst, verdict)
+  require is_frame_of(protocols, options, burst, button)
+  claim verdict == :frame(button)
+
+  prove fits_protocol(protocols[button.protocol], options, burst)
+
+  if verdict is :ambiguous(clash) {
+    prove fits_protocol(protocols[clash.first], options, burst)
+      and fits_protocol(protocols[clash.second], options, burst)
+  }
+}
+
+// Rules 2 to 4: whatever the signal, a press needs a burst that is within tolerance of that
+// button's frame. It can't also be a repeat signal, or fit another protocol.
+pub fn capture(edit receiver: Receiver, first: Level, durations: [u32]) -> List<Event> {
+  spec compiled = (old receiver).compiled()
+  spec protocols = compiled.protocols
+  spec options = compiled.options
+  spec bursts = (old receiver).signal().ended_by(first, durations)
+
+  claim every event in result {
+    if event is :press(button) {
+      any burst in bursts {
+        is_frame_of(protocols, options, burst.durations, button)
+          and not fits_repeat(protocols[button.protocol], options, burst.durations)
+      }
+    }
+  }
+
+  var events = List<Event>()
+  receiver.feed_all(first, durations, edit events)
+  proof {
+    prove events[0..] == events
+    rules.each_has_a_burst(compiled, bursts, events)
+    prove every burst in bursts {
+      matcher.is_verdict(
+        protocols,
+        options,
+        burst.durations,
+        matcher.verdict_on(compiled, burst.durations),
+      )
+    } by {
+      matcher.verdict_is_right(compiled, burst.durations)
+    }
+  }
+
+  events
+}
 
 pub data Listener { receiver: Receiver, events: List<Event> }
 

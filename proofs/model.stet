@@ -85,3 +85,37 @@ pub proof fn Signal.pieces_add_up(self, level: Level, head: u32, tail: u32, whol
   @takes_one(level, head)
   middle.takes_one(level, tail)
 }
+
+// The rest of a whole burst leaves the light on, with all of its durations counted.
+proof fn Signal.takes_the_rest(self, options: Options, rest: [u32]) {
+  spec end = @after(@level.other(), rest)
+
+  require options.burst_gap == @burst_gap, not @is_silent(), is_burst(options, @level.other(), rest)
+  decreases rest.size
+
+  claim @ended_by(@level.other(), rest) == []
+  claim end.level is :on and end.burst + [end.elapsed] == @burst + [@elapsed] + rest
+
+  if rest.size > 0 {
+    @after_one(@level.other(), rest[0]).takes_the_rest(options, rest[1..])
+    prove [rest[0]] + rest[1..] == rest
+  }
+}
+
+// A whole burst between two silences is heard as it is.
+pub proof fn Signal.takes_a_burst(self, options: Options, burst: [u32], silence: u32) {
+  spec end = @after(:on, burst)
+
+  require options.burst_gap == @burst_gap,
+    @is_silent(),
+    is_burst(options, :on, burst),
+    silence >= @burst_gap
+
+  claim @ended_by(:on, burst) == []
+  claim end.ended_by(:off, [silence]) == [Burst { durations: burst, ends_at: end.now + @burst_gap }]
+  claim end.after(:off, [silence]).is_silent()
+
+  @after_one(:on, burst[0]).takes_the_rest(options, burst[1..])
+  prove [burst[0]] + burst[1..] == burst
+  end.takes_one(:off, silence)
+}

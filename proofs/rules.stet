@@ -96,3 +96,36 @@ proof fn Span.timings_add_up(self, next: Span, compiled: Table, button: Button) 
     }
   }
 }
+
+pub spec fn is_caused_by(event: Event, verdict: Verdict) -> Bool {
+  match event {
+    :press(button) => verdict == :frame(button)
+    :hold(button) => verdict == :frame(button) or verdict == :repeat(button.protocol)
+    :release(_) => false
+    :ambiguous(clash) => verdict == :ambiguous(clash)
+  }
+}
+
+pub proof fn each_has_a_burst(compiled: Table, bursts: [Burst], added: [Event]) {
+  require bursts_explain(compiled, bursts, added)
+  claim every event in added {
+    event is :release(_)
+      or any burst in bursts { is_caused_by(event, verdict_on(compiled, burst.durations)) }
+  } by {
+    has_a_burst(compiled, bursts, added, event)
+  }
+}
+
+proof fn has_a_burst(compiled: Table, bursts: [Burst], added: [Event], event: Event) {
+  require bursts_explain(compiled, bursts, added), added.has(event)
+  claim event is :release(_)
+    or any burst in bursts { is_caused_by(event, verdict_on(compiled, burst.durations)) }
+
+  if event is :press(button) { prove verdict_count(compiled, bursts, :frame(button)) > 0 }
+  if event is :hold(button) {
+    prove verdict_count(compiled, bursts, :frame(button)) > 0
+      or verdict_count(compiled, bursts, :repeat(button.protocol)) > 0
+  }
+
+  if event is :ambiguous(clash) { prove verdict_count(compiled, bursts, :ambiguous(clash)) > 0 }
+}
