@@ -27,6 +27,20 @@ pub type Buttons { held: List<Held>, clock: ProofOnly<Elapsed> }
       @held[j].time_left <= @held[i].time_left and @held[j].button != @held[i].button
     }
   }
+  claim every one in @held {
+    every other in @held {
+      if one.takes_repeats
+          and other.takes_repeats
+          and one.button.protocol == other.button.protocol {
+        one.button == other.button
+      }
+    }
+  }
+
+// Whether a button is held, and its protocol's next repeat signal would be for it.
+pub spec fn Buttons.takes_repeats(self, button: Button) -> Bool {
+  @held.any(held => held.button == button and held.takes_repeats)
+}
 
 pub spec fn Buttons.now(self) -> Int { @clock.micros }
 
@@ -147,6 +161,10 @@ pub fn Buttons.pass(edit self, micros: u32, edit events: List<Event>) {
   claim accounts_for(old events, events, old self, self)
   claim every event in events[(old events).size..] { event is :release(_) }
   claim every button: Button { counted_down(old self, self, button, micros) }
+  claim every button: Button {
+    @takes_repeats(button) == ((old self).takes_repeats(button) and @is_held(button))
+  }
+
   claim @now() == (old self).now() + micros
   claim @report(events) == (old self).report(old events).until(@now())
 
@@ -171,6 +189,15 @@ pub fn Buttons.hear_frame(edit self, button: Button, timeout: Length, edit event
     == old events + [if (old self).is_held(button) { :hold(button) } else { :press(button) }]
   claim every other: Button {
     @time_left(other) == if other == button { timeout } else { (old self).time_left(other) }
+  }
+
+  claim every other: Button {
+    @takes_repeats(other)
+      == if other.protocol == button.protocol {
+        other == button
+      } else {
+        (old self).takes_repeats(other)
+      }
   }
 
   claim @now() == (old self).now()
@@ -207,6 +234,12 @@ pub fn Buttons.hear_repeat(edit self, protocol: Size, timeout: Length, edit even
     event is :hold(button) and button.protocol == protocol and (old self).is_held(button)
   }
 
+  claim every button: Button {
+    @takes_repeats(button) == (old self).takes_repeats(button)
+      and events[(old events).size..].has(:hold(button))
+        == (button.protocol == protocol and (old self).takes_repeats(button))
+  }
+
   claim events.size <= (old events).size + 1
   claim @now() == (old self).now()
   claim @report(events) == (old self).report(old events).hear_repeat(protocol, @now() + timeout)
@@ -221,6 +254,7 @@ pub fn Buttons.hear_clash(edit self, clash: Clash, edit events: List<Event>) {
   claim accounts_for(old events, events, old self, self)
   claim events == old events + [:ambiguous(clash)]
   claim every button: Button { @time_left(button) == (old self).time_left(button) }
+  claim every button: Button { not @takes_repeats(button) }
   claim @now() == (old self).now()
   claim @report(events) == (old self).report(old events).hear_clash(clash)
 

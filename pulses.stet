@@ -8,10 +8,10 @@ pub module
 part proofs/pulses
 
 import ./buttons { Buttons, accounts_for, renews }
-import ./matcher { Matcher }
+import ./matcher { Matcher, verdict_on }
 import ./model { Burst, Report, Signal, level_after }
 import ./protocol
-import ./rules { Span, bursts_explain, keeps_time }
+import ./rules { Span, bursts_explain, is_latest, keeps_time }
 import ./states { Table }
 
 pub type Protocol = protocol.Protocol
@@ -98,6 +98,12 @@ pub fn Receiver.new(protocols: [Protocol], options: Options = Options {}) -> Rec
 // silence too, or the last burst will never end and its button will never be released.
 pub fn Receiver.feed(edit self, level: Level, micros: u32, edit events: List<Event>) {
   spec bursts = (old self).signal().ended_by(level, [micros])
+  spec verdict = if bursts.first() is some(burst) {
+    verdict_on((old self).compiled(), burst.durations)
+  } else {
+    :noise
+  }
+
   spec start = (old events).size
 
   claim never panics
@@ -114,14 +120,21 @@ pub fn Receiver.feed(edit self, level: Level, micros: u32, edit events: List<Eve
   claim @signal().now == (old self).signal().now + micros
   claim keeps_time(@compiled(), bursts, events[start..], old @buttons, @buttons)
 
-  // That goes for a timeout that passes before this call's burst ends, too. So it's too late for a
-  // hold.
-  claim every burst in bursts {
-    every button: Button {
-      is_in_time = (old @buttons).time_left(button) is some(left)
-        and (old self).signal().now + left > burst.ends_at
-      not events[start..].has(if is_in_time { :press(button) } else { :hold(button) })
-    }
+  // A frame holds its button if that's still held as the burst ends, and otherwise presses it. A
+  // repeat signal holds just its protocol's latest button, and only if that's still held then.
+  claim every button: Button {
+    is_in_time = bursts.first() is some(burst)
+      and (old @buttons).time_left(button) is some(left)
+      and (old self).signal().now + left > burst.ends_at
+    is_heard = verdict == :frame(button)
+      or verdict == :repeat(button.protocol) and (old @buttons).takes_repeats(button)
+    events[start..].has(:hold(button)) == (is_heard and is_in_time)
+      and events[start..].has(:press(button)) == (verdict == :frame(button) and not is_in_time)
+  }
+
+  claim every button: Button {
+    @buttons.takes_repeats(button)
+      == (@is_held(button) and is_latest(button, (old @buttons).takes_repeats(button), verdict))
   }
 
   proof @signal().takes_one(level, micros)
@@ -292,6 +305,17 @@ fn Receiver.end_burst(edit self, edit events: List<Event>) {
 
   claim every event in events[start..] {
     if event is :hold(button) { (old self).is_held(button) }
+  }
+
+  claim every button: Button {
+    @buttons.takes_repeats(button)
+      == is_latest(button, (old @buttons).takes_repeats(button), (old @matcher).verdict())
+  }
+
+  claim every button: Button {
+    if (old @matcher).verdict() == :repeat(button.protocol) {
+      events[start..].has(:hold(button)) == (old @buttons).takes_repeats(button)
+    }
   }
 
   match @matcher.verdict() {

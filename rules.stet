@@ -67,3 +67,12 @@ spec fn is_timed_from(
       not after.is_held(button)
     }
 }
+
+// Repeat signals are for the button in their protocol's latest frame, and for none after a clash.
+pub spec fn is_latest(button: Button, was_latest: Bool, verdict: Verdict) -> Bool {
+  match verdict {
+    :frame(heard) => if heard.protocol == button.protocol { heard == button } else { was_latest }
+    :ambiguous(_) => false
+    :noise | :repeat(_) => was_latest
+  }
+}
