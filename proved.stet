@@ -4,7 +4,7 @@ import ./buttons { renews }
 import ./rules
 import ./frames { fits_frame, fits_protocol, fits_repeat }
 import ./matcher { Verdict }
-import ./pulses { Button, Event, Level, Options, Protocol, Receiver }
+import ./pulses { Button, Event, Level, Options, Protocol, Receiver, Snapshot }
 
 // The burst fits no protocol but the one at this position.
 spec fn fits_no_other(protocols: [Protocol], options: Options, burst: [u32], only: Int) -> Bool {
@@ -147,12 +147,14 @@ pub fn capture(edit receiver: Receiver, first: Level, durations: [u32]) -> List<
 
 pub data Listener { receiver: Receiver, events: List<Event> }
 
+spec fn Listener.snapshot(self) -> Snapshot { @receiver.snapshot(@events) }
+
 // Two receivers have reported the same events, and agree in all that the model goes by. Each law
 // for rule 7 starts from such a pair and ends with one, so they can be applied one after another.
 spec fn Listener.is_like(self, other: Listener) -> Bool {
   identical(@receiver.compiled(), other.receiver.compiled())
     and @receiver.signal() == other.receiver.signal()
-    and @receiver.report(@events) == other.receiver.report(other.events)
+    and @snapshot().report() == other.snapshot().report()
     and @events == other.events
 }
 
@@ -167,7 +169,7 @@ pub fn cut_a_duration(
   require head <= micros
   claim if (old whole).is_like(old cut) { whole.is_like(cut) }
 
-  spec (signal, report) = (cut.receiver.signal(), cut.receiver.report(cut.events))
+  spec (signal, report) = (cut.receiver.signal(), cut.snapshot().report())
   whole.receiver.feed(level, micros, edit whole.events)
   cut.receiver.feed(level, head, edit cut.events)
   spec middle = cut.receiver.signal()
@@ -197,28 +199,12 @@ pub fn cut_a_capture(edit whole: Listener, edit cut: Listener, first: Level, dur
 
   whole.receiver.feed_all(first, durations, edit whole.events)
   for at, micros in durations {
-    invariant pulses.follows_model(
-      (old cut).receiver,
-      cut.receiver,
-      (old cut).events,
-      cut.events,
-      first,
-      durations[..at],
-    )
+    invariant cut.snapshot().follows((old cut).snapshot(), first, durations[..at])
 
-    spec between = cut
+    spec between = cut.snapshot()
     cut.receiver.feed(if at % 2 == 0 { first } else { first.other() }, micros, edit cut.events)
-    proof pulses.models_add_up(
-      (old cut).receiver,
-      between.receiver,
-      cut.receiver,
-      (old cut).events,
-      between.events,
-      cut.events,
-      first,
-      durations[..at],
-      [micros],
-    )
+    proof cut.snapshot()
+      .models_add_up((old cut).snapshot(), between, first, durations[..at], [micros])
     prove durations[..at] + [micros] == durations[..at + 1]
   }
 }

@@ -55,22 +55,23 @@ internal spec fn Receiver.signal(self) -> Signal {
   }
 }
 
-internal spec fn Receiver.report(self, events: [Event]) -> Report { @buttons.report(events) }
+// A receiver and the caller's list of events, at one moment.
+internal spec data Snapshot { receiver: Receiver, events: List<Event> }
+
+internal spec fn Receiver.snapshot(self, events: [Event]) -> Snapshot {
+  Snapshot { receiver: self, events }
+}
+
+internal spec fn Snapshot.report(self) -> Report { @receiver.buttons.report(@events) }
 
 // The receiver's state and its events are exactly what model.stet makes of these durations.
-internal spec fn follows_model(
-  before: Receiver,
-  after: Receiver,
-  earlier: [Event],
-  events: [Event],
-  first: Level,
-  durations: [u32],
-) -> Bool {
-  bursts = before.signal().ended_by(first, durations)
-  identical(after.compiled(), before.compiled())
-    and after.signal() == before.signal().after(first, durations)
-    and after.report(events)
-      == before.report(earlier).play(before.compiled(), bursts, after.signal().now)
+internal spec fn Snapshot.follows(self, before: Snapshot, first: Level, durations: [u32]) -> Bool {
+  compiled = before.receiver.compiled()
+  signal = before.receiver.signal()
+  now = @receiver.signal().now
+  identical(@receiver.compiled(), compiled)
+    and @receiver.signal() == signal.after(first, durations)
+    and @report() == before.report().play(compiled, signal.ended_by(first, durations), now)
 }
 
 // Returns a receiver that has heard only silence. Events name a protocol by its position here.
@@ -109,7 +110,7 @@ pub fn Receiver.feed(edit self, level: Level, micros: u32, edit events: List<Eve
 
   claim never panics
   claim terminates
-  claim follows_model(old self, self, old events, events, level, [micros])
+  claim @snapshot(events).follows((old self).snapshot(old events), level, [micros])
 
   // Nothing is stored of a signal, however long, unless it brings an event.
   claim if events.size == start { cost.memory() <= 0 }
@@ -182,10 +183,11 @@ pub fn Receiver.feed(edit self, level: Level, micros: u32, edit events: List<Eve
 // Feeds pulses and gaps in turn, starting with a duration at the level `first`.
 pub fn Receiver.feed_all(edit self, first: Level, durations: [u32], edit events: List<Event>) {
   spec bursts = (old self).signal().ended_by(first, durations)
+  spec origin = (old self).snapshot(old events)
 
   claim never panics
   claim terminates
-  claim follows_model(old self, self, old events, events, first, durations)
+  claim @snapshot(events).follows(origin, first, durations)
 
   // It keeps the rules that `feed` does.
   claim if events.size == (old events).size { cost.memory() <= 0 }
@@ -197,39 +199,19 @@ pub fn Receiver.feed_all(edit self, first: Level, durations: [u32], edit events:
   var at = 0
   while at < durations.size {
     invariant 0 <= at <= durations.size
-    invariant has_fed(old self, self, old events, events, first, durations[..at])
+    invariant @snapshot(events).has_fed(origin, first, durations[..at])
 
     level = if at % 2 == 0 { first } else { first.other() }
-    spec (before, earlier) = (self, events)
+    spec before = @snapshot(events)
     @feed(level, durations[at], edit events)
-    proof calls_add_up(
-      old self,
-      before,
-      self,
-      old events,
-      earlier,
-      events,
-      first,
-      durations[..at],
-      [durations[at]],
-    )
-    prove durations[..at] + [durations[at]] == durations[..at + 1]
+    prove durations[at..at + 1] == [durations[at]]
+    proof @snapshot(events).calls_add_up(origin, before, first, durations, at, at + 1)
     at += 1
     if @level == level and not @is_silent() {
-      spec (between, so_far, start) = (self, events, at)
+      spec (between, from) = (@snapshot(events), at)
       at += @feed_inside_burst(durations[at..], edit events)
-      proof calls_add_up(
-        old self,
-        between,
-        self,
-        old events,
-        so_far,
-        events,
-        first,
-        durations[..start],
-        durations[start..][..at - start],
-      )
-      prove durations[..start] + durations[start..][..at - start] == durations[..at]
+      prove durations[from..at] == durations[from..][..at - from]
+      proof @snapshot(events).calls_add_up(origin, between, first, durations, from, at)
     }
   }
 }
@@ -238,9 +220,11 @@ pub fn Receiver.feed_all(edit self, first: Level, durations: [u32], edit events:
 // others. Returns how many that was. No burst ends among them, so each lane can run through them
 // all in one go, and their time can pass at once.
 fn Receiver.feed_inside_burst(edit self, durations: [u32], edit events: List<Event>) -> Size {
+  spec origin = (old self).snapshot(old events)
+
   proved require not @is_silent()
   claim result <= durations.size
-  claim has_fed(old self, self, old events, events, (old @level).other(), durations[..result])
+  claim @snapshot(events).has_fed(origin, (old @level).other(), durations[..result])
   claim accounts_for(old events, events, old @buttons, @buttons)
 
   var count = 0, total: u32 = 0
