@@ -25,6 +25,9 @@ pub fn send(edit receiver: Receiver, burst: [u32], silence: u32) -> List<Event> 
   spec options = compiled.options
   spec is_apart = (old receiver).signal().is_silent() and silence >= options.burst_gap
 
+  // Whatever came before, it's ready for the next burst. So is a new receiver.
+  claim if silence >= options.burst_gap { receiver.signal().is_silent() }
+
   // A button's frame presses or holds it, and no other. It's a press unless it was held already.
   claim every button: Button {
     if is_apart and is_frame_of(protocols, options, burst, button) {
@@ -58,6 +61,7 @@ pub fn send(edit receiver: Receiver, burst: [u32], silence: u32) -> List<Event> 
   spec during = events
   receiver.feed(:off, silence, edit events)
   proof {
+    signal.after(:on, burst).takes_one(:off, silence)
     matcher.verdict_is_right(compiled, burst)
     prove every button: Button {
       if is_frame_of(protocols, options, burst, button) { verdict == :frame(button) }

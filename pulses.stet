@@ -255,6 +255,8 @@ pub fn Receiver.is_held(self, button: Button) -> Bool { @buttons.is_held(button)
 // Returns how many more microseconds at the present level could bring an event, for setting a
 // timer. If it's none, there will be no event until the light changes.
 pub fn Receiver.wake_after(self) -> u32? {
+  claim result != 0
+
   burst_end = @until_burst_ends()
   release = @buttons.next_release() else return burst_end
   min(release, burst_end else release)
