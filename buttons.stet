@@ -118,7 +118,6 @@ pub proof fn accounts_add_up(
 
   claim accounts_for(earlier, events, before, after)
 
-  prove events[earlier.size..] == between[earlier.size..] + events[between.size..]
   prove every button: Button {
     is_down_after(events[earlier.size..], button, before.is_held(button)) == after.is_held(button)
   } by {
@@ -170,6 +169,7 @@ pub fn Buttons.pass(edit self, micros: u32, edit events: List<Event>) {
 
   spec now = @now() + micros
   while @held.size > 0 and @held[0].time_left <= micros {
+    // The model gets to the same end from here as it does from the start.
     invariant Report { down: as_down(@held, now - micros), events }.until(now)
       == (old self).report(old events).until(now)
 
@@ -177,10 +177,8 @@ pub fn Buttons.pass(edit self, micros: u32, edit events: List<Event>) {
     events.push(:release(@held.remove(0).button))
   }
 
-  spec left = as_down(@held, now - micros)
   for edit held in @held { held.time_left -= micros }
   @clock = proof_only(Elapsed { micros: now })
-  prove as_down(@held, now) == left
 }
 
 pub fn Buttons.hear_frame(edit self, button: Button, timeout: Length, edit events: List<Event>) {

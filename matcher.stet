@@ -56,14 +56,7 @@ pub proof fn verdict_is_right(compiled: Table, burst: [u32]) {
   claim is_verdict(compiled.protocols, compiled.options, burst, verdict)
   claim verdict is :noise or is_burst(compiled.options, :on, burst)
 
-  unfold verdict_on(compiled, burst)
   compiled.reads_by_the_rules(burst)
-  readings_decide(
-    compiled.protocols,
-    compiled.options,
-    burst,
-    readings_from(compiled.states, compiled.starts, burst),
-  )
 }
 
 // The first `running` lanes are those that haven't dropped out, in the order of their protocols.
@@ -109,7 +102,6 @@ pub fn Matcher.start_burst(edit self) {
   for at, state in @table.starts { @lanes[at] = Lane { state, code: 0 } }
   @running = @lanes.size
   @burst = proof_only([])
-  prove @lanes == first_lanes(@table.starts)
   proof all_survive_nothing(@table.states, @lanes)
 }
 
@@ -174,7 +166,6 @@ pub fn Matcher.verdict(self) -> Verdict {
   claim result == verdict_on(@table, @burst)
 
   proof survivors_are_read(@table.states, @table.starts, @burst)
-  proof unfold verdict_on(@table, @burst)
 
   var verdict = Verdict.noise, fitted: Size? = none
   for at, lane in @lanes[..@running] {

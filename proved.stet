@@ -104,8 +104,6 @@ proof fn frame_is_found(
   require is_frame_of(protocols, options, burst, button)
   claim verdict == :frame(button)
 
-  prove fits_protocol(protocols[button.protocol], options, burst)
-
   if verdict is :ambiguous(clash) {
     prove fits_protocol(protocols[clash.first], options, burst)
       and fits_protocol(protocols[clash.second], options, burst)
@@ -209,7 +207,6 @@ pub fn cut_a_capture(edit whole: Listener, edit cut: Listener, first: Level, dur
     cut.receiver.feed(if at % 2 == 0 { first } else { first.other() }, micros, edit cut.events)
     proof cut.snapshot()
       .models_add_up((old cut).snapshot(), between, first, durations[..at], [micros])
-    prove durations[..at] + [micros] == durations[..at + 1]
   }
 }
 
@@ -222,7 +219,6 @@ pub fn sleep(edit receiver: Receiver, level: Level, micros: u32) -> List<Event> 
   }
 
   var events = List<Event>()
-  proof receiver.signal().takes_one(level, micros)
   receiver.feed(level, micros, edit events)
   events
 }

@@ -198,19 +198,16 @@ pub fn Receiver.feed_all(edit self, first: Level, durations: [u32], edit events:
 
   var at = 0
   while at < durations.size {
-    invariant 0 <= at <= durations.size
     invariant @snapshot(events).has_fed(origin, first, durations[..at])
 
     level = if at % 2 == 0 { first } else { first.other() }
     spec before = @snapshot(events)
     @feed(level, durations[at], edit events)
-    prove durations[at..at + 1] == [durations[at]]
     proof @snapshot(events).calls_add_up(origin, before, first, durations, at, at + 1)
     at += 1
     if @level == level and not @is_silent() {
       spec (between, from) = (@snapshot(events), at)
       at += @feed_inside_burst(durations[at..], edit events)
-      prove durations[from..at] == durations[from..][..at - from]
       proof @snapshot(events).calls_add_up(origin, between, first, durations, from, at)
     }
   }
@@ -230,7 +227,6 @@ fn Receiver.feed_inside_burst(edit self, durations: [u32], edit events: List<Eve
   var count = 0, total: u32 = 0
   for at, micros in durations {
     invariant count == at and total == durations[..count].sum()
-    invariant every each in durations[..count] { 0 < each < @burst_gap }
 
     if micros == 0 or micros >= @burst_gap { break }
     total = total.checked_add(micros) else break
@@ -239,7 +235,6 @@ fn Receiver.feed_inside_burst(edit self, durations: [u32], edit events: List<Eve
 
   if count == 0 { return 0 }
   proof @signal().stays_inside(durations[..count])
-  prove durations[..count][..count - 1] == durations[..count - 1]
   @matcher.advance([@elapsed])
   @matcher.advance(durations[..count - 1])
   @buttons.pass(total, edit events)

@@ -111,6 +111,7 @@ pub fn compile(protocols: [Protocol], options: Options) -> Table fails BadProtoc
 
   var states = List<State>(), starts = List<Size>()
   for index, protocol in protocols {
+    // A protocol only adds states, so those before it are still read as they were.
     invariant is_compiled(states, starts, protocols[..index], options)
 
     spec (earlier_states, earlier_starts) = (states, starts)
@@ -120,9 +121,6 @@ pub fn compile(protocols: [Protocol], options: Options) -> Table fails BadProtoc
 
     proof {
       stays_compiled(earlier_states, states, earlier_starts, protocols[..index], options)
-      prove starts[..earlier_starts.size] == earlier_starts
-      prove protocols[..index + 1][..index] == protocols[..index]
-      unfold is_compiled(states, starts, protocols[..index + 1], options)
     }
   }
 
@@ -198,7 +196,6 @@ fn add_protocol(edit states: List<State>, edit starts: List<Size>, source: Sourc
   repeat = source.protocol.repeat
   if repeat.is_empty() { return }
   if repeat.size % 2 == 0 { fail :repeat_ends_in_gap }
-  spec with_frame = states
   repeat_start = states.size
   starts.push(repeat_start)
   add_fixed(edit states, source, repeat)
@@ -206,10 +203,8 @@ fn add_protocol(edit states: List<State>, edit starts: List<Size>, source: Sourc
   // Otherwise holding one button could press another.
   signal = states[repeat_start..].map(state => state.steps[0])
   if can_fit(states, frame_start, signal) { fail :repeat_fits_frame }
-  proof source.frame_stays(with_frame, states, frame_start)
   proof source.repeat_is_distinct(states, frame_start, repeat_start, signal)
   states.push(State { ..only(no_step), ending: :repeat(source.index) })
-  proof source.frame_stays(with_frame, states, frame_start)
 }
 
 // Whether some burst that takes these steps also leads from `start` to an ending.
@@ -220,21 +215,17 @@ fn can_fit(states: [State], start: Size, signal: [Step]) -> Bool {
 
   var reached: List<Size> = [start]
   for at, wanted in signal {
+    // No state that such a burst could have come to is missing.
     invariant has_all_reached(reached, states, start, signal[..at])
 
     var next = List<Size>()
-    for done, state in reached {
-      invariant every earlier in reached[..done] {
-        earlier < states.size and has_next(next, states[earlier].steps, wanted)
-      }
-
+    for state in reached {
       for step in states[state].steps {
         if overlap(step, wanted) { next.push_unique(step.next) }
       }
     }
 
     proof one_more_reached(reached, next, states, start, signal[..at], wanted)
-    prove signal[..at] + [wanted] == signal[..at + 1]
     reached = next
   }
 
@@ -263,8 +254,6 @@ fn add_fixed(edit states: List<State>, source: Source, lengths: [u32]) fails Fla
   claim every state in states[(old states).size..] { state.steps[0] == state.steps[1] }
 
   for position, length in lengths {
-    invariant (old states).is_prefix_of(states) and states.size == (old states).size + position
-    invariant every state in states[(old states).size..] { state.steps[0] == state.steps[1] }
     invariant source.has_fixed(states, (old states).size, lengths[..position])
 
     states.push(only(source.step(level_at(position), length, states.size + 1)))

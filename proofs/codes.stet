@@ -36,8 +36,6 @@ proof fn Goal.no_bits_read(self) {
   claim @source.has_read(0, 0)
   claim @starts_with(0, 0)
     == (@ending == :frame(@source.index) and is_code(@source.protocol, @code))
-
-  unfold @source.first_bits(0)
 }
 
 proof fn Goal.one_bit_read(self, code: u64, position: Int) {
@@ -50,14 +48,10 @@ proof fn Goal.one_bit_read(self, code: u64, position: Int) {
   claim @starts_with(code, position + 1) == (@starts_with(code, position) and not is_one)
   claim @starts_with(with_one, position + 1) == (@starts_with(code, position) and is_one)
 
-  unfold @source.first_bits(position)
-  unfold @source.first_bits(position + 1)
-  unfold @source.bit_at(position)
   bit = @source.bit_at(position)
   prove @source.first_bits(position + 1) == @source.first_bits(position) | bit
   prove @source.first_bits(position) & bit == 0
   prove @code & bit == if is_one { bit } else { 0 }
-  prove bit != 0
   add_bit(@code, code, @source.first_bits(position), bit)
 }
 
@@ -72,7 +66,4 @@ proof fn Goal.all_bits_read(self, code: u64) {
   require @source.has_read(code, @source.protocol.bits)
   claim @starts_with(code, @source.protocol.bits)
     == (@ending == :frame(@source.index) and @code == code)
-
-  unfold @source.first_bits(@source.protocol.bits)
-  prove @source.first_bits(@source.protocol.bits) == low_bits(@source.protocol.bits)
 }

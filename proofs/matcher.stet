@@ -37,28 +37,12 @@ proof fn readings_grow(all: [State], lanes: [Lane], count: Int) {
   require 0 <= count <= lanes.size
   claim readings_of(all, lanes[..count]).is_prefix_of(readings_of(all, lanes))
 
-  if count < lanes.size {
-    readings_grow(all, lanes[..lanes.size - 1], count)
-    prove lanes[..lanes.size - 1][..count] == lanes[..count]
-  }
+  if count < lanes.size { readings_grow(all, lanes[..lanes.size - 1], count) }
 }
 
 proof fn survivors_are_read(all: [State], starts: [Size], burst: [u32]) {
   claim readings_of(all, survivors(all, first_lanes(starts), burst))
     == readings_from(all, starts, burst)
 
-  if starts.size > 0 {
-    survivors_are_read(all, starts[..starts.size - 1], burst)
-    prove first_lanes(starts)[..starts.size - 1] == first_lanes(starts[..starts.size - 1])
-  }
-}
-
-proof fn readings_decide(
-  protocols: [Protocol],
-  options: Options,
-  burst: [u32],
-  readings: [Reading],
-) {
-  require frames.are_readings(protocols, options, burst, readings)
-  claim is_verdict(protocols, options, burst, verdict_for(readings))
+  if starts.size > 0 { survivors_are_read(all, starts[..starts.size - 1], burst) }
 }

@@ -15,7 +15,6 @@ pub proof fn Signal.captures_add_up(self, first: Level, head: [u32], tail: [u32]
   claim @ended_by(first, head + tail) == @ended_by(first, head) + middle.ended_by(next, tail)
 
   if head.size > 0 {
-    prove (head + tail)[1..] == head[1..] + tail
     @after_one(first, head[0]).captures_add_up(first.other(), head[1..], tail)
   }
 }
@@ -43,7 +42,6 @@ pub proof fn Signal.stays_inside(self, durations: [u32]) {
 
   if last > 0 {
     @after_one(@level.other(), durations[0]).stays_inside(durations[1..])
-    prove [durations[0]] + durations[1..][..last - 1] == durations[..last]
   }
 }
 
@@ -66,7 +64,6 @@ pub proof fn Report.plays_add_up(
   claim @play(compiled, head, middle).play(compiled, tail, now) == @play(compiled, head + tail, now)
 
   if head.first() is some(burst) {
-    prove (head + tail)[1..] == head[1..] + tail
     @until(burst.ends_at).hear(compiled, burst).plays_add_up(compiled, head[1..], middle, tail, now)
   } else {
     @waits_add_up(middle, tail.first()?.ends_at else now)
@@ -80,10 +77,6 @@ pub proof fn Signal.pieces_add_up(self, level: Level, head: u32, tail: u32, whol
 
   claim @after(level, [whole]) == middle.after(level, [tail])
   claim @ended_by(level, [whole]) == @ended_by(level, [head]) + middle.ended_by(level, [tail])
-
-  @takes_one(level, whole)
-  @takes_one(level, head)
-  middle.takes_one(level, tail)
 }
 
 // The rest of a whole burst leaves the light on, with all of its durations counted.
@@ -98,7 +91,6 @@ proof fn Signal.takes_the_rest(self, options: Options, rest: [u32]) {
 
   if rest.size > 0 {
     @after_one(@level.other(), rest[0]).takes_the_rest(options, rest[1..])
-    prove [rest[0]] + rest[1..] == rest
   }
 }
 
@@ -116,6 +108,4 @@ pub proof fn Signal.takes_a_burst(self, options: Options, burst: [u32], silence:
   claim end.after(:off, [silence]).is_silent()
 
   @after_one(:on, burst[0]).takes_the_rest(options, burst[1..])
-  prove [burst[0]] + burst[1..] == burst
-  end.takes_one(:off, silence)
 }

@@ -42,10 +42,6 @@ pub proof fn Span.hears_one(self, compiled: Table) {
   }
 
   claim @keeps_rules(compiled)
-
-  prove every button: Button {
-    if renews(@added, button) { is_timed_from(compiled, @bursts, 0, @after, button) }
-  }
 }
 
 pub proof fn Span.adds_up(self, next: Span, compiled: Table) {
@@ -82,8 +78,6 @@ proof fn Span.timings_add_up(self, next: Span, compiled: Table, button: Button) 
       if is_timed_from(compiled, next.bursts, at, next.after, button) {
         is_timed_from(compiled, whole.bursts, @bursts.size + at, whole.after, button)
       }
-    } by {
-      prove whole.bursts[@bursts.size + at + 1..] == next.bursts[at + 1..]
     }
   } else {
     prove renews(@added, button) and verdict_count(compiled, next.bursts, :frame(button)) == 0
@@ -120,12 +114,4 @@ proof fn has_a_burst(compiled: Table, bursts: [Burst], added: [Event], event: Ev
   require bursts_explain(compiled, bursts, added), added.has(event)
   claim event is :release(_)
     or any burst in bursts { is_caused_by(event, verdict_on(compiled, burst.durations)) }
-
-  if event is :press(button) { prove verdict_count(compiled, bursts, :frame(button)) > 0 }
-  if event is :hold(button) {
-    prove verdict_count(compiled, bursts, :frame(button)) > 0
-      or verdict_count(compiled, bursts, :repeat(button.protocol)) > 0
-  }
-
-  if event is :ambiguous(clash) { prove verdict_count(compiled, bursts, :ambiguous(clash)) > 0 }
 }

@@ -74,31 +74,6 @@ spec fn Goal.expects(self, at: Int, code: u64, rest: Rest, durations: [u32]) -> 
     and if is_reached { is_burst(@source.options, rest.level, durations) }
 }
 
-spec fn Goal.goes_by(self, level: Level, choice: Choice, code: u64, durations: [u32]) -> Bool {
-  durations.size > 0
-    and @source.allows(level, choice, durations[0])
-    and @is_reached(choice.next, code | choice.bit, durations[1..])
-}
-
-proof fn Goal.one_step(
-  self,
-  at: Int,
-  level: Level,
-  a: Choice,
-  b: Choice,
-  code: u64,
-  durations: [u32],
-) {
-  require is_state(@states, at), @source.offers(@states[at], level, a, b), durations.size > 0
-  claim @is_reached(at, code, durations)
-    == (@goes_by(level, a, code, durations) or @goes_by(level, b, code, durations))
-  claim if @is_reached(at, code, durations) {
-    is_inside_burst(@source.options, level, durations[0])
-  }
-
-  unfold @source.offers(@states[at], level, a, b)
-}
-
 proof fn Goal.through_end(self, at: Int, ending: Ending, code: u64, durations: [u32]) {
   require is_end(@states, at, ending)
   claim @expects(
@@ -137,13 +112,6 @@ proof fn Goal.through_fork(
   require @continues(whole, a, code, durations), @continues(whole, b, code, durations)
   require whole.is_open == (a.rest.is_open or b.rest.is_open)
   claim @expects(at, code, whole, durations)
-
-  if durations.size > 0 {
-    @one_step(at, whole.level, a.choice, b.choice, code, durations)
-  }
-
-  prove if a.rest.is_open { whole.sent[1..] == a.rest.sent }
-  prove if b.rest.is_open { whole.sent[1..] == b.rest.sent }
 }
 
 // Puts one length in front of what is known of the next state.
@@ -151,9 +119,6 @@ proof fn Goal.through_one(self, at: Int, choice: Choice, code: u64, rest: Rest, 
   require @source.is_fork(@states, at, rest.level.other(), choice, choice)
   require durations.is_empty() or @expects(choice.next, code | choice.bit, rest, durations[1..])
   claim @expects(at, code, rest.after(choice.length), durations)
-
-  branch = Branch { choice, rest }
-  @through_fork(at, code, rest.after(choice.length), branch, branch, durations)
 }
 
 proof fn Goal.through_fixed(
@@ -179,22 +144,7 @@ proof fn Goal.through_fixed(
   )
 
   if left > 0 {
-    if durations.size > 0 {
-      prove if durations.size >= left { durations[1..][left - 1..] == durations[left..] }
-      @through_fixed(start, lengths, at + 1, rest, durations[1..])
-    }
-
-    later = Rest { ..rest, level: level_of(at + 1), sent: lengths[at + 1..] + rest.sent }
-    @through_one(
-      start + at,
-      Choice { length: lengths[at], next: start + at + 1 },
-      0,
-      later,
-      durations,
-    )
-    prove lengths[at..] + rest.sent == later.after(lengths[at]).sent
-  } else {
-    prove lengths[at..] + rest.sent == rest.sent and durations[0..] == durations
+    if durations.size > 0 { @through_fixed(start, lengths, at + 1, rest, durations[1..]) }
   }
 }
 
@@ -206,12 +156,7 @@ proof fn Goal.through_repeat(self, start: Int, burst: [u32]) {
 
   claim @expects(start, 0, Rest { is_open, level: :on, sent: repeat }, burst)
 
-  if burst.size >= repeat.size {
-    @through_end(start + repeat.size, :repeat(@source.index), 0, burst[repeat.size..])
-  }
-
   @through_fixed(start, repeat, 0, Rest { is_open, level: :off, sent: [] }, burst)
-  prove repeat[0..] + [] == repeat
 }
 
 pub proof fn walks_add_up(all: [State], start: Lane, first: [u32], second: [u32]) {
@@ -222,7 +167,6 @@ pub proof fn walks_add_up(all: [State], start: Lane, first: [u32], second: [u32]
   if first.size > 0
       and all.get(start.state) is some(state)
       and state.step_for(first[0]) is some(step) {
-    prove (first + second)[1..] == first[1..] + second
     walks_add_up(all, Lane { state: step.next, code: start.code | step.bit }, first[1..], second)
   }
 }

@@ -50,7 +50,6 @@ proof fn Goal.through_frame(self, start: Int, burst: [u32]) {
   @no_bits_read()
   header = @source.protocol.header
   first = start + header.size
-  prove header[0..] == header
   if @source.protocol.coding is :pulse_width(zero, one, spacer) {
     layout = Widths { first, level: :on, zero, one, spacer }
     if burst.size >= header.size { @through_width(layout, 0, 0, burst[header.size..]) }
@@ -77,7 +76,6 @@ proof fn Goal.through_frame(self, start: Int, burst: [u32]) {
       @halves_left(layout, 0, 0, level_of(last), header[last]),
       burst,
     )
-    prove header[..last][0..] == header[..last]
   }
 }
 
@@ -120,18 +118,9 @@ spec fn is_compiled(
     and is_compiled(states, starts[..own], protocols[..index], options)
 }
 
-proof fn Source.frame_stays(self, states: [State], more: [State], start: Int) {
-  require states.is_prefix_of(more), @has_frame(states, start)
-  claim @has_frame(more, start)
-}
-
 proof fn Source.protocol_stays(self, states: [State], more: [State], starts: [Size]) {
   require states.is_prefix_of(more), @has_protocol(states, starts)
   claim @has_protocol(more, starts)
-
-  unfold @has_protocol(states, starts)
-  unfold @has_protocol(more, starts)
-  @frame_stays(states, more, starts[0])
 }
 
 proof fn stays_compiled(
@@ -144,8 +133,6 @@ proof fn stays_compiled(
   require states.is_prefix_of(more), is_compiled(states, starts, protocols, options)
   claim is_compiled(more, starts, protocols, options)
 
-  unfold is_compiled(states, starts, protocols, options)
-  unfold is_compiled(more, starts, protocols, options)
   protocol = protocols.last() else return
   index = protocols.size - 1
   own = starts.size - lane_count(protocol)
@@ -201,14 +188,8 @@ proof fn one_more_reached(
     }
   } by {
     (earlier, micros) = (burst[..signal.size], burst[signal.size])
-    prove burst == earlier + [micros]
     walks_add_up(states, first, earlier, [micros])
-    prove all_take(signal, earlier) and wanted.takes(micros)
-    if walk(states, first, earlier) is some(lane) {
-      prove reached.has(lane.state)
-      prove lane.state < states.size and has_next(next, states[lane.state].steps, wanted)
-      unfold walk(states, lane, [micros]) 2
-    }
+    if walk(states, first, earlier) is some(lane) { prove reached.has(lane.state) }
   }
 }
 
@@ -239,7 +220,6 @@ proof fn Source.reads_frame(self, states: [State], start: Size, burst: [u32]) {
     fits_frame(@protocol, @options, code, burst) == (reading?.code == code)
   }
 
-  prove is_state(states, start)
   if walk(states, Lane { state: start, code: 0 }, burst) is some(end)
       and states.get(end.state) is some(state)
       and state.ending is not :nothing {
@@ -298,16 +278,10 @@ proof fn Source.repeat_is_distinct(
     fits_each(@protocol, @options, 0, @protocol.repeat, burst)
     prove every at in 0..signal.size { signal[at].takes(burst[at]) } by {
       prove @is_fixed(states, repeat_start + at, level_of(at), @protocol.repeat[at])
-      choice = Choice { length: @protocol.repeat[at], next: repeat_start + at + 1 }
-      unfold @offers(states[repeat_start + at], level_of(at), choice, choice)
-      prove states[repeat_start + at].step_for(burst[at]) is not none
     }
 
-    prove all_take(signal, burst)
     @reads_frame(states, frame_start, burst)
   }
-
-  unfold @is_repeat_distinct()
 }
 
 proof fn Source.reads_protocol(self, states: [State], starts: [Size], burst: [u32]) {
@@ -323,7 +297,6 @@ proof fn Source.reads_protocol(self, states: [State], starts: [Size], burst: [u3
   }
 
   unfold @has_protocol(states, starts)
-  unfold readings_from(states, starts, burst) 3
   @reads_frame(states, starts[0], burst)
   if reading_from(states, starts[0], burst)?.code is some(code) {
     prove fits_frame(@protocol, @options, code, burst)
@@ -333,7 +306,6 @@ proof fn Source.reads_protocol(self, states: [State], starts: [Size], burst: [u3
     @reads_repeat(states, starts[1], burst)
     if fits_repeat(@protocol, @options, burst) {
       fits_each(@protocol, @options, 0, @protocol.repeat, burst)
-      unfold @is_repeat_distinct()
     }
   }
 }
@@ -357,12 +329,10 @@ proof fn reads_all(
   claim are_readings(protocols, options, burst, found)
   claim found.is_empty() or is_burst(options, :on, burst)
 
-  unfold is_compiled(states, starts, protocols, options)
   protocol = protocols.last() else return
   index = protocols.size - 1
   own = starts.size - lane_count(protocol)
   reads_all(states, starts[..own], protocols[..index], options, burst)
   Source { protocol, index, options }.reads_protocol(states, starts[own..], burst)
   readings_add_up(states, starts[..own], starts[own..], burst)
-  prove starts[..own] + starts[own..] == starts
 }

@@ -72,9 +72,6 @@ proof fn Goal.find_half(self, layout: Transitions, done: Int, level: Level) {
   require @source.has_transitions(@states, layout), 0 <= done <= 2 * @source.protocol.bits
   claim is_state(@states, layout.state(done, level))
   claim @source.is_half(@states[layout.state(done, level)], layout, done, level)
-
-  at = 2 * done + Int(level is :off)
-  prove @source.is_half(@states[layout.first + at], layout, at / 2, level_of(at))
 }
 
 spec fn Goal.halves_left(
@@ -108,10 +105,7 @@ proof fn Goal.through_last_half(
   @all_bits_read(code)
   @find_half(layout, 2 * bits - 1, level)
   @find_half(layout, 2 * bits, level.other())
-  unfold @source.is_half(@states[at], layout, 2 * bits - 1, level)
-  unfold @source.is_half(@states[last.next], layout, 2 * bits, level.other())
   if durations.size > 0 {
-    @one_step(at, level, last, last, code, durations)
     @through_end(last.next, @states[last.next].ending, code, durations[1..])
   }
 }
@@ -136,8 +130,6 @@ proof fn Goal.through_second_half(
   if position == @source.protocol.bits {
     @through_last_half(layout, level, code, durations)
   } else {
-    @find_half(layout, 2 * position - 1, level)
-    unfold @source.is_half(@states[at], layout, 2 * position - 1, level)
     @through_bit(layout, at, position, level, layout.half, code, durations)
   }
 }

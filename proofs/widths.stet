@@ -56,7 +56,6 @@ proof fn Goal.through_width(self, layout: Widths, position: Int, code: u64, dura
     @through_spacer(layout, position + 1, code | bit, durations[1..])
   }
 
-  prove @source.is_width(@states, layout, at - layout.first)
   zero = Branch {
     choice: Choice { length: layout.zero, next: at + 1 },
     rest: @spacer_left(layout, code, position + 1),
@@ -82,7 +81,6 @@ proof fn Goal.through_spacer(self, layout: Widths, position: Int, code: u64, dur
   spacer = Choice { length: layout.spacer, next: at + 1 }
   if position < @source.protocol.bits {
     if durations.size > 0 { @through_width(layout, position, code, durations[1..]) }
-    prove @source.is_width(@states, layout, at - layout.first)
     @through_one(at, spacer, code, @widths_left(layout, code, position), durations)
     return
   }
@@ -93,11 +91,6 @@ proof fn Goal.through_spacer(self, layout: Widths, position: Int, code: u64, dur
     return
   }
 
-  if durations.size > 0 {
-    @through_end(at + 1, :frame(@source.index), code, durations[1..])
-  }
-
-  prove @source.is_width(@states, layout, at - layout.first)
   @through_one(
     at,
     spacer,
