@@ -65,18 +65,34 @@ A protocol's changing state is 16 bytes, and 16 more if it has a repeat signal. 
 On one core of a shared Xeon, `feed_all` takes about 8 ns a duration with 4 protocols and 13 ns with 64, and `feed` takes 13 to 19 ns with 4. Time grows with the number of protocols that still fit a burst, and with the number of buttons held. To measure it, build bench/main.stet.
 
 ## What's proved
-For any signal, and any protocols that were accepted:
-- `feed` and `feed_all` never panic, and always return. This rests on the table's links, which are checked at run time, once, in `Receiver.new`.
-- In the events of either call, each button's presses and releases cancel out, apart from one press for a button that is still held, or one release for a button that was. So no release is lost or doubled.
-- `feed` releases a button that isn't heard again exactly when its timeout passes. Each press or hold starts its protocol's timeout over.
-- A burst that was found to fit two protocols is reported as ambiguous, and presses and holds nothing. A button is only pressed by a burst that was found to fit one frame and nothing else.
-- A hold is only reported for a button that is held, so a repeat signal can't bring one back.
-- Following a burst's durations doesn't allocate.
+These hold of both `feed` and `feed_all`, for any signal and any protocols that were accepted, with codes of up to 64 bits. The numbers are those of the rules in NOTES.md.
+- **The right button (1).** A burst with silence before and after it, that is within tolerance of a button's frame once the stretch is taken out and fits no other protocol, presses that button, or holds it if it's held already. It presses and holds no other.
+- **Tolerance (2).** A button is only pressed by a burst that has each duration within tolerance of that button's frame, and none missing or left over.
+- **Ambiguity (3).** A burst that fits two protocols is reported as ambiguous, and presses and holds nothing. The report names the first two protocols that it fits, which are different ones.
+- **Repeats (4).** A repeat signal never presses a button. It holds the button in its protocol's latest frame, exactly if that one is still held as the signal ends and no ambiguous burst has come since.
+- **Order (4, 5).** Each button's events come in turn: a press, any holds, and one release, before it can be pressed again. `is_held` agrees with them.
+- **Time (5).** A release is reported by the very call in which the timeout passes, counted from the end of the burst that last pressed or held the button. That burst may have ended in the same call.
+- **No crash, and no waveform (6).** Feeding never panics, and always returns. A call that brings no event takes no more memory.
+- **Cutting (7).** Feeding a duration in two pieces, adding a call with no time in it, or feeding a capture one duration at a time gives the same events, then and later.
+- **`wake_after`** is never 0, and never so long that you would sleep past an event.
+
+### Where the proofs stop
+The claims are on `feed` and `feed_all` in pulses.stet, and in proved.stet, which makes the real calls. They rest on definitions that no proof can check, so these are the files to read:
+
+| File | What it says |
+|-|-|
+| frames.stet | What a remote sends for a code, and when a burst is within tolerance of that |
+| model.stet | Where bursts begin and end, and exactly which events they bring. Both calls are proved to follow it |
+| rules.stet, and the spec functions in buttons.stet and matcher.stet | What events may follow from the bursts, and when. They don't use the model's account of buttons |
+
+The files in proofs/ only hold steps. Three things are worth knowing:
+- That feeding never panics rests on the table's links, which are checked at run time, once, in `Receiver.new`.
+- The claim about memory assumes Stet's model of memory. It doesn't limit a call that brings events.
+- Which button a repeat signal is for, and whether a frame is a press or a hold, are claimed of `feed`. They carry over to `feed_all` by rule 7.
 
 ## What's only tested
-- Finding which protocols a burst fits and what its code is, including tolerance, stretch and where bursts end.
-- Which held button a repeat signal is for, and that it does hold it.
-- The timing of releases in `feed_all`, the order of events, `wake_after`, and that cutting the signal differently changes nothing.
-- Which protocols are refused.
+- Which protocols `Receiver.new` accepts, the reason that it gives for a refusal, and that it doesn't panic. One that refused everything would pass the proofs.
+- The order of different buttons' events within one call. It's proved to be the model's, but only tests say that the model's is that of NOTES.md.
+- That `wake_after` isn't needlessly short.
 
-Besides examples, the tests play random protocols and damaged signals to the receiver and to a slow decoder (tests/plain.tests) that stores the waveform and tries every code. The two have to give the same events in the same calls.
+Besides examples, the tests play random protocols with codes of 1 to 64 bits, and damaged signals, to the receiver and to a slow decoder (tests/plain.tests) that stores the waveform and searches for the code. The two have to give the same events in the same calls. That decoder doesn't use the definitions above, so it checks them too.

@@ -60,7 +60,7 @@ pub proof fn verdict_is_right(compiled: Table, burst: [u32]) {
 }
 
 // The first `running` lanes are those that haven't dropped out, in the order of their protocols.
-// Only proofs can see `burst`, the durations so far. It takes no memory.
+// Only proofs can see `burst`, the durations so far. A build doesn't keep them.
 pub type Matcher {
   pub readonly table: Table,
   lanes: List<Lane>,
