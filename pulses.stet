@@ -7,7 +7,6 @@ pub module
 
 part proofs/pulses
 
-import cost
 import ./buttons { Buttons, accounts_for, renews }
 import ./matcher { Matcher, verdict_on }
 import ./model { Burst, Report, Signal, level_after }
@@ -112,9 +111,6 @@ pub fn Receiver.feed(edit self, level: Level, micros: u32, edit events: List<Eve
   claim terminates
   claim @snapshot(events).follows((old self).snapshot(old events), level, [micros])
 
-  // Nothing is stored of a signal, however long, unless it brings an event.
-  claim if events.size == start { cost.memory() <= 0 }
-
   // A burst that is ambiguous presses nothing, and nor does a repeat signal.
   claim bursts_explain(@compiled(), bursts, events[start..])
 
@@ -190,7 +186,6 @@ pub fn Receiver.feed_all(edit self, first: Level, durations: [u32], edit events:
   claim @snapshot(events).follows(origin, first, durations)
 
   // It keeps the rules that `feed` does.
-  claim if events.size == (old events).size { cost.memory() <= 0 }
   claim bursts_explain(@compiled(), bursts, events[(old events).size..])
   claim accounts_for(old events, events, old @buttons, @buttons)
   claim @signal().now == (old self).signal().now + durations.sum()

@@ -1,3 +1,4 @@
+import tasks
 import ./testing/remote
 import ./testing/samples { fan, lamp }
 
@@ -186,4 +187,33 @@ test "a thousand protocols can run at once, each with a button held" {
 test "a receiver with no protocols reports nothing" {
   var receiver = Receiver.new([])
   expect receiver.tap(lamp_on) == []
+}
+
+// Feeds a capture over and over, and returns how many events that brought.
+fn count_events(capture: [u32], rounds: Size, is_whole: Bool) -> Int {
+  var receiver = Receiver.new(samples.all), events = List<Event>(), count = 0
+  for _ in 0..rounds {
+    if is_whole {
+      receiver.feed_all(:on, capture, edit events)
+    } else {
+      for at, micros in capture {
+        receiver.feed(if at % 2 == 0 { :on } else { :off }, micros, edit events)
+      }
+    }
+
+    count += events.size
+    events.clear()
+  }
+
+  count
+}
+
+test "a long signal takes no more memory, whether it's one endless burst or many taps" {
+  set_time_limit(120s)
+  is_whole = each(false, true)
+  limits = tasks.Limits { memory: 256 << 10 }
+  flicker = List.filled(100, u32(600))
+  expect tasks.isolated(limits: limits, () => count_events(flicker, 10_000, is_whole)) == 0
+  tap = burst_of(lamp_on) + [burst_gap + timeout]
+  expect tasks.isolated(limits: limits, () => count_events(tap, 40_000, is_whole)) == 80_000
 }
