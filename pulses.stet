@@ -240,7 +240,12 @@ fn Receiver.feed_inside_burst(edit self, durations: [u32], edit events: List<Eve
 }
 
 // Whether a button has been pressed, and not yet released.
-pub fn Receiver.is_held(self, button: Button) -> Bool { @buttons.is_held(button) }
+pub fn Receiver.is_held(self, button: Button) -> Bool {
+  // The claims of `feed` are about `buttons`, so this makes them about what a caller sees.
+  claim result == @buttons.is_held(button)
+
+  @buttons.is_held(button)
+}
 
 // Returns how many more microseconds at the present level could bring an event, for setting a
 // timer. If it's none, there will be no event until the light changes.
