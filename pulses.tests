@@ -166,6 +166,19 @@ test "wake_after says when to feed it next" {
   expect receiver.wake_after() is none
 }
 
+// A pulse can only be measured once it's over, so the light is off by the time that it's fed.
+test "a caller who feeds each pulse as it ends, and then sleeps, is woken for the press" {
+  var receiver = Receiver.new(samples.all)
+  expect receiver.hear(burst_of(lamp_on)) == []
+  expect receiver.wake_after() == burst_gap
+  expect receiver.stay(:off, burst_gap) == [:press(lamp_on)]
+
+  // Nor does a hold have to wait until the release would have been due.
+  expect receiver.hear(burst_of(lamp_on)) == []
+  expect receiver.wake_after() == burst_gap
+  expect receiver.stay(:off, burst_gap) == [:hold(lamp_on)]
+}
+
 test "a thousand protocols can run at once, each with a button held" {
   protocols = List.filled_by(1000, n => Protocol {
     ..lamp,
