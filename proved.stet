@@ -211,12 +211,9 @@ pub fn cut_a_capture(edit whole: Listener, edit cut: Listener, first: Level, dur
 }
 
 // A caller who sleeps for less than `wake_after` says, or for any time if it's none, misses
-// nothing.
+// nothing. That's so at either level, since a duration is often fed because the light has changed.
 pub fn sleep(edit receiver: Receiver, level: Level, micros: u32) -> List<Event> {
-  claim if level == (old receiver).signal().level
-      and micros < ((old receiver).wake_after() else micros + 1) {
-    result == []
-  }
+  claim if micros < ((old receiver).wake_after() else micros + 1) { result == [] }
 
   var events = List<Event>()
   receiver.feed(level, micros, edit events)

@@ -108,12 +108,11 @@ fn play(scene: Scene) -> List<Event> {
     now += piece.micros
 
     // A caller who sleeps for as long as it's told to isn't late for the next event.
-    var sleeper = copy receiver, missed = List<Event>()
-    if piece.micros > 0 {
-      sleeper.feed(piece.level, (receiver.wake_after() else u32.max_value()) - 1, edit missed)
+    for level in Level.all {
+      var sleeper = copy receiver, missed = List<Event>()
+      sleeper.feed(level, (receiver.wake_after() else u32.max_value()) - 1, edit missed)
+      expect missed == []
     }
-
-    expect missed == []
   }
 
   expect receiver.wake_after() is none
