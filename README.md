@@ -54,7 +54,7 @@ A *pulse* is a time with the light on, and a *gap* is a time with it off. Give l
 |-|-|
 | `feed(level, micros, edit events)` | Takes more time at `:on` or `:off`. Calls at the same level add up, so you can poll |
 | `feed_all(first, durations, edit events)` | Takes a capture whose levels alternate |
-| `wake_after()` | Says how long you can sleep if the light doesn't change, or none if there's nothing to wait for |
+| `wake_after()` | Says how long you can sleep until the light next changes, or none if there's nothing to wait for. When you wake, feed it the time that has passed |
 | `is_held(button)` | Says whether a button has been pressed and not yet released |
 
 A burst is judged once `burst_gap` of silence has followed it, and has to fit from its first pulse to its last. A frame presses its button, or holds it if it's held already. A repeat signal holds its protocol's latest button, if that's still held. A burst that fits two protocols is `:ambiguous`, and one that fits none is ignored. Each button has its own timeout, so a second one can be pressed just before the first is released. NOTES.md has the finer points.
@@ -74,7 +74,7 @@ These hold of both `feed` and `feed_all`, for any signal and any protocols that 
 - **Time (5).** A release is reported by the very call in which the timeout passes, counted from the end of the burst that last pressed or held the button. That burst may have ended in the same call.
 - **No crash (6).** Feeding never panics, and always returns. Following a burst's durations through the protocols doesn't allocate.
 - **Cutting (7).** Feeding a duration in two pieces, adding a call with no time in it, or feeding a capture one duration at a time gives the same events, then and later.
-- **`wake_after`** is never 0, and never so long that you would sleep past an event.
+- **`wake_after`** is never 0, and never so long that you would sleep past an event, whether or not the light changed at the moment that you last fed it.
 
 ### Where the proofs stop
 The claims are on `feed` and `feed_all` in pulses.stet, and in proved.stet, which makes the real calls. They rest on definitions that no proof can check, so these are the files to read:

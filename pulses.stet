@@ -247,12 +247,14 @@ pub fn Receiver.is_held(self, button: Button) -> Bool {
   @buttons.is_held(button)
 }
 
-// Returns how many more microseconds at the present level could bring an event, for setting a
-// timer. If it's none, there will be no event until the light changes.
+// Returns how many more microseconds at one level could bring an event, for setting a timer. That
+// needn't be the level that was last fed. If it's none, there will be no event until a pulse has
+// been fed.
 pub fn Receiver.wake_after(self) -> u32? {
   claim result != 0
 
-  burst_end = @until_burst_ends()
+  // A pulse is often fed because it has just ended, so the silence may have begun already.
+  burst_end = if @level is :on { @burst_gap } else { @until_burst_ends() }
   release = @buttons.next_release() else return burst_end
   min(release, burst_end else release)
 }
