@@ -100,6 +100,18 @@ test "a flicker between repeat signals doesn't end a hold" {
   expect receiver.hear([40, burst_gap]) + receiver.hear(fan_repeat) == [:hold(fan_up)]
 }
 
+test "the repeats of a damaged frame don't hold the button before it" {
+  var receiver = Receiver.new(samples.all), damaged = burst_of(fan_down)
+  damaged[40] += 300
+  expect receiver.tap(fan_up) == [:press(fan_up)]
+  expect receiver.hear(damaged + [burst_gap]) == []
+  expect receiver.hear(fan_repeat) == [] and receiver.is_held(fan_up)
+
+  // The next good frame gets its repeats.
+  expect receiver.stay(:off, timeout) == [:release(fan_up)]
+  expect receiver.tap(fan_down) + receiver.hear(fan_repeat) == [:press(fan_down), :hold(fan_down)]
+}
+
 test "the repeats of an ambiguous frame don't hold the button before it" {
   rival = Protocol { ..fan, coding: :gap_width(zero: 500, one: 3000, pulse: 500), repeat: [] }
   var receiver = Receiver.new([rival, fan])
