@@ -8,6 +8,7 @@ pub module
 part proofs/pulses
 
 import ./buttons { Buttons, accounts_for, renews }
+import ./frames { frame }
 import ./matcher { Matcher, verdict_on }
 import ./model { Burst, Report, Signal, level_after }
 import ./protocol
@@ -136,6 +137,17 @@ pub fn Receiver.feed(edit self, level: Level, micros: u32, edit events: List<Eve
   claim every button: Button {
     @buttons.takes_repeats(button)
       == (@is_held(button) and is_latest(button, (old @buttons).takes_repeats(button), verdict))
+  }
+
+  // Once a frame has gone by unread, however badly it was timed, the repeat signals that follow
+  // aren't for any earlier button.
+  claim every button: Button {
+    if verdict is :noise
+        and bursts.first() is some(burst)
+        and @compiled().protocols.get(button.protocol) is some(sender)
+        and any code: u64 { 0 < frame(sender, code).size <= burst.durations.size } {
+      not @buttons.takes_repeats(button)
+    }
   }
 
   proof @signal().takes_one(level, micros)

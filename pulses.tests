@@ -1,3 +1,4 @@
+import sim
 import tasks
 import ./testing/remote
 import ./testing/samples { fan, lamp }
@@ -110,6 +111,35 @@ test "the repeats of a damaged frame don't hold the button before it" {
   // The next good frame gets its repeats.
   expect receiver.stay(:off, timeout) == [:release(fan_up)]
   expect receiver.tap(fan_down) + receiver.hear(fan_repeat) == [:press(fan_down), :hold(fan_down)]
+}
+
+// Mistimes any of a frame's durations, and may break a pulse in two.
+fn damage(frame: [u32]) -> List<u32> {
+  var burst =
+    frame.map(micros => if Sim.below(8) == 0 { u32(1 + Sim.below(5_999)) } else { micros })
+  if Sim.below(2) == 0 {
+    at = 2 * Sim.below(burst.size / 2 + 1)
+    burst = burst[..at] + [30, 30] + burst[at..]
+  }
+
+  burst
+}
+
+test "however the next frame is damaged, its repeats hold no button that it wasn't read as" (
+  bits: BitCount,
+  first: u64,
+  second: u64,
+) {
+  sample = samples.all[each(0..samples.all.size)]
+  protocol = Protocol { ..sample, bits, repeat: fan.repeat, timeout: 9_000_000 }
+  frames = [first, second].map(code => remote.measured(remote.frame(protocol, code)))
+  var receiver = Receiver.new([protocol])
+  expect receiver.hear(frames[0] + [burst_gap]) is [:press(_)]
+  heard = receiver.hear(damage(frames[1]) + [burst_gap])
+  expect receiver.hear(fan_repeat) == match heard {
+    [:press(button)] | [:hold(button)] => [Event.hold(button)]
+    else => []
+  }
 }
 
 test "the repeats of an ambiguous frame don't hold the button before it" {
