@@ -1,6 +1,11 @@
 # Notes
 
 ## Open questions
+- **How much noise should end a hold?** A repeat signal has no code, so after a lost frame it would
+  hold the button before. We take noise for a lost frame once it has a duration for each of the
+  protocol's bits. So long noise, such as an unknown remote, ends a hold early. A frame of which less
+  was seen, or nothing, still leaves its repeats to the old button. Any noise at all could end a hold
+  instead, but then a flicker would too.
 - **Two protocols share a repeat signal, and only one has a button held. Is the repeat ambiguous?**
   We say yes, since the burst fits two protocols. So neither can be held by that signal.
 - **A second button is pressed before the first one's timeout has passed. Is the first released early?**
@@ -20,8 +25,8 @@
 ## Other rules
 - A repeat signal is for the button in its protocol's latest frame. After an ambiguous burst, repeat
   signals count for nothing until a new frame comes, since that burst may have been another button.
-- A burst that fits nothing changes nothing, so a flicker doesn't end a hold. If a new button's frame
-  is lost while the old one is still held, its repeat signals hold the old one.
+- The same goes for a protocol after a burst that fits nothing, if it has at least as many durations
+  as that protocol has bits. Shorter noise changes nothing, so a flicker doesn't end a hold.
 - A burst counts at the moment that it ends. If a timeout passes at that same microsecond or earlier,
   the release comes first: a frame is then a new press, and a repeat signal is ignored.
 - Buttons that are due at the same microsecond are released in the order they were last heard.

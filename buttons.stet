@@ -1,5 +1,5 @@
 // Keeps track of which buttons are held, and turns frames and passing time into events.
-import ./matcher { Button, Clash }
+import ./matcher { Button, Clash, Matcher, hides_frame, verdict_on }
 import ./model { Down, Report }
 import ./protocol { Length }
 
@@ -244,6 +244,27 @@ pub fn Buttons.hear_repeat(edit self, protocol: Size, timeout: Length, edit even
 
   at = @held.find_where(held => held.takes_repeats and held.button.protocol == protocol) else return
   @hear_frame(@held[at].button, timeout, edit events)
+}
+
+// Takes a burst that couldn't be read. If it may have been another button's frame, then so may be
+// the repeat signals that follow.
+pub fn Buttons.hear_unread(edit self, matcher: Matcher) {
+  proved require verdict_on(matcher.table, matcher.burst) is :noise
+
+  claim every button: Button { @time_left(button) == (old self).time_left(button) }
+  claim every button: Button { @is_held(button) == (old self).is_held(button) }
+  claim every button: Button {
+    @takes_repeats(button)
+      == ((old self).takes_repeats(button)
+        and not hides_frame(matcher.table, matcher.burst, button.protocol))
+  }
+
+  claim @now() == (old self).now()
+  claim @report([]) == (old self).report([]).hear_unread(matcher.table, matcher.burst)
+
+  for edit held in @held {
+    if matcher.may_be_frame_of(held.button.protocol) { held.takes_repeats = false }
+  }
 }
 
 // The burst may have been another button's frame, and then any repeats that follow are that

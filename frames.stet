@@ -1,5 +1,7 @@
 // Says which bursts fit a protocol, for claims to use. None of it runs, and it knows nothing of the
 // table of states, which is proved to agree with it.
+part proofs/frames
+
 import ./protocol { Direction, Level, Options, Protocol }
 
 // Whether a measured duration is within tolerance of a length, once the stretch is taken out.

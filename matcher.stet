@@ -2,7 +2,7 @@
 part proofs/matcher
 
 import ./frames { Reading, fits_protocol, is_burst, is_reading }
-import ./protocol { BadProtocol, Options, Protocol }
+import ./protocol { BadProtocol, BitCount, Options, Protocol }
 import ./states { Lane, State, Table, reading_of, readings_from, walk }
 
 // A code, and the position of its protocol in the caller's list.
@@ -59,17 +59,32 @@ pub proof fn verdict_is_right(compiled: Table, burst: [u32]) {
   compiled.reads_by_the_rules(burst)
 }
 
+// Whether a burst may have been a frame of this protocol, although it wasn't read as one. A frame
+// has at least one duration for each bit, so noise with fewer is taken for a flicker.
+pub spec fn hides_frame(compiled: Table, burst: [u32], protocol: Size) -> Bool {
+  sender = compiled.protocols.get(protocol) else return false
+  verdict_on(compiled, burst) is :noise and burst.size >= sender.bits
+}
+
+const most_bits = 64
+
 // The first `running` lanes are those that haven't dropped out, in the order of their protocols.
 // Only proofs can see `burst`, the durations so far. A build doesn't keep them.
 pub type Matcher {
   pub readonly table: Table,
+  bit_counts: List<BitCount>,
   lanes: List<Lane>,
   running: Size,
+  // The number of durations so far, which stops where any code could have been sent.
+  duration_count: Size,
   pub readonly burst: ProofOnly<List<u32>>,
 }
   claim @running <= @lanes.size and @lanes.size == @table.starts.size
   claim every lane in @lanes { lane.state < @table.states.size }
   claim @lanes[..@running] == survivors(@table.states, first_lanes(@table.starts), @burst)
+  claim @bit_counts.size == @table.protocols.size
+  claim every at, each in @table.protocols { @bit_counts.get(at) == each.bits }
+  claim @duration_count == min(@burst.size, most_bits)
 
 spec fn first_lanes(starts: [Size]) -> [Lane] { starts.map(state => Lane { state, code: 0 }) }
 
@@ -92,7 +107,14 @@ pub fn Matcher.new(protocols: [Protocol], options: Options) -> Matcher fails Bad
   compiled = states.compile(protocols, options)
   lanes = compiled.starts.map(state => Lane { state, code: 0 })
   proof all_survive_nothing(compiled.states, lanes)
-  Matcher { table: compiled, running: lanes.size, lanes, burst: proof_only([]) }
+  Matcher {
+    table: compiled,
+    bit_counts: protocols.map(each => each.bits),
+    running: lanes.size,
+    lanes,
+    duration_count: 0,
+    burst: proof_only([]),
+  }
 }
 
 pub fn Matcher.start_burst(edit self) {
@@ -101,6 +123,7 @@ pub fn Matcher.start_burst(edit self) {
 
   for at, state in @table.starts { @lanes[at] = Lane { state, code: 0 } }
   @running = @lanes.size
+  @duration_count = 0
   @burst = proof_only([])
   proof all_survive_nothing(@table.states, @lanes)
 }
@@ -124,6 +147,7 @@ pub inline fn Matcher.advance(edit self, durations: [u32]) {
 
   proof survivors_add_up(@table.states, first_lanes(@table.starts), @burst, durations)
   @running = kept
+  @duration_count = min(@duration_count + durations.size, most_bits)
   @burst = proof_only(@burst + durations)
 }
 
@@ -189,4 +213,11 @@ pub fn Matcher.verdict(self) -> Verdict {
   }
 
   verdict
+}
+
+// Whether a burst that fits nothing may have been a frame of this protocol.
+pub fn Matcher.may_be_frame_of(self, protocol: Size) -> Bool {
+  claim if verdict_on(@table, @burst) is :noise { result == hides_frame(@table, @burst, protocol) }
+
+  @bit_counts.get(protocol) is some(bits) and @duration_count >= bits
 }

@@ -3,7 +3,7 @@
 part proofs/model
 
 import ./buttons { Event }
-import ./matcher { Button, Clash, verdict_on }
+import ./matcher { Button, Clash, hides_frame, verdict_on }
 import ./frames { is_burst }
 import ./protocol { Level, Options }
 import ./states { Table }
@@ -92,6 +92,15 @@ pub spec fn Report.hear_repeat(self, protocol: Size, due: Int) -> Report {
   @hear_frame(@down[at].button, due)
 }
 
+pub spec fn Report.hear_unread(self, compiled: Table, burst: [u32]) -> Report {
+  down = @down.map(each => Down {
+    ..each,
+    takes_repeats: each.takes_repeats and not hides_frame(compiled, burst, each.button.protocol),
+  })
+
+  Report { ..self, down }
+}
+
 pub spec fn Report.hear_clash(self, clash: Clash) -> Report {
   Report {
     down: @down.map(each => Down { ..each, takes_repeats: false }),
@@ -105,7 +114,7 @@ pub spec fn timeout_of(compiled: Table, protocol: Size) -> Int {
 
 pub spec fn Report.hear(self, compiled: Table, burst: Burst) -> Report {
   match verdict_on(compiled, burst.durations) {
-    :noise => self
+    :noise => @hear_unread(compiled, burst.durations)
     :frame(button) => @hear_frame(button, burst.ends_at + timeout_of(compiled, button.protocol))
     :repeat(protocol) => @hear_repeat(protocol, burst.ends_at + timeout_of(compiled, protocol))
     :ambiguous(clash) => @hear_clash(clash)

@@ -135,8 +135,14 @@ pub fn Receiver.feed(edit self, level: Level, micros: u32, edit events: List<Eve
   }
 
   claim every button: Button {
-    @buttons.takes_repeats(button)
-      == (@is_held(button) and is_latest(button, (old @buttons).takes_repeats(button), verdict))
+    was_latest = (old @buttons).takes_repeats(button)
+    is_still_latest = if bursts.first() is some(burst) {
+      is_latest(@compiled(), burst.durations, button, was_latest)
+    } else {
+      was_latest
+    }
+
+    @buttons.takes_repeats(button) == (@is_held(button) and is_still_latest)
   }
 
   // Once a frame has gone by unread, however badly it was timed, the repeat signals that follow
@@ -148,6 +154,8 @@ pub fn Receiver.feed(edit self, level: Level, micros: u32, edit events: List<Eve
         and any code: u64 { 0 < frame(sender, code).size <= burst.durations.size } {
       not @buttons.takes_repeats(button)
     }
+  } by {
+    if @compiled().protocols.get(button.protocol) is some(sender) { frames.frames_are_long(sender) }
   }
 
   proof @signal().takes_one(level, micros)
@@ -309,7 +317,7 @@ fn Receiver.end_burst(edit self, edit events: List<Event>) {
 
   claim every button: Button {
     @buttons.takes_repeats(button)
-      == is_latest(button, (old @buttons).takes_repeats(button), (old @matcher).verdict())
+      == is_latest(@compiled(), burst.durations, button, (old @buttons).takes_repeats(button))
   }
 
   claim every button: Button {
@@ -319,7 +327,7 @@ fn Receiver.end_burst(edit self, edit events: List<Event>) {
   }
 
   match @matcher.verdict() {
-    :noise => {}
+    :noise => @buttons.hear_unread(@matcher)
     :frame(button) => @buttons.hear_frame(button, @timeouts[button.protocol], edit events)
     :repeat(protocol) => @buttons.hear_repeat(protocol, @timeouts[protocol], edit events)
     :ambiguous(clash) => @buttons.hear_clash(clash, edit events)

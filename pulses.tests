@@ -101,6 +101,15 @@ test "a flicker between repeat signals doesn't end a hold" {
   expect receiver.hear([40, burst_gap]) + receiver.hear(fan_repeat) == [:hold(fan_up)]
 }
 
+test "noise ends a hold once it has a duration for each of the protocol's bits" {
+  var receiver = Receiver.new([lamp, Protocol { ..fan, bits: 33 }])
+  button = Button { protocol: 1, code: 0 }
+  frame = remote.measured(remote.frame(Protocol { ..fan, bits: 33 }, 0))
+  expect receiver.hear(frame + [burst_gap]) == [:press(button)]
+  expect receiver.hear(List.filled(31, u32(40)) + [burst_gap] + fan_repeat) == [:hold(button)]
+  expect receiver.hear(List.filled(33, u32(40)) + [burst_gap] + fan_repeat) == []
+}
+
 test "the repeats of a damaged frame don't hold the button before it" {
   var receiver = Receiver.new(samples.all), damaged = burst_of(fan_down)
   damaged[40] += 300

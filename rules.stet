@@ -4,7 +4,7 @@
 part proofs/rules
 
 import ./buttons { Buttons, Event, counted_down, renews }
-import ./matcher { Button, Clash, Verdict, verdict_on }
+import ./matcher { Button, Clash, Verdict, hides_frame, verdict_on }
 import ./model { Burst, timeout_of }
 import ./states { Table }
 
@@ -68,11 +68,13 @@ spec fn is_timed_from(
     }
 }
 
-// Repeat signals are for the button in their protocol's latest frame, and for none after a clash.
-pub spec fn is_latest(button: Button, was_latest: Bool, verdict: Verdict) -> Bool {
-  match verdict {
+// Repeat signals are for the button in their protocol's latest frame, and for none after a clash,
+// or after noise that may have been a frame.
+pub spec fn is_latest(compiled: Table, burst: [u32], button: Button, was_latest: Bool) -> Bool {
+  match verdict_on(compiled, burst) {
     :frame(heard) => if heard.protocol == button.protocol { heard == button } else { was_latest }
     :ambiguous(_) => false
-    :noise | :repeat(_) => was_latest
+    :noise => was_latest and not hides_frame(compiled, burst, button.protocol)
+    :repeat(_) => was_latest
   }
 }

@@ -95,7 +95,7 @@ pub fn decode(protocols: [Protocol], options: Options, signal: [Piece]) -> List<
     now = burst.ends_at
     release_until(now, edit down, edit events)
     match readings_of(burst.durations, protocols, options.stretch) {
-      [] => {}
+      [] => latest_code.retain((index, _) => burst.durations.size < protocols[index].bits)
       [first, second, ..] => {
         expect first.protocol != second.protocol
         clash = Clash { first: first.protocol, second: second.protocol }
