@@ -159,6 +159,20 @@ test "the repeats of an ambiguous frame don't hold the button before it" {
   expect receiver.hear(fan_repeat) == [] and receiver.is_held(fan_up)
 }
 
+test "a clash between two other remotes doesn't end a hold" {
+  var receiver = Receiver.new([lamp, fan, lamp])
+  expect receiver.tap(fan_up) == [:press(fan_up)]
+  expect receiver.tap(lamp_on) == [:ambiguous(Clash { first: 0, second: 2 })]
+  expect receiver.hear(fan_repeat) == [:hold(fan_up)]
+}
+
+test "one ambiguous repeat signal doesn't spoil the clear ones after it" {
+  var receiver = Receiver.new([Protocol { ..fan, bits: 16, repeat: [8000, 3000, 500] }, fan])
+  expect receiver.tap(fan_up) == [:press(fan_up)]
+  expect receiver.hear([8000, 2300, 500, burst_gap]) == [:ambiguous(Clash { first: 0, second: 1 })]
+  expect receiver.hear(fan_repeat) == [:hold(fan_up)]
+}
+
 test "a repeat signal that two protocols share is ambiguous" {
   var receiver = Receiver.new([Protocol { ..fan, bits: 16 }, fan])
   expect receiver.tap(fan_up) == [:press(fan_up)]
