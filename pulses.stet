@@ -8,7 +8,7 @@ pub module
 part proofs/pulses
 
 import ./buttons { Buttons, accounts_for, renews }
-import ./frames { frame }
+import ./frames { fits_frame, frame }
 import ./matcher { Matcher, verdict_on }
 import ./model { Burst, Report, Signal, level_after }
 import ./protocol
@@ -156,6 +156,21 @@ pub fn Receiver.feed(edit self, level: Level, micros: u32, edit events: List<Eve
     }
   } by {
     if @compiled().protocols.get(button.protocol) is some(sender) { frames.frames_are_long(sender) }
+  }
+
+  // A burst that fits any protocol only takes a held button's repeat signals away from it by being
+  // a frame of that button's own protocol.
+  claim every button: Button {
+    if verdict is not :noise
+        and bursts.first() is some(burst)
+        and @compiled().protocols.get(button.protocol) is some(sender)
+        and (old @buttons).takes_repeats(button)
+        and @is_held(button)
+        and not @buttons.takes_repeats(button) {
+      any code: u64 {
+        fits_frame(sender, @compiled().options, code, burst.durations)
+      }
+    }
   }
 
   proof @signal().takes_one(level, micros)
