@@ -23,10 +23,10 @@
 7. How I cut the signal into calls doesn't change what is reported.
 
 ## Other rules
-- A repeat signal is for the button in its protocol's latest frame. After an ambiguous burst, repeat
-  signals count for nothing until a new frame comes, since that burst may have been another button.
-- The same goes for a protocol after a burst that fits nothing, if it has at least as many durations
-  as that protocol has bits. Shorter noise changes nothing, so a flicker doesn't end a hold.
+- A repeat signal is for the button in its protocol's latest frame. After a burst that may have been
+  another of its buttons, that protocol's repeat signals count for nothing until its next frame.
+- Such a burst is an ambiguous one that fits the protocol's frame, or one that fits nothing and has at
+  least as many durations as the protocol has bits. So a flicker doesn't end a hold.
 - A burst counts at the moment that it ends. If a timeout passes at that same microsecond or earlier,
   the release comes first: a frame is then a new press, and a repeat signal is ignored.
 - Buttons that are due at the same microsecond are released in the order they were last heard.

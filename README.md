@@ -57,7 +57,7 @@ A *pulse* is a time with the light on, and a *gap* is a time with it off. Give l
 | `wake_after()` | Says how long you can sleep until the light next changes, or none if there's nothing to wait for. When you wake, feed it the time that has passed |
 | `is_held(button)` | Says whether a button has been pressed and not yet released |
 
-A burst is judged once `burst_gap` of silence has followed it, and has to fit from its first pulse to its last. A frame presses its button, or holds it if it's held already. A repeat signal holds its protocol's latest button, if that's still held. A burst that fits two protocols is `:ambiguous`, and one that fits none brings no event. If it was long enough to be a damaged frame, the repeat signals after it are ignored, since they may be for another button. Each button has its own timeout, so a second one can be pressed just before the first is released. NOTES.md has the finer points.
+A burst is judged once `burst_gap` of silence has followed it, and has to fit from its first pulse to its last. A frame presses its button, or holds it if it's held already. A repeat signal holds its protocol's latest button, if that's still held. A burst that fits two protocols is `:ambiguous`, and one that fits none brings no event. If either may have been a protocol's frame, that protocol's repeat signals are ignored until its next frame, since they may be for another button. Each button has its own timeout, so a second one can be pressed just before the first is released. NOTES.md has the finer points.
 
 ## Memory and speed
 A protocol's changing state is 16 bytes, and 16 more if it has a repeat signal. It also has a table that never changes, of about 128 bytes a bit, or 256 for transitions. Feeding only allocates to grow your list of events, or to hold more buttons at once than it has before.
@@ -69,7 +69,7 @@ These hold of both `feed` and `feed_all`, for any signal and any protocols that 
 - **The right button (1).** A burst with silence before and after it, that is within tolerance of a button's frame once the stretch is taken out and fits no other protocol, presses that button, or holds it if it's held already. It presses and holds no other.
 - **Tolerance (2).** A button is only pressed by a burst that has each duration within tolerance of that button's frame, and none missing or left over.
 - **Ambiguity (3).** A burst that fits two protocols is reported as ambiguous, and presses and holds nothing. The report names the first two protocols that it fits, which are different ones.
-- **Repeats (4).** A repeat signal never presses a button. It holds the button in its protocol's latest frame, exactly if that one is still held as the signal ends and no ambiguous burst has come since, nor noise with as many durations as the protocol has bits. That takes in any frame that was too badly timed to read.
+- **Repeats (4).** A repeat signal never presses a button. It holds the button in its protocol's latest frame, exactly if that one is still held as the signal ends and nothing has come since that may have been another of its frames. That means an ambiguous burst that fits its frame, or noise with as many durations as it has bits, which takes in any frame that was too badly timed to read.
 - **Order (4, 5).** Each button's events come in turn: a press, any holds, and one release, before it can be pressed again. `is_held` agrees with them.
 - **Time (5).** A release is reported by the very call in which the timeout passes, counted from the end of the burst that last pressed or held the button. That burst may have ended in the same call.
 - **No crash (6).** Feeding never panics, and always returns. Following a burst's durations through the protocols doesn't allocate.

@@ -1,5 +1,5 @@
 // Keeps track of which buttons are held, and turns frames and passing time into events.
-import ./matcher { Button, Clash, Matcher, hides_frame, verdict_on }
+import ./matcher { Button, Clash, Matcher, hides_frame }
 import ./model { Down, Report }
 import ./protocol { Length }
 
@@ -246,11 +246,9 @@ pub fn Buttons.hear_repeat(edit self, protocol: Size, timeout: Length, edit even
   @hear_frame(@held[at].button, timeout, edit events)
 }
 
-// Takes a burst that couldn't be read. If it may have been another button's frame, then so may be
-// the repeat signals that follow.
+// Takes a burst that was noise or ambiguous. If it may have been another button's frame, then the
+// repeat signals that follow may be that button's.
 pub fn Buttons.hear_unread(edit self, matcher: Matcher) {
-  proved require verdict_on(matcher.table, matcher.burst) is :noise
-
   claim every button: Button { @time_left(button) == (old self).time_left(button) }
   claim every button: Button { @is_held(button) == (old self).is_held(button) }
   claim every button: Button {
@@ -263,20 +261,8 @@ pub fn Buttons.hear_unread(edit self, matcher: Matcher) {
   claim @report([]) == (old self).report([]).hear_unread(matcher.table, matcher.burst)
 
   for edit held in @held {
-    if matcher.may_be_frame_of(held.button.protocol) { held.takes_repeats = false }
+    if held.takes_repeats and matcher.hides_frame_of(held.button.protocol) {
+      held.takes_repeats = false
+    }
   }
-}
-
-// The burst may have been another button's frame, and then any repeats that follow are that
-// button's.
-pub fn Buttons.hear_clash(edit self, clash: Clash, edit events: List<Event>) {
-  claim accounts_for(old events, events, old self, self)
-  claim events == old events + [:ambiguous(clash)]
-  claim every button: Button { @time_left(button) == (old self).time_left(button) }
-  claim every button: Button { not @takes_repeats(button) }
-  claim @now() == (old self).now()
-  claim @report(events) == (old self).report(old events).hear_clash(clash)
-
-  for edit held in @held { held.takes_repeats = false }
-  events.push(:ambiguous(clash))
 }

@@ -1,7 +1,7 @@
 // Follows one burst through every protocol at once, without storing its durations.
 part proofs/matcher
 
-import ./frames { Reading, fits_protocol, is_burst, is_reading }
+import ./frames { Reading, fits_frame, fits_protocol, is_burst, is_reading }
 import ./protocol { BadProtocol, BitCount, Options, Protocol }
 import ./states { Lane, State, Table, reading_of, readings_from, walk }
 
@@ -63,7 +63,11 @@ pub proof fn verdict_is_right(compiled: Table, burst: [u32]) {
 // has at least one duration for each bit, so noise with fewer is taken for a flicker.
 pub spec fn hides_frame(compiled: Table, burst: [u32], protocol: Size) -> Bool {
   sender = compiled.protocols.get(protocol) else return false
-  verdict_on(compiled, burst) is :noise and burst.size >= sender.bits
+  match verdict_on(compiled, burst) {
+    :noise => burst.size >= sender.bits
+    :ambiguous(_) => any code: u64 { fits_frame(sender, compiled.options, code, burst) }
+    :frame(_) | :repeat(_) => false
+  }
 }
 
 const most_bits = 64
@@ -215,9 +219,15 @@ pub fn Matcher.verdict(self) -> Verdict {
   verdict
 }
 
-// Whether a burst that fits nothing may have been a frame of this protocol.
-pub fn Matcher.may_be_frame_of(self, protocol: Size) -> Bool {
-  claim if verdict_on(@table, @burst) is :noise { result == hides_frame(@table, @burst, protocol) }
+// Whether the burst may have been a frame of this protocol, although the verdict isn't that.
+pub fn Matcher.hides_frame_of(self, protocol: Size) -> Bool {
+  claim result == hides_frame(@table, @burst, protocol)
 
-  @bit_counts.get(protocol) is some(bits) and @duration_count >= bits
+  proof frame_lane_is_left(@table, @burst, protocol)
+  match @verdict() {
+    :noise => @bit_counts.get(protocol) is some(bits) and @duration_count >= bits
+    :ambiguous(_) =>
+      @lanes[..@running].any(lane => @table.states[lane.state].ending == :frame(protocol))
+    :frame(_) | :repeat(_) => false
+  }
 }

@@ -3,7 +3,7 @@
 part proofs/model
 
 import ./buttons { Event }
-import ./matcher { Button, Clash, hides_frame, verdict_on }
+import ./matcher { Button, hides_frame, verdict_on }
 import ./frames { is_burst }
 import ./protocol { Level, Options }
 import ./states { Table }
@@ -101,13 +101,6 @@ pub spec fn Report.hear_unread(self, compiled: Table, burst: [u32]) -> Report {
   Report { ..self, down }
 }
 
-pub spec fn Report.hear_clash(self, clash: Clash) -> Report {
-  Report {
-    down: @down.map(each => Down { ..each, takes_repeats: false }),
-    events: @events + [:ambiguous(clash)],
-  }
-}
-
 pub spec fn timeout_of(compiled: Table, protocol: Size) -> Int {
   compiled.protocols.get(protocol)?.timeout else 0
 }
@@ -117,7 +110,10 @@ pub spec fn Report.hear(self, compiled: Table, burst: Burst) -> Report {
     :noise => @hear_unread(compiled, burst.durations)
     :frame(button) => @hear_frame(button, burst.ends_at + timeout_of(compiled, button.protocol))
     :repeat(protocol) => @hear_repeat(protocol, burst.ends_at + timeout_of(compiled, protocol))
-    :ambiguous(clash) => @hear_clash(clash)
+    :ambiguous(clash) => Report {
+      ..@hear_unread(compiled, burst.durations),
+      events: @events + [:ambiguous(clash)],
+    }
   }
 }
 

@@ -171,6 +171,8 @@ pub fn Receiver.feed(edit self, level: Level, micros: u32, edit events: List<Eve
         fits_frame(sender, @compiled().options, code, burst.durations)
       }
     }
+  } by {
+    if bursts.first() is some(burst) { matcher.verdict_is_right(@compiled(), burst.durations) }
   }
 
   proof @signal().takes_one(level, micros)
@@ -345,6 +347,9 @@ fn Receiver.end_burst(edit self, edit events: List<Event>) {
     :noise => @buttons.hear_unread(@matcher)
     :frame(button) => @buttons.hear_frame(button, @timeouts[button.protocol], edit events)
     :repeat(protocol) => @buttons.hear_repeat(protocol, @timeouts[protocol], edit events)
-    :ambiguous(clash) => @buttons.hear_clash(clash, edit events)
+    :ambiguous(clash) => {
+      @buttons.hear_unread(@matcher)
+      events.push(:ambiguous(clash))
+    }
   }
 }

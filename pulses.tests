@@ -159,6 +159,15 @@ test "the repeats of an ambiguous frame don't hold the button before it" {
   expect receiver.hear(fan_repeat) == [] and receiver.is_held(fan_up)
 }
 
+test "an ambiguous frame ends the hold of a protocol that its report doesn't name" {
+  rival = Protocol { ..fan, coding: :gap_width(zero: 500, one: 3000, pulse: 500), repeat: [] }
+  var receiver = Receiver.new([rival, rival, fan])
+  button = Button { protocol: 2, code: fan_up.code }
+  expect receiver.tap(fan_up) == [:press(button)]
+  expect receiver.tap(Button { ..fan_up, code: 0 }) == [:ambiguous(Clash { first: 0, second: 1 })]
+  expect receiver.hear(fan_repeat) == [] and receiver.is_held(button)
+}
+
 test "a clash between two other remotes doesn't end a hold" {
   var receiver = Receiver.new([lamp, fan, lamp])
   expect receiver.tap(fan_up) == [:press(fan_up)]

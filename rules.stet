@@ -68,13 +68,12 @@ spec fn is_timed_from(
     }
 }
 
-// Repeat signals are for the button in their protocol's latest frame, and for none after a clash,
-// or after noise that may have been a frame.
+// Repeat signals are for the button in their protocol's latest frame, and for none after a burst
+// that may have been such a frame.
 pub spec fn is_latest(compiled: Table, burst: [u32], button: Button, was_latest: Bool) -> Bool {
   match verdict_on(compiled, burst) {
     :frame(heard) => if heard.protocol == button.protocol { heard == button } else { was_latest }
-    :ambiguous(_) => false
-    :noise => was_latest and not hides_frame(compiled, burst, button.protocol)
+    :noise | :ambiguous(_) => was_latest and not hides_frame(compiled, burst, button.protocol)
     :repeat(_) => was_latest
   }
 }

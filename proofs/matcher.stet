@@ -46,3 +46,23 @@ proof fn survivors_are_read(all: [State], starts: [Size], burst: [u32]) {
 
   if starts.size > 0 { survivors_are_read(all, starts[..starts.size - 1], burst) }
 }
+
+proof fn frame_lanes_are_read(all: [State], lanes: [Lane], protocol: Size) {
+  claim lanes.any(lane => all.get(lane.state)?.ending == :frame(protocol))
+    == readings_of(all, lanes).any(each => each.protocol == protocol and each.code is not none)
+
+  if lanes.size > 0 { frame_lanes_are_read(all, lanes[..lanes.size - 1], protocol) }
+}
+
+// A lane is left at the end of a protocol's frame exactly if the burst fits that frame.
+proof fn frame_lane_is_left(compiled: Table, burst: [u32], protocol: Size) {
+  spec lanes = survivors(compiled.states, first_lanes(compiled.starts), burst)
+
+  claim lanes.any(lane => compiled.states.get(lane.state)?.ending == :frame(protocol))
+    == (compiled.protocols.get(protocol) is some(sender)
+      and any code: u64 { fits_frame(sender, compiled.options, code, burst) })
+
+  survivors_are_read(compiled.states, compiled.starts, burst)
+  frame_lanes_are_read(compiled.states, lanes, protocol)
+  compiled.reads_by_the_rules(burst)
+}

@@ -94,13 +94,16 @@ pub fn decode(protocols: [Protocol], options: Options, signal: [Piece]) -> List<
   for burst in bursts_in(signal, options.burst_gap) {
     now = burst.ends_at
     release_until(now, edit down, edit events)
-    match readings_of(burst.durations, protocols, options.stretch) {
+    readings = readings_of(burst.durations, protocols, options.stretch)
+    match readings {
       [] => latest_code.retain((index, _) => burst.durations.size < protocols[index].bits)
       [first, second, ..] => {
         expect first.protocol != second.protocol
         clash = Clash { first: first.protocol, second: second.protocol }
         events.push(Timed { at: now, event: :ambiguous(clash) })
-        latest_code.clear()
+        for fit in readings {
+          if fit.code is not none { _ = latest_code.swap_remove(fit.protocol) }
+        }
       }
       [reading] => {
         code = reading.code else latest_code.get(reading.protocol) else continue
