@@ -90,7 +90,7 @@ The files in proofs/ only hold steps. Two things are worth knowing:
 - Which button a repeat signal is for, and whether a frame is a press or a hold, are claimed of `feed`. They carry over to `feed_all` by rule 7.
 
 ## What's only tested
-- Which protocols `Receiver.new` accepts, the reason that it gives for a refusal, and that it doesn't panic. One that refused everything would pass the proofs.
+- Which protocols `Receiver.new` accepts, the reason that it gives for a refusal, and that it doesn't panic. One that refused everything would pass the proofs. For codes of up to 4 bits, its answers are compared with flaws that are found by listing every frame.
 - The order of different buttons' events within one call. It's proved to be the model's, but only tests say that the model's is that of NOTES.md.
 - That the rest of feeding doesn't store the waveform either (6). A test feeds a million durations under a limit of 256 KB.
 - That `wake_after` isn't needlessly short.

@@ -24,7 +24,7 @@ fn draw_coding(edit rng: Rng) -> Coding {
 }
 
 // The code has `fewest_bits`, or up to three more. Longer frames get longer timeouts.
-fn draw_protocol(edit rng: Rng, fewest_bits: BitCount) -> Protocol {
+pub fn draw_protocol(edit rng: Rng, fewest_bits: BitCount) -> Protocol {
   Protocol {
     header: draw_lengths(edit rng, rng.below(4)),
     coding: draw_coding(edit rng),
