@@ -71,10 +71,10 @@ These hold of both `feed` and `feed_all`, for any signal and any protocols that 
 - **Ambiguity (3).** A burst that fits two protocols is reported as ambiguous, and presses and holds nothing. The report names the first two protocols that it fits, which are different ones.
 - **Repeats (4).** A repeat signal never presses a button. It holds the button in its protocol's latest frame, exactly if that one is still held as the signal ends and nothing has come since that may have been another of its frames. That means an ambiguous burst that fits its frame, or noise with as many durations as it has bits, which takes in any frame that was too badly timed to read.
 - **Order (4, 5).** Each button's events come in turn: a press, any holds, and one release, before it can be pressed again. `is_held` agrees with them.
-- **Time (5).** A release is reported by the very call in which the timeout passes, counted from the end of the burst that last pressed or held the button. That burst may have ended in the same call.
+- **Time (5).** A release is reported by the very call in which the timeout passes, counted from the end of the burst that last pressed or held the button, which is `burst_gap` after its last pulse. That burst may have ended in the same call.
 - **No crash (6).** Feeding never panics, and always returns. Following a burst's durations through the protocols doesn't allocate.
 - **Cutting (7).** Feeding a duration in two pieces, adding a call with no time in it, or feeding a capture one duration at a time gives the same events, then and later.
-- **`wake_after`** is never 0, and never so long that you would sleep past an event, whether or not the light changed at the moment that you last fed it.
+- **`wake_after`** is never 0, and never so long that you would sleep past an event, whether or not the light changed at the moment that you last fed it. It's the time until a release, or until a burst ends if the light is off from now on. That burst may be noise, and bring no event.
 
 ### Where the proofs stop
 The claims are on `feed` and `feed_all` in pulses.stet, and in proved.stet, which makes the real calls. They rest on definitions that no proof can check, so these are the files to read:
@@ -87,12 +87,11 @@ The claims are on `feed` and `feed_all` in pulses.stet, and in proved.stet, whic
 
 The files in proofs/ only hold steps. Two things are worth knowing:
 - That feeding never panics rests on the table's links, which are checked at run time, once, in `Receiver.new`.
-- Which button a repeat signal is for, and whether a frame is a press or a hold, are claimed of `feed`. They carry over to `feed_all` by rule 7.
+- Which button a repeat signal is for, that each of its holds starts the timeout over, and whether a frame is a press or a hold, are claimed of `feed`. They carry over to `feed_all` by rule 7.
 
 ## What's only tested
 - Which protocols `Receiver.new` accepts, the reason that it gives for a refusal, and that it doesn't panic. One that refused everything would pass the proofs. For codes of up to 4 bits, its answers are compared with flaws that are found by listing every frame.
 - The order of different buttons' events within one call. It's proved to be the model's, but only tests say that the model's is that of NOTES.md.
 - That the rest of feeding doesn't store the waveform either (6). A test feeds a million durations under a limit of 256 KB.
-- That `wake_after` isn't needlessly short.
 
 Besides examples, the tests play random protocols with codes of 1 to 64 bits, and damaged signals, to the receiver and to a slow decoder (tests/plain.tests) that stores the waveform and searches for the code. The two have to give the same events in the same calls. That decoder doesn't use the definitions above, so it checks them too.

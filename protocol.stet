@@ -11,6 +11,9 @@ pub type BitOrder = high_first | low_first
 pub type Direction = on_to_off | off_to_on
 
 pub fn Level.other(self) -> Level {
+  // The code and the claims both use this, so they would share a mistake in it.
+  claim result != self
+
   if self is :on { :off } else { :on }
 }
 

@@ -290,6 +290,12 @@ pub fn Receiver.is_held(self, button: Button) -> Bool {
 pub fn Receiver.wake_after(self) -> u32? {
   claim result != 0
 
+  // The caller is only woken for a release, or for the end of a burst if the light is off.
+  claim if result is some(wait) {
+    (any button: Button { @buttons.time_left(button) == wait })
+      or @signal().ended_by_one(:off, wait) is [burst] and burst.ends_at == @signal().now + wait
+  }
+
   // A pulse is often fed because it has just ended, so the silence may have begun already.
   burst_end = if @level is :on { @burst_gap } else { @until_burst_ends() }
   release = @buttons.next_release() else return burst_end
