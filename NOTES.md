@@ -12,6 +12,16 @@
   We say no, since a release comes "once its timeout has passed". Both are held for a moment.
 - **Is the receiver's stretch known, or does it have to be learned?** We take it as a fixed number
   that the caller gives, from the part's data sheet or a measurement.
+- **May a new receiver take the time before its first pulse to have been silent?** We say yes, so
+  that a gadget that starts on that pulse gets the press. But one that starts in the middle of a frame
+  can read its tail as a whole frame of a shorter protocol with no header. It could wait for a burst
+  gap instead.
+- **Should transitions be accepted after a header that ends with a long pulse,** such as 2,400 before
+  halves of 500? We refuse them, since that pulse looks the same with the first half bit as without.
+  Only the rest of the frame could tell, and then one lost pulse would turn all 0s into all 1s.
+- **Should a protocol be refused if its frames outlast its timeout?** We accept it, since a caller may
+  want each frame to be a press. A held button is then pressed and released over and over, as a 64-bit
+  frame of 140 ms is under the default timeout.
 
 ## Rules that must always hold
 1. A clean press gives me the button that I pressed, although the sensor stretches its pulses.
@@ -27,8 +37,8 @@
   another of its buttons, that protocol's repeat signals count for nothing until its next frame.
 - Such a burst is an ambiguous one that fits the protocol's frame, or one that fits nothing and has at
   least as many durations as the protocol has bits. So a flicker doesn't end a hold.
-- A burst counts at the moment that it ends. If a timeout passes at that same microsecond or earlier,
-  the release comes first: a frame is then a new press, and a repeat signal is ignored.
+- A burst counts at the moment that it ends, a burst gap after its last pulse. If a timeout passes at
+  that same microsecond or earlier, the release comes first: a frame is then a new press, and a repeat
+  signal is ignored.
 - Buttons that are due at the same microsecond are released in the order they were last heard.
-- A new receiver takes the time before its first pulse to have been silent.
 - A tolerance is rounded down to whole microseconds, and both of its ends are accepted.

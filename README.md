@@ -62,7 +62,7 @@ A burst is judged once `burst_gap` of silence has followed it, and has to fit fr
 ## Memory and speed
 A protocol's changing state is 16 bytes, and 16 more if it has a repeat signal. It also has a table that never changes, of about 128 bytes a bit, or 256 for transitions. Feeding only allocates to grow your list of events, or to hold more buttons at once than it has before.
 
-On one core of a shared Xeon, `feed_all` takes about 8 ns a duration with 4 protocols and 13 ns with 64, and `feed` takes 13 to 19 ns with 4. Time grows with the number of protocols that still fit a burst, and with the number of buttons held. To measure it, build bench/main.stet.
+On one core of a shared Xeon, `feed_all` takes about 8 ns a duration with 4 protocols and 13 ns with 64, and `feed` takes 13 to 19 ns with 4. Time grows with the number of protocols that still fit a burst, and with the number of buttons held. That's every different code that was heard within its timeout, so a timeout of many minutes lets a stream of codes use up time and memory. To measure it, build bench/main.stet.
 
 ## What's proved
 These hold of both `feed` and `feed_all`, for any signal and any protocols that were accepted, with codes of up to 64 bits. The numbers are those of the rules in NOTES.md.
