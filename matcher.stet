@@ -204,8 +204,6 @@ pub fn Matcher.verdict(self) -> Verdict {
       and fitted == so_far.first()?.protocol
 
     proof readings_grow(@table.states, @lanes[..@running], at + 1)
-    prove @lanes[..@running][..at + 1] == @lanes[..at + 1]
-      and @lanes[..at + 1][..at] == @lanes[..at]
     (protocol, fit) = match @table.states[lane.state].ending {
       :nothing => continue
       :frame(protocol) => (protocol, Verdict.frame(Button { protocol, code: lane.code }))

@@ -254,6 +254,7 @@ fn add_fixed(edit states: List<State>, source: Source, lengths: [u32]) fails Fla
   claim every state in states[(old states).size..] { state.steps[0] == state.steps[1] }
 
   for position, length in lengths {
+    // The states so far accept just the lengths so far.
     invariant source.has_fixed(states, (old states).size, lengths[..position])
 
     states.push(only(source.step(level_at(position), length, states.size + 1)))

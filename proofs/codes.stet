@@ -50,7 +50,6 @@ proof fn Goal.one_bit_read(self, code: u64, position: Int) {
 
   bit = @source.bit_at(position)
   prove @source.first_bits(position + 1) == @source.first_bits(position) | bit
-  prove @source.first_bits(position) & bit == 0
   prove @code & bit == if is_one { bit } else { 0 }
   add_bit(@code, code, @source.first_bits(position), bit)
 }

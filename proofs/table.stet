@@ -189,7 +189,6 @@ proof fn one_more_reached(
   } by {
     (earlier, micros) = (burst[..signal.size], burst[signal.size])
     walks_add_up(states, first, earlier, [micros])
-    if walk(states, first, earlier) is some(lane) { prove reached.has(lane.state) }
   }
 }
 
@@ -296,7 +295,6 @@ proof fn Source.reads_protocol(self, states: [State], starts: [Size], burst: [u3
       and is_burst(@options, :on, burst)
   }
 
-  unfold @has_protocol(states, starts)
   @reads_frame(states, starts[0], burst)
   if reading_from(states, starts[0], burst)?.code is some(code) {
     prove fits_frame(@protocol, @options, code, burst)

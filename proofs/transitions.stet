@@ -104,7 +104,6 @@ proof fn Goal.through_last_half(
   last = Choice { length: layout.half, next: layout.state(2 * bits, level.other()) }
   @all_bits_read(code)
   @find_half(layout, 2 * bits - 1, level)
-  @find_half(layout, 2 * bits, level.other())
   if durations.size > 0 {
     @through_end(last.next, @states[last.next].ending, code, durations[1..])
   }
