@@ -1,42 +1,47 @@
 # Notes
 
 ## Open questions
-- **How much noise should end a hold?** A repeat signal has no code, so after a lost frame it would
-  hold the button before. We take noise for a lost frame once it has a duration for each of the
-  protocol's bits. So long noise, such as an unknown remote, ends a hold early. A frame of which less
-  was seen, or nothing, still leaves its repeats to the old button. Any noise at all could end a hold
-  instead, but then a flicker would too.
-- **Two protocols share a repeat signal, and only one has a button held. Is the repeat ambiguous?**
-  We say yes, since the burst fits two protocols. So neither can be held by that signal.
-- **A second button is pressed before the first one's timeout has passed. Is the first released early?**
-  We say no, since a release comes "once its timeout has passed". Both are held for a moment.
-- **Is the receiver's stretch known, or does it have to be learned?** We take it as a fixed number
-  that the caller gives, from the part's data sheet or a measurement.
-- **May a new receiver take the time before its first pulse to have been silent?** We say yes, so
-  that a gadget that starts on that pulse gets the press. But one that starts in the middle of a frame
-  can read its tail as a whole frame of a shorter protocol with no header. It could wait for a burst
-  gap instead.
-- **Should transitions be accepted after a header that ends with a long pulse,** such as 2,400 before
-  halves of 500? We refuse them, since that pulse looks the same with the first half bit as without.
-  Only the rest of the frame could tell, and then one lost pulse would turn all 0s into all 1s.
-- **Should a protocol be refused if its frames outlast its timeout?** We accept it, since a caller may
-  want each frame to be a press. A held button is then pressed and released over and over, as a 64-bit
-  frame of 140 ms is under the default timeout.
+- **The checks rule out one listed address, but not another. Is the protocol refused?** We say yes,
+  since the remote with that address could never press anything. The ticket's "with one of the listed
+  addresses" could also mean that one usable address is enough.
+- **Does a rejected frame end the holds of protocols whose timing it doesn't have?** We say yes, if it
+  has a duration for each of their bits. It fits no protocol, so like any unknown remote it may have
+  been their damaged frame. So a neighbour's remote can end a hold early, as noise can.
 
 ## Rules that must always hold
 1. A clean press gives me the button that I pressed, although the sensor stretches its pulses.
 2. A burst with a duration outside a protocol's tolerance never presses one of its buttons.
-3. A burst that fits two protocols is reported as ambiguous, and presses nothing.
+3. A burst that fits two protocols is reported as ambiguous, and presses nothing. A frame fits only if
+   its timing fits, its address is listed and every check passes.
 4. A repeat signal never presses a button, and never brings back one that I have let go of.
 5. Every press gets exactly one release, when its timeout has passed and not before.
 6. No signal, however long or noisy, crashes my gadget or makes it store the waveform.
 7. How I cut the signal into calls doesn't change what is reported.
+8. A frame with an unlisted address or a failed check never presses or holds a button of that protocol,
+   and nor does a repeat signal between it and the next good frame.
+9. While a button is held, a change of its toggle bit is reported as pressed again exactly once, and
+   nothing else ever is.
 
 ## Other rules
 - A repeat signal is for the button in its protocol's latest frame. After a burst that may have been
-  another of its buttons, that protocol's repeat signals count for nothing until its next frame.
-- Such a burst is an ambiguous one that fits the protocol's frame, or one that fits nothing and has at
-  least as many durations as the protocol has bits. So a flicker doesn't end a hold.
+  another of its buttons, that protocol's repeat signals count for nothing until its next good frame.
+- Such a burst has the timing of the protocol's frame but isn't read as that, whoever else reads it. Or
+  it fits nothing, and has at least as many durations as the protocol has bits. So a flicker doesn't
+  end a hold, and nor does a frame of which less was seen.
+- A burst that fits no protocol, but has the timing of a frame, is reported as rejected, with the first
+  such protocol and the code as it was sent. It changes no timeout.
+- A button's code has its toggle bit as 0. That bit is compared with the last frame that was read for
+  the same button, so a rejected or ambiguous frame, or another button's, doesn't count.
+- A protocol is refused if it names a bit outside its code, has its toggle bit in its address or a
+  check, lists no address or one too wide, or has checks that no code could pass, alone or with one of
+  its addresses. The other refusals go by timing alone, and come first.
+- A repeat signal that two protocols share is ambiguous, even if only one has a button held.
+- Pressing a second button doesn't release the first early.
+- The stretch is a fixed number that the caller gives.
+- A new receiver takes the time before its first pulse to have been silent.
+- Transitions are refused after a header whose last duration looks the same with the first half bit as
+  without.
+- A protocol whose frames outlast its timeout is accepted, and each of its frames is then a press.
 - A burst counts at the moment that it ends, a burst gap after its last pulse. If a timeout passes at
   that same microsecond or earlier, the release comes first: a frame is then a new press, and a repeat
   signal is ignored.
