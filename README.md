@@ -47,7 +47,7 @@ A *pulse* is a time with the light on, and a *gap* is a time with it off. Give l
 
 `Options` has `stretch`, which is taken off each measured pulse and added to each gap (0 by default), and `burst_gap`, the measured silence that ends a burst (6,000).
 
-`Receiver.new` fails with a `BadProtocol` that says what to change if a protocol couldn't be read reliably: for instance, if one duration could be both a 0 and a 1, a repeat signal could be a frame, or a gap could reach `burst_gap`. If transitions follow a long last duration in the header, it may be impossible to tell whether the first half bit has joined it. Then lower the tolerance, or end the header with a short duration.
+`Receiver.new` fails with a `BadProtocol` that says what to change if a protocol couldn't be read reliably: for instance, if one duration could be both a 0 and a 1, a repeat signal could be a frame, or a gap could reach `burst_gap`.
 
 ## Feeding it
 | Call | What it does |
@@ -58,6 +58,15 @@ A *pulse* is a time with the light on, and a *gap* is a time with it off. Give l
 | `is_held(button)` | Says whether a button has been pressed and not yet released |
 
 A burst is judged once `burst_gap` of silence has followed it, and has to fit from its first pulse to its last. A frame presses its button, or holds it if it's held already. A repeat signal holds its protocol's latest button, if that's still held. A burst that fits two protocols is `:ambiguous`, and one that fits none brings no event. If either may have been a protocol's frame, that protocol's repeat signals are ignored until its next frame, since they may be for another button. Each button has its own timeout, so a second one can be pressed just before the first is released. NOTES.md has the finer points.
+
+## Limits
+- **Noise can end a hold early.** A repeat signal has no code, so a burst that fits nothing is taken for a lost frame once it has a duration for each of the protocol's bits. An unknown remote can do that. A frame of which less was seen, or nothing, still leaves its repeats to the button before it.
+- **A repeat signal that two protocols share is always ambiguous,** even if only one has a button held. So it holds neither.
+- **Two buttons can be held at once.** Pressing a second doesn't release the first before its timeout has passed.
+- **The stretch isn't learned.** Take it from the sensor's data sheet, or measure it.
+- **A new receiver takes the time before its first pulse to have been silent.** If it starts in the middle of a frame, it can read the tail as a whole frame of a shorter protocol with no header.
+- **Transitions can't follow a header that ends with a long duration,** such as 2,400 before halves of 500, since it looks the same with the first half bit as without. Lower the tolerance, or end the header with a short duration.
+- **A timeout that is shorter than a frame is accepted.** A held button is then pressed and released over and over, as it is with a 64-bit frame of 140 ms that is resent 10 ms later, under the default timeout.
 
 ## Memory and speed
 A protocol's changing state is 16 bytes, and 16 more if it has a repeat signal. It also has a table that never changes, of about 128 bytes a bit, or 256 for transitions. Feeding only allocates to grow your list of events, or to hold more buttons at once than it has before.
