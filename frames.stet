@@ -110,7 +110,12 @@ pub spec fn frame(protocol: Protocol, code: u64) -> [Int] {
   }
 }
 
-pub spec fn fits_frame(protocol: Protocol, options: Options, code: u64, burst: [u32]) -> Bool {
+pub spec fn has_frame_timing(
+  protocol: Protocol,
+  options: Options,
+  code: u64,
+  burst: [u32],
+) -> Bool {
   is_code(protocol, code) and fits(protocol, options, :on, frame(protocol, code), burst)
 }
 
@@ -118,9 +123,9 @@ pub spec fn fits_repeat(protocol: Protocol, options: Options, burst: [u32]) -> B
   not protocol.repeat.is_empty() and fits(protocol, options, :on, protocol.repeat, burst)
 }
 
-pub spec fn fits_protocol(protocol: Protocol, options: Options, burst: [u32]) -> Bool {
+pub spec fn has_timing(protocol: Protocol, options: Options, burst: [u32]) -> Bool {
   fits_repeat(protocol, options, burst)
-    or any code: u64 { fits_frame(protocol, options, code, burst) }
+    or any code: u64 { has_frame_timing(protocol, options, code, burst) }
 }
 
 // What a burst is to the protocol at some position in the list. A repeat signal has no code.
@@ -129,7 +134,7 @@ pub spec data Reading { protocol: Size, code: u64? }
 // Whether a burst can be read in this way by its protocol, and in no other.
 pub spec fn is_reading(protocol: Protocol, options: Options, burst: [u32], code: u64?) -> Bool {
   fits_repeat(protocol, options, burst) == (code is none) and every other: u64 {
-    fits_frame(protocol, options, other, burst) == (code == other)
+    has_frame_timing(protocol, options, other, burst) == (code == other)
   }
 }
 
@@ -148,6 +153,6 @@ pub spec fn are_readings(
       every j in 0..i { readings[j].protocol < readings[i].protocol }
     })
     and every at, protocol in protocols {
-      fits_protocol(protocol, options, burst) == any reading in readings { reading.protocol == at }
+      has_timing(protocol, options, burst) == any reading in readings { reading.protocol == at }
     }
 }

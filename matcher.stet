@@ -1,7 +1,7 @@
 // Follows one burst through every protocol at once, without storing its durations.
 part proofs/matcher
 
-import ./frames { Reading, fits_frame, fits_protocol, is_burst, is_reading }
+import ./frames { Reading, has_frame_timing, has_timing, is_burst, is_reading }
 import ./protocol { BadProtocol, BitCount, Options, Protocol }
 import ./states { Lane, State, Table, reading_of, readings_from, walk }
 
@@ -21,12 +21,12 @@ pub spec fn is_verdict(
   verdict: Verdict,
 ) -> Bool {
   match verdict {
-    :noise => every protocol in protocols { not fits_protocol(protocol, options, burst) }
+    :noise => every protocol in protocols { not has_timing(protocol, options, burst) }
     :frame(button) => is_only_reading(protocols, options, burst, button.protocol, button.code)
     :repeat(protocol) => is_only_reading(protocols, options, burst, protocol, none)
     :ambiguous(clash) => clash.first < clash.second < protocols.size
       and every at in 0..=clash.second {
-        fits_protocol(protocols[at], options, burst) == (at == clash.first or at == clash.second)
+        has_timing(protocols[at], options, burst) == (at == clash.first or at == clash.second)
       }
   }
 }
@@ -40,7 +40,7 @@ spec fn is_only_reading(
 ) -> Bool {
   only < protocols.size
     and is_reading(protocols[only], options, burst, code)
-    and every at, protocol in protocols { fits_protocol(protocol, options, burst) == (at == only) }
+    and every at, protocol in protocols { has_timing(protocol, options, burst) == (at == only) }
 }
 
 // What a table makes of a burst. For what that means, see `verdict_is_right`.
@@ -65,7 +65,7 @@ pub spec fn hides_frame(compiled: Table, burst: [u32], protocol: Size) -> Bool {
   sender = compiled.protocols.get(protocol) else return false
   match verdict_on(compiled, burst) {
     :noise => burst.size >= sender.bits
-    :ambiguous(_) => any code: u64 { fits_frame(sender, compiled.options, code, burst) }
+    :ambiguous(_) => any code: u64 { has_frame_timing(sender, compiled.options, code, burst) }
     :frame(_) | :repeat(_) => false
   }
 }

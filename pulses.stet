@@ -8,7 +8,7 @@ pub module
 part proofs/pulses
 
 import ./buttons { Buttons, accounts_for, renews }
-import ./frames { fits_frame, frame }
+import ./frames { has_frame_timing, frame }
 import ./matcher { Matcher, verdict_on }
 import ./model { Burst, Report, Signal, level_after }
 import ./protocol
@@ -168,7 +168,7 @@ pub fn Receiver.feed(edit self, level: Level, micros: u32, edit events: List<Eve
         and @is_held(button)
         and not @buttons.takes_repeats(button) {
       any code: u64 {
-        fits_frame(sender, @compiled().options, code, burst.durations)
+        has_frame_timing(sender, @compiled().options, code, burst.durations)
       }
     }
   } by {

@@ -3,7 +3,7 @@
 part proofs/states, proofs/codes, proofs/widths, proofs/transitions, proofs/table
 
 import ./frames {
-  Reading, are_readings, fits, fits_frame, fits_protocol, fits_repeat, is_burst, is_code,
+  Reading, are_readings, fits, has_frame_timing, has_timing, fits_repeat, is_burst, is_code,
   is_inside_burst, is_reading, is_within, level_of, sends_one,
 }
 import ./protocol { BadProtocol, Direction, Flaw, Level, Options, Protocol }

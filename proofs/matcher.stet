@@ -60,7 +60,7 @@ proof fn frame_lane_is_left(compiled: Table, burst: [u32], protocol: Size) {
 
   claim lanes.any(lane => compiled.states.get(lane.state)?.ending == :frame(protocol))
     == (compiled.protocols.get(protocol) is some(sender)
-      and any code: u64 { fits_frame(sender, compiled.options, code, burst) })
+      and any code: u64 { has_frame_timing(sender, compiled.options, code, burst) })
 
   survivors_are_read(compiled.states, compiled.starts, burst)
   frame_lanes_are_read(compiled.states, lanes, protocol)

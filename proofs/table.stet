@@ -84,7 +84,8 @@ spec fn Source.is_repeat_distinct(self) -> Bool {
 
   every burst: List<u32> {
     every code: u64 {
-      not (fits_repeat(@protocol, @options, burst) and fits_frame(@protocol, @options, code, burst))
+      not (fits_repeat(@protocol, @options, burst)
+        and has_frame_timing(@protocol, @options, code, burst))
     }
   }
 }
@@ -216,7 +217,7 @@ proof fn Source.reads_frame(self, states: [State], start: Size, burst: [u32]) {
   }
 
   claim every code: u64 {
-    fits_frame(@protocol, @options, code, burst) == (reading?.code == code)
+    has_frame_timing(@protocol, @options, code, burst) == (reading?.code == code)
   }
 
   if walk(states, Lane { state: start, code: 0 }, burst) is some(end)
@@ -226,7 +227,7 @@ proof fn Source.reads_frame(self, states: [State], start: Size, burst: [u32]) {
   }
 
   prove every code: u64 {
-    fits_frame(@protocol, @options, code, burst) == (reading?.code == code)
+    has_frame_timing(@protocol, @options, code, burst) == (reading?.code == code)
   } by {
     Goal { source: self, states, ending: :frame(@index), code }.through_frame(start, burst)
   }
@@ -271,7 +272,7 @@ proof fn Source.repeat_is_distinct(
 
   prove every burst: List<u32> {
     if fits_repeat(@protocol, @options, burst) {
-      every code: u64 { not fits_frame(@protocol, @options, code, burst) }
+      every code: u64 { not has_frame_timing(@protocol, @options, code, burst) }
     }
   } by {
     fits_each(@protocol, @options, 0, @protocol.repeat, burst)
@@ -288,7 +289,7 @@ proof fn Source.reads_protocol(self, states: [State], starts: [Size], burst: [u3
 
   require @has_protocol(states, starts)
 
-  claim found.size == Int(fits_protocol(@protocol, @options, burst))
+  claim found.size == Int(has_timing(@protocol, @options, burst))
   claim if found.first() is some(reading) {
     reading.protocol == @index
       and is_reading(@protocol, @options, burst, reading.code)
@@ -297,7 +298,7 @@ proof fn Source.reads_protocol(self, states: [State], starts: [Size], burst: [u3
 
   @reads_frame(states, starts[0], burst)
   if reading_from(states, starts[0], burst)?.code is some(code) {
-    prove fits_frame(@protocol, @options, code, burst)
+    prove has_frame_timing(@protocol, @options, code, burst)
   }
 
   if starts.size == 2 {
