@@ -23,6 +23,7 @@ fn main() {
       :hold(button) => Console.print("hold {button.code}")
       :release(button) => Console.print("release {button.code}")
       :ambiguous(clash) => Console.print("protocol {clash.first} or {clash.second}?")
+      :rejected(frame) => Console.print("rejected {frame.code}")
     }
   }
 

@@ -1,5 +1,5 @@
 // Keeps track of which buttons are held, and turns frames and passing time into events.
-import ./matcher { Button, Clash, Matcher, hides_frame }
+import ./matcher { Button, Clash, Matcher, Rejection, hides_frame }
 import ./model { Down, Report }
 import ./protocol { Length }
 
@@ -12,6 +12,8 @@ pub type Event =
   | release(Button)
   // A burst fitted two protocols, so it counts for neither.
   | ambiguous(Clash)
+  // A burst had the timing of a frame, but its code was wrong, and it fitted no other protocol.
+  | rejected(Rejection)
 
 // Time is counted down, so there is no clock that could overflow.
 // A repeat signal has no code, so it's taken to be for the button in its protocol's latest frame.
@@ -246,8 +248,8 @@ pub fn Buttons.hear_repeat(edit self, protocol: Size, timeout: Length, edit even
   @hear_frame(@held[at].button, timeout, edit events)
 }
 
-// Takes a burst that was noise or ambiguous. If it may have been another button's frame, then the
-// repeat signals that follow may be that button's.
+// Takes a burst that was noise, rejected or ambiguous. If it may have been another button's frame,
+// then the repeat signals that follow may be that button's.
 pub fn Buttons.hear_unread(edit self, matcher: Matcher) {
   claim every button: Button { @time_left(button) == (old self).time_left(button) }
   claim every button: Button { @is_held(button) == (old self).is_held(button) }

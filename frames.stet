@@ -2,7 +2,7 @@
 // table of states, which is proved to agree with it.
 part proofs/frames
 
-import ./protocol { Direction, Level, Options, Protocol }
+import ./protocol { Address, Direction, Level, Options, Protocol }
 
 // Whether a measured duration is within tolerance of a length, once the stretch is taken out.
 pub spec fn is_within(
@@ -123,12 +123,40 @@ pub spec fn fits_repeat(protocol: Protocol, options: Options, burst: [u32]) -> B
   not protocol.repeat.is_empty() and fits(protocol, options, :on, protocol.repeat, burst)
 }
 
-pub spec fn has_timing(protocol: Protocol, options: Options, burst: [u32]) -> Bool {
-  fits_repeat(protocol, options, burst)
-    or any code: u64 { has_frame_timing(protocol, options, code, burst) }
+// Whether a burst is timed as one of the protocol's frames, good or not.
+pub spec fn has_any_frame_timing(protocol: Protocol, options: Options, burst: [u32]) -> Bool {
+  any code: u64 { has_frame_timing(protocol, options, code, burst) }
 }
 
-// What a burst is to the protocol at some position in the list. A repeat signal has no code.
+pub spec fn has_timing(protocol: Protocol, options: Options, burst: [u32]) -> Bool {
+  fits_repeat(protocol, options, burst) or has_any_frame_timing(protocol, options, burst)
+}
+
+// Whether a value is exactly the bits of a code's address.
+pub spec fn has_address(code: u64, address: Address, value: u64) -> Bool {
+  every i in 0..64 {
+    has_bit(value, i) == (i < address.bits and has_bit(code, address.at + i))
+  }
+}
+
+// Whether a code's address is listed.
+pub spec fn is_good_code(protocol: Protocol, code: u64) -> Bool {
+  if protocol.address is some(address) {
+    any value in address.values { has_address(code, address, value) }
+  }
+}
+
+pub spec fn fits_frame(protocol: Protocol, options: Options, code: u64, burst: [u32]) -> Bool {
+  has_frame_timing(protocol, options, code, burst) and is_good_code(protocol, code)
+}
+
+pub spec fn fits_protocol(protocol: Protocol, options: Options, burst: [u32]) -> Bool {
+  fits_repeat(protocol, options, burst)
+    or any code: u64 { fits_frame(protocol, options, code, burst) }
+}
+
+// What a burst's timing is to the protocol at some position in the list. A repeat signal has no
+// code.
 pub spec data Reading { protocol: Size, code: u64? }
 
 // Whether a burst can be read in this way by its protocol, and in no other.
@@ -138,7 +166,7 @@ pub spec fn is_reading(protocol: Protocol, options: Options, burst: [u32], code:
   }
 }
 
-// There is one reading for each protocol that the burst fits, in their order.
+// There is one reading for each protocol whose timing the burst has, in their order.
 pub spec fn are_readings(
   protocols: [Protocol],
   options: Options,

@@ -1,8 +1,12 @@
 // Follows one burst through every protocol at once, without storing its durations.
 part proofs/matcher
 
-import ./frames { Reading, has_frame_timing, has_timing, is_burst, is_reading }
-import ./protocol { BadProtocol, BitCount, Options, Protocol }
+import ./codes
+import ./frames {
+  Reading, fits_protocol, has_any_frame_timing, has_frame_timing, is_burst, is_good_code,
+  is_reading,
+}
+import ./protocol { BadProtocol, Options, Protocol }
 import ./states { Lane, State, Table, reading_of, readings_from, walk }
 
 // A code, and the position of its protocol in the caller's list.
@@ -11,7 +15,17 @@ pub data Button { protocol: Size, code: u64 }
 // Two protocols that a burst fits. If it fits more, these are the first two in the caller's list.
 pub data Clash { first: Size, second: Size }
 
-pub type Verdict = noise | frame(Button) | repeat(protocol: Size) | ambiguous(Clash)
+// The first protocol that has a frame's timing, and the frame's code just as it was sent.
+pub data Rejection { protocol: Size, code: u64 }
+
+pub type Verdict =
+  | noise
+  | rejected(Rejection)
+  | frame(Button)
+  | repeat(protocol: Size)
+  | ambiguous(Clash)
+
+pub fn Verdict.fits_nothing(self) -> Bool { self is :noise | :rejected(_) }
 
 // Whether this is what the protocols' rules make of a burst.
 pub spec fn is_verdict(
@@ -21,12 +35,16 @@ pub spec fn is_verdict(
   verdict: Verdict,
 ) -> Bool {
   match verdict {
-    :noise => every protocol in protocols { not has_timing(protocol, options, burst) }
+    :noise => every protocol in protocols {
+      not fits_protocol(protocol, options, burst)
+        and not has_any_frame_timing(protocol, options, burst)
+    }
+    :rejected(rejection) => is_rejection(protocols, options, burst, rejection)
     :frame(button) => is_only_reading(protocols, options, burst, button.protocol, button.code)
     :repeat(protocol) => is_only_reading(protocols, options, burst, protocol, none)
     :ambiguous(clash) => clash.first < clash.second < protocols.size
       and every at in 0..=clash.second {
-        has_timing(protocols[at], options, burst) == (at == clash.first or at == clash.second)
+        fits_protocol(protocols[at], options, burst) == (at == clash.first or at == clash.second)
       }
   }
 }
@@ -40,14 +58,29 @@ spec fn is_only_reading(
 ) -> Bool {
   only < protocols.size
     and is_reading(protocols[only], options, burst, code)
-    and every at, protocol in protocols { has_timing(protocol, options, burst) == (at == only) }
+    and every at, protocol in protocols { fits_protocol(protocol, options, burst) == (at == only) }
+}
+
+// The burst fits no protocol, and this is the first whose frame it's timed as.
+pub spec fn is_rejection(
+  protocols: [Protocol],
+  options: Options,
+  burst: [u32],
+  rejection: Rejection,
+) -> Bool {
+  rejection.protocol < protocols.size
+    and is_reading(protocols[rejection.protocol], options, burst, rejection.code)
+    and every at, protocol in protocols {
+      not fits_protocol(protocol, options, burst)
+        and not (at < rejection.protocol and has_any_frame_timing(protocol, options, burst))
+    }
 }
 
 // What a table makes of a burst. For what that means, see `verdict_is_right`.
 pub spec fn verdict_on(compiled: Table, burst: [u32]) -> Verdict {
   opaque
 
-  verdict_for(readings_from(compiled.states, compiled.starts, burst))
+  verdict_for(compiled.protocols, readings_from(compiled.states, compiled.starts, burst))
 }
 
 pub proof fn verdict_is_right(compiled: Table, burst: [u32]) {
@@ -60,12 +93,12 @@ pub proof fn verdict_is_right(compiled: Table, burst: [u32]) {
 }
 
 // Whether a burst may have been a frame of this protocol, although it wasn't read as one. A frame
-// has at least one duration for each bit, so noise with fewer is taken for a flicker.
+// has at least one duration for each bit, so a burst with fewer is taken for a flicker.
 pub spec fn hides_frame(compiled: Table, burst: [u32], protocol: Size) -> Bool {
   sender = compiled.protocols.get(protocol) else return false
   match verdict_on(compiled, burst) {
-    :noise => burst.size >= sender.bits
-    :ambiguous(_) => any code: u64 { has_frame_timing(sender, compiled.options, code, burst) }
+    :noise | :rejected(_) => burst.size >= sender.bits
+    :ambiguous(_) => has_any_frame_timing(sender, compiled.options, burst)
     :frame(_) | :repeat(_) => false
   }
 }
@@ -76,7 +109,6 @@ const most_bits = 64
 // Only proofs can see `burst`, the durations so far. A build doesn't keep them.
 pub type Matcher {
   pub readonly table: Table,
-  bit_counts: List<BitCount>,
   lanes: List<Lane>,
   running: Size,
   // The number of durations so far, which stops where any code could have been sent.
@@ -86,8 +118,6 @@ pub type Matcher {
   claim @running <= @lanes.size and @lanes.size == @table.starts.size
   claim every lane in @lanes { lane.state < @table.states.size }
   claim @lanes[..@running] == survivors(@table.states, first_lanes(@table.starts), @burst)
-  claim @bit_counts.size == @table.protocols.size
-  claim every at, each in @table.protocols { @bit_counts.get(at) == each.bits }
   claim @duration_count == min(@burst.size, most_bits)
 
 spec fn first_lanes(starts: [Size]) -> [Lane] { starts.map(state => Lane { state, code: 0 }) }
@@ -111,14 +141,7 @@ pub fn Matcher.new(protocols: [Protocol], options: Options) -> Matcher fails Bad
   compiled = states.compile(protocols, options)
   lanes = compiled.starts.map(state => Lane { state, code: 0 })
   proof all_survive_nothing(compiled.states, lanes)
-  Matcher {
-    table: compiled,
-    bit_counts: protocols.map(each => each.bits),
-    running: lanes.size,
-    lanes,
-    duration_count: 0,
-    burst: proof_only([]),
-  }
+  Matcher { table: compiled, running: lanes.size, lanes, duration_count: 0, burst: proof_only([]) }
 }
 
 pub fn Matcher.start_burst(edit self) {
@@ -183,13 +206,13 @@ inline fn follow(all: [State], start: Lane, durations: [u32]) -> Lane? {
 
 // The number of frames and repeat signals that the burst fits.
 pub spec fn Matcher.fit_count(self) -> Int {
-  @lanes[..@running].count(lane => @table.states[lane.state].ending is not :nothing)
+  readings_of(@table.states, @lanes[..@running]).count(reading => is_fit(@table.protocols, reading))
 }
 
 // Says what the burst was, if its last pulse was the last duration to be taken. No burst fits both
 // a protocol's frame and its repeat signal, so two lanes that fit are of two protocols.
 pub fn Matcher.verdict(self) -> Verdict {
-  claim (result is :noise) == (@fit_count() == 0)
+  claim result.fits_nothing() == (@fit_count() == 0)
   claim (result is :ambiguous(_)) == (@fit_count() >= 2)
   claim result == verdict_on(@table, @burst)
 
@@ -199,14 +222,21 @@ pub fn Matcher.verdict(self) -> Verdict {
   for at, lane in @lanes[..@running] {
     spec so_far = readings_of(@table.states, @lanes[..at])
 
-    invariant so_far.size <= 1
-      and verdict == verdict_for(so_far)
-      and fitted == so_far.first()?.protocol
+    spec fitting = so_far.filter(reading => is_fit(@table.protocols, reading))
+
+    invariant fitting.size <= 1
+      and verdict == verdict_for(@table.protocols, so_far)
+      and fitted == fitting.first()?.protocol
 
     proof readings_grow(@table.states, @lanes[..@running], at + 1)
     (protocol, fit) = match @table.states[lane.state].ending {
       :nothing => continue
-      :frame(protocol) => (protocol, Verdict.frame(Button { protocol, code: lane.code }))
+      :frame(protocol) if codes.accepts(@table.protocols[protocol], lane.code) =>
+        (protocol, Verdict.frame(Button { protocol, code: lane.code }))
+      :frame(protocol) => {
+        if verdict is :noise { verdict = :rejected(Rejection { protocol, code: lane.code }) }
+        continue
+      }
       :repeat(protocol) => (protocol, Verdict.repeat(protocol))
     }
 
@@ -223,7 +253,8 @@ pub fn Matcher.hides_frame_of(self, protocol: Size) -> Bool {
 
   proof frame_lane_is_left(@table, @burst, protocol)
   match @verdict() {
-    :noise => @bit_counts.get(protocol) is some(bits) and @duration_count >= bits
+    :noise | :rejected(_) =>
+      @table.protocols.get(protocol) is some(sender) and @duration_count >= sender.bits
     :ambiguous(_) =>
       @lanes[..@running].any(lane => @table.states[lane.state].ending == :frame(protocol))
     :frame(_) | :repeat(_) => false

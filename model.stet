@@ -108,6 +108,10 @@ pub spec fn timeout_of(compiled: Table, protocol: Size) -> Int {
 pub spec fn Report.hear(self, compiled: Table, burst: Burst) -> Report {
   match verdict_on(compiled, burst.durations) {
     :noise => @hear_unread(compiled, burst.durations)
+    :rejected(rejection) => Report {
+      ..@hear_unread(compiled, burst.durations),
+      events: @events + [:rejected(rejection)],
+    }
     :frame(button) => @hear_frame(button, burst.ends_at + timeout_of(compiled, button.protocol))
     :repeat(protocol) => @hear_repeat(protocol, burst.ends_at + timeout_of(compiled, protocol))
     :ambiguous(clash) => Report {

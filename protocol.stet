@@ -27,6 +27,10 @@ pub type Coding =
   // for a 0. This is also known as Manchester coding.
   | transition(half: Length, one: Direction)
 
+// Says which remotes to listen to. It's the run of `bits` bits whose lowest is bit `at` of the
+// code. Bit 0 is the lowest of the code as a number, whichever is sent first.
+pub data Address { at: Int, bits: BitCount, values: List<u64> }
+
 // A frame is a header and then a code's bits. Lengths are those that the remote sends.
 pub data Protocol {
   // Pulses and gaps in turn, starting with a pulse. Before widths, it's empty or ends with a gap.
@@ -42,6 +46,8 @@ pub data Protocol {
   tolerance: Percent = 25,
   // A button is released when this long has passed since it was last reported as pressed or held.
   timeout: Length = 150_000,
+  // A frame only fits if its address has one of the listed values.
+  address: Address? = none,
 }
 
 pub data Options {
@@ -60,6 +66,9 @@ pub table Flaw         | advice: Str {
   gap_too_long         | "one of its gaps could end the burst, so raise the option burst_gap"
   pulse_too_long       | "one of its pulses could be too long for 32 bits of microseconds"
   lost_to_stretch      | "the option stretch leaves nothing of one of its lengths"
+  address_outside_code | "its address has a bit outside its code, so move it or shorten it"
+  address_has_no_value | "its address lists no value, so list one or leave the address out"
+  address_too_wide     | "a value is too wide for its address, so change it or widen the address"
 }
 
 // Says why the protocol at this position in the caller's list can't be decoded.

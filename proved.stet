@@ -2,19 +2,19 @@
 // function makes the real calls, so that its claims are about them. Nothing runs these.
 import ./buttons { renews }
 import ./rules
-import ./frames { has_frame_timing, has_timing, fits_repeat }
+import ./frames { fits_frame, fits_protocol, fits_repeat }
 import ./matcher { Verdict }
 import ./pulses { Button, Event, Level, Options, Protocol, Receiver, Snapshot }
 
 // The burst fits no protocol but the one at this position.
 spec fn fits_no_other(protocols: [Protocol], options: Options, burst: [u32], only: Int) -> Bool {
-  every at, protocol in protocols { at == only or not has_timing(protocol, options, burst) }
+  every at, protocol in protocols { at == only or not fits_protocol(protocol, options, burst) }
 }
 
 // The burst is within tolerance of this button's frame, and fits no other protocol.
 spec fn is_frame_of(protocols: [Protocol], options: Options, burst: [u32], button: Button) -> Bool {
   button.protocol < protocols.size
-    and has_frame_timing(protocols[button.protocol], options, button.code, burst)
+    and fits_frame(protocols[button.protocol], options, button.code, burst)
     and fits_no_other(protocols, options, burst, button.protocol)
 }
 
@@ -42,14 +42,14 @@ pub fn send(edit receiver: Receiver, burst: [u32], silence: u32) -> List<Event> 
   // nothing.
   claim every second, protocol in protocols {
     if is_apart
-        and has_timing(protocol, options, burst)
+        and fits_protocol(protocol, options, burst)
         and not fits_no_other(protocols, options, burst, second) {
       (any event in result { event is :ambiguous(_) }) and every event in result {
         event is :release(_)
           or event is :ambiguous(clash)
             and clash.first < clash.second < protocols.size
-            and has_timing(protocols[clash.first], options, burst)
-            and has_timing(protocols[clash.second], options, burst)
+            and fits_protocol(protocols[clash.first], options, burst)
+            and fits_protocol(protocols[clash.second], options, burst)
       }
     }
   }
@@ -105,8 +105,8 @@ proof fn frame_is_found(
   claim verdict == :frame(button)
 
   if verdict is :ambiguous(clash) {
-    prove has_timing(protocols[clash.first], options, burst)
-      and has_timing(protocols[clash.second], options, burst)
+    prove fits_protocol(protocols[clash.first], options, burst)
+      and fits_protocol(protocols[clash.second], options, burst)
   }
 }
 

@@ -8,7 +8,7 @@ pub module
 part proofs/pulses
 
 import ./buttons { Buttons, accounts_for, renews }
-import ./frames { has_frame_timing, frame }
+import ./frames { frame, has_frame_timing }
 import ./matcher { Matcher, verdict_on }
 import ./model { Burst, Report, Signal, level_after }
 import ./protocol
@@ -17,6 +17,7 @@ import ./states { Table }
 
 pub type Protocol = protocol.Protocol
 pub type Coding = protocol.Coding
+pub type Address = protocol.Address
 pub type Direction = protocol.Direction
 pub type BitOrder = protocol.BitOrder
 pub type BitCount = protocol.BitCount
@@ -28,6 +29,7 @@ pub type BadProtocol = protocol.BadProtocol
 pub type Flaw = protocol.Flaw
 pub type Button = matcher.Button
 pub type Clash = matcher.Clash
+pub type Rejection = matcher.Rejection
 pub type Event = buttons.Event
 
 pub type Receiver {
@@ -112,7 +114,7 @@ pub fn Receiver.feed(edit self, level: Level, micros: u32, edit events: List<Eve
   claim terminates
   claim @snapshot(events).follows((old self).snapshot(old events), level, [micros])
 
-  // A burst that is ambiguous presses nothing, and nor does a repeat signal.
+  // A burst that is ambiguous or rejected presses nothing, and nor does a repeat signal.
   claim bursts_explain(@compiled(), bursts, events[start..])
 
   // Only a button that is held gets a hold or a release, and only one that isn't gets a press.
@@ -148,7 +150,7 @@ pub fn Receiver.feed(edit self, level: Level, micros: u32, edit events: List<Eve
   // Once a frame has gone by unread, however badly it was timed, the repeat signals that follow
   // aren't for any earlier button.
   claim every button: Button {
-    if verdict is :noise
+    if verdict.fits_nothing()
         and bursts.first() is some(burst)
         and @compiled().protocols.get(button.protocol) is some(sender)
         and any code: u64 { 0 < frame(sender, code).size <= burst.durations.size } {
@@ -161,7 +163,7 @@ pub fn Receiver.feed(edit self, level: Level, micros: u32, edit events: List<Eve
   // A burst that fits any protocol only takes a held button's repeat signals away from it by being
   // a frame of that button's own protocol.
   claim every button: Button {
-    if verdict is not :noise
+    if not verdict.fits_nothing()
         and bursts.first() is some(burst)
         and @compiled().protocols.get(button.protocol) is some(sender)
         and (old @buttons).takes_repeats(button)
@@ -317,7 +319,8 @@ fn Receiver.end_burst(edit self, edit events: List<Event>) {
   claim @buttons.now() == (old @buttons).now()
   claim @buttons.report(events) == (old @buttons).report(old events).hear(@compiled(), burst)
   claim bursts_explain(@compiled(), [burst], events[start..])
-  claim if fits == 0 { events[start..] == [] }
+  claim if fits == 0 { events[start..] is [] | [:rejected(_)] }
+  claim if (old @matcher).verdict() is :noise { events[start..] == [] }
   claim if fits >= 2 { events[start..] is [:ambiguous(_)] }
   claim if (old @matcher).verdict() is :frame(button) { renews(events[start..], button) }
   claim every button: Button {
@@ -351,6 +354,10 @@ fn Receiver.end_burst(edit self, edit events: List<Event>) {
 
   match @matcher.verdict() {
     :noise => @buttons.hear_unread(@matcher)
+    :rejected(rejection) => {
+      @buttons.hear_unread(@matcher)
+      events.push(:rejected(rejection))
+    }
     :frame(button) => @buttons.hear_frame(button, @timeouts[button.protocol], edit events)
     :repeat(protocol) => @buttons.hear_repeat(protocol, @timeouts[protocol], edit events)
     :ambiguous(clash) => {

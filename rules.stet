@@ -4,7 +4,7 @@
 part proofs/rules
 
 import ./buttons { Buttons, Event, counted_down, renews }
-import ./matcher { Button, Clash, Verdict, hides_frame, verdict_on }
+import ./matcher { Button, Clash, Rejection, Verdict, hides_frame, verdict_on }
 import ./model { Burst, timeout_of }
 import ./states { Table }
 
@@ -13,7 +13,8 @@ spec fn verdict_count(compiled: Table, bursts: [Burst], verdict: Verdict) -> Int
 }
 
 // Only a frame presses its button, and each frame presses or holds it. Any other hold needs a
-// repeat signal of its protocol. Each ambiguous burst is reported, and so counts for nothing else.
+// repeat signal of its protocol. Each ambiguous or rejected burst is reported, and so counts for
+// nothing else.
 pub spec fn bursts_explain(compiled: Table, bursts: [Burst], added: [Event]) -> Bool {
   (every button: Button {
     presses = added.count(event => event == :press(button))
@@ -22,9 +23,13 @@ pub spec fn bursts_explain(compiled: Table, bursts: [Burst], added: [Event]) -> 
     repeats = verdict_count(compiled, bursts, :repeat(button.protocol))
     presses <= frames <= presses + holds <= frames + repeats
   })
-    and every clash: Clash {
+    and (every clash: Clash {
       added.count(event => event == :ambiguous(clash))
         == verdict_count(compiled, bursts, :ambiguous(clash))
+    })
+    and every rejection: Rejection {
+      added.count(event => event == :rejected(rejection))
+        == verdict_count(compiled, bursts, :rejected(rejection))
     }
 }
 
@@ -73,7 +78,8 @@ spec fn is_timed_from(
 pub spec fn is_latest(compiled: Table, burst: [u32], button: Button, was_latest: Bool) -> Bool {
   match verdict_on(compiled, burst) {
     :frame(heard) => if heard.protocol == button.protocol { heard == button } else { was_latest }
-    :noise | :ambiguous(_) => was_latest and not hides_frame(compiled, burst, button.protocol)
+    :noise | :rejected(_) | :ambiguous(_) =>
+      was_latest and not hides_frame(compiled, burst, button.protocol)
     :repeat(_) => was_latest
   }
 }

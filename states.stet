@@ -2,8 +2,9 @@
 // settled here, so that decoding takes the same few instructions for every protocol.
 part proofs/states, proofs/codes, proofs/widths, proofs/transitions, proofs/table
 
+import ./codes { names_own_bits }
 import ./frames {
-  Reading, are_readings, fits, has_frame_timing, has_timing, fits_repeat, is_burst, is_code,
+  Reading, are_readings, fits, fits_repeat, has_frame_timing, has_timing, is_burst, is_code,
   is_inside_burst, is_reading, is_within, level_of, sends_one,
 }
 import ./protocol { BadProtocol, Direction, Flaw, Level, Options, Protocol }
@@ -73,13 +74,14 @@ pub type Table {
   pub readonly states: List<State>,
   pub readonly starts: List<Size>,
   pub readonly protocol_count: Size,
-  // What it was compiled from, which only proofs can see.
-  pub readonly protocols: ProofOnly<List<Protocol>>,
+  // What it was compiled from. The states only know of timing, and not which codes are good.
+  pub readonly protocols: List<Protocol>,
   pub readonly options: ProofOnly<Options>,
 }
   where starts.all(start => start < states.size)
     and states.all(state => state.stays_within(states.size, protocol_count))
   claim @protocols.size == @protocol_count and is_compiled(@states, @starts, @protocols, @options)
+  claim every protocol in @protocols { names_own_bits(protocol) }
 
 // The table reads every burst just as the protocols' rules do, and what it reads is a whole burst.
 pub proof fn Table.reads_by_the_rules(self, burst: [u32]) {
@@ -113,9 +115,13 @@ pub fn compile(protocols: [Protocol], options: Options) -> Table fails BadProtoc
   for index, protocol in protocols {
     // A protocol only adds states, so those before it are still read as they were.
     invariant is_compiled(states, starts, protocols[..index], options)
+    invariant every earlier in protocols[..index] { names_own_bits(earlier) }
 
     spec (earlier_states, earlier_starts) = (states, starts)
-    add_protocol(edit states, edit starts, Source { protocol, index, options }) catch flaw {
+    {
+      add_protocol(edit states, edit starts, Source { protocol, index, options })
+      codes.vet(protocol)
+    } catch flaw {
       fail BadProtocol { protocol: index, flaw }
     }
 
@@ -124,13 +130,7 @@ pub fn compile(protocols: [Protocol], options: Options) -> Table fails BadProtoc
     }
   }
 
-  Table {
-    states,
-    starts,
-    protocol_count: protocols.size,
-    protocols: proof_only(protocols),
-    options: proof_only(options),
-  }
+  Table { states, starts, protocol_count: protocols.size, protocols, options: proof_only(options) }
 }
 
 // The protocol that is being compiled.

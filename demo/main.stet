@@ -53,6 +53,7 @@ fn describe(event: Event) -> Text {
     :hold(button) => "hold {name_of(button)}"
     :release(button) => "release {name_of(button)}"
     :ambiguous(clash) => "ambiguous: {names[clash.first]} or {names[clash.second]}"
+    :rejected(frame) => "rejected: {names[frame.protocol]} {frame.code}"
   }
 }
 

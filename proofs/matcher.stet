@@ -20,9 +20,20 @@ spec fn readings_of(all: [State], lanes: [Lane]) -> [Reading] {
     + if reading_of(all, last) is some(reading) { [reading] } else { [] }
 }
 
-spec fn verdict_for(readings: [Reading]) -> Verdict {
-  first = readings.first() else return :noise
-  if readings.get(1) is some(second) {
+spec fn is_fit(protocols: [Protocol], reading: Reading) -> Bool {
+  code = reading.code else return true
+  protocols.get(reading.protocol) is some(sender) and is_good_code(sender, code)
+}
+
+spec fn verdict_for(protocols: [Protocol], readings: [Reading]) -> Verdict {
+  fitting = readings.filter(reading => is_fit(protocols, reading))
+  first = fitting.first() else {
+    failed = readings.first() else return :noise
+    code = failed.code else return :noise
+    return :rejected(Rejection { protocol: failed.protocol, code })
+  }
+
+  if fitting.get(1) is some(second) {
     return :ambiguous(Clash { first: first.protocol, second: second.protocol })
   }
 

@@ -97,6 +97,7 @@ pub spec fn is_caused_by(event: Event, verdict: Verdict) -> Bool {
     :hold(button) => verdict == :frame(button) or verdict == :repeat(button.protocol)
     :release(_) => false
     :ambiguous(clash) => verdict == :ambiguous(clash)
+    :rejected(rejection) => verdict == :rejected(rejection)
   }
 }
 

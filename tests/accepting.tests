@@ -3,7 +3,7 @@
 import pulses { Flaw, Options, Protocol, Receiver }
 import random
 import ../testing/remote
-import ./against_plain { draw_protocol }
+import ./against_plain { describe_code, draw_protocol }
 
 // What the sensor may measure for one length that was sent.
 data Window { shortest: Int, longest: Int }
@@ -67,12 +67,28 @@ fn flaws_of(protocol: Protocol, options: Options) -> List<Flaw> {
   flaws
 }
 
+fn code_flaws_of(protocol: Protocol) -> List<Flaw> {
+  var flaws = List<Flaw>()
+  if protocol.address is some(address) {
+    places = List.filled_by(address.bits, i => address.at + i)
+    if places.any(place => not (0 <= place < protocol.bits)) { flaws.push(:address_outside_code) }
+    if address.values.is_empty() { flaws.push(:address_has_no_value) }
+    if address.values.any(value => value.bit_width() > address.bits) {
+      flaws.push(:address_too_wide)
+    }
+  }
+
+  flaws
+}
+
 // Returns the reason for a refusal, after checking that it's true and that no flaw got past.
-fn try_protocol(seed: u64) -> Flaw? {
+fn try_protocol(seed: u64, is_described: Bool) -> Flaw? {
   var rng = random.new(seed)
   options = Options { stretch: i32(rng.below(11) - 5), burst_gap: u32(15 + rng.below(30)) }
-  protocol = draw_protocol(edit rng, 1)
-  flaws = flaws_of(protocol, options)
+  timed = draw_protocol(edit rng, 1)
+  protocol = if is_described { describe_code(edit rng, timed) } else { timed }
+  timing_flaws = flaws_of(protocol, options)
+  flaws = if timing_flaws.is_empty() { code_flaws_of(protocol) } else { timing_flaws }
   _ = Receiver.new([protocol], options) catch bad {
     expect flaws.has(bad.flaw)
     return bad.flaw
@@ -83,11 +99,14 @@ fn try_protocol(seed: u64) -> Flaw? {
 }
 
 test "a protocol is refused exactly if it has a flaw, and for one that it has" (seed: u64) {
-  _ = try_protocol(seed)
+  _ = try_protocol(seed, each(false, true))
 }
 
 test "the protocols that are tried have each flaw that short lengths can, and many have none" {
-  reasons = List.filled_by(5_000, seed => try_protocol(u64(seed)))
-  expect reasons.count(reason => reason is none) > 200
+  timed = List.filled_by(5_000, seed => try_protocol(u64(seed), false))
+  described = List.filled_by(20_000, seed => try_protocol(u64(seed), true))
+  expect timed.count(reason => reason is none) > 200
+  expect described.count(reason => reason is none) > 200
+  reasons = timed + described
   for flaw in Flaw.all { expect reasons.has(flaw) == (flaw is not :pulse_too_long) }
 }

@@ -1,7 +1,7 @@
 // Plays random scenes to the receiver and to the plain decoder. Lengths are only a few
 // microseconds, so that protocols often clash, and durations and timeouts often fall right on a
 // boundary.
-import pulses { BitCount, Coding, Event, Length, Level, Options, Protocol, Receiver }
+import pulses { Address, BitCount, Coding, Event, Length, Level, Options, Protocol, Receiver }
 import random { Rng }
 import ../testing/remote
 import ./plain { Piece }
@@ -34,6 +34,30 @@ pub fn draw_protocol(edit rng: Rng, fewest_bits: BitCount) -> Protocol {
     tolerance: rng.below(40),
     timeout: u32(1 + rng.below(450 + 50 * fewest_bits)),
   }
+}
+
+// Returns where a run starts, which is now and then just outside the code.
+fn draw_place(edit rng: Rng, protocol: Protocol, bits: BitCount) -> Int {
+  last = protocol.bits - bits
+  if rng.chance(0.05) {
+    return if rng.chance(0.5) { -1 } else { last + 1 }
+  }
+
+  rng.below(last + 1)
+}
+
+// Adds a description of the code, which may have flaws. Its runs are short, so that a random code
+// is often good.
+pub fn describe_code(edit rng: Rng, protocol: Protocol) -> Protocol {
+  var described = copy protocol
+  if rng.chance(0.6) {
+    bits = 1 + rng.below(min(protocol.bits, 2))
+    at = draw_place(edit rng, protocol, bits)
+    values = List.filled_by(rng.below(4), _ => u64(rng.below((1 << bits) + 1)))
+    described.address = Address { at, bits, values }
+  }
+
+  described
 }
 
 // Returns up to four protocols that the receiver accepts, of which some are much like the last.

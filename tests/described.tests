@@ -1,0 +1,123 @@
+// Examples of protocols that describe their codes.
+import pulses { Address, Button, Clash, Event, Flaw, Protocol, Receiver, Rejection }
+import ../testing/remote
+
+const burst_gap: u32 = 6_000
+const timeout: u32 = 150_000
+
+const gate = Protocol {
+  header: [4000, 2000],
+  coding: :gap_width(zero: 500, one: 1500, pulse: 500),
+  bits: 24,
+  repeat: [4000, 1000, 500],
+  address: Address { at: 16, bits: 8, values: [0x04, 0x07] },
+}
+
+const heater = Protocol { ..at_addresses(gate, [0x05]), repeat: [] }
+
+fn at_addresses(protocol: Protocol, values: List<u64>) -> Protocol {
+  Protocol { ..protocol, address: Address { at: 16, bits: 8, values } }
+}
+
+fn frame(protocol: Protocol, code: u64) -> List<u32> {
+  remote.measured(remote.frame(protocol, code))
+}
+
+fn button(code: u64, protocol: Size = 0) -> Button { Button { protocol, code } }
+
+fn rejected(code: u64, protocol: Size = 0) -> Event { :rejected(Rejection { protocol, code }) }
+
+fn wait(edit receiver: Receiver, micros: u32) -> List<Event> {
+  var events = List<Event>()
+  receiver.feed(:off, micros, edit events)
+  events
+}
+
+// Sends a burst so that it ends this long from now.
+fn send(edit receiver: Receiver, burst: [u32], ends_after: u32 = 70_000) -> List<Event> {
+  var events = wait(edit receiver, ends_after - burst_gap - u32(burst.sum()))
+  receiver.feed_all(:on, burst + [burst_gap], edit events)
+  events
+}
+
+// Sends some bursts and a long silence to a new receiver.
+fn play(protocols: [Protocol], bursts: [List<u32>]) -> List<Event> {
+  var receiver = Receiver.new(protocols), events = List<Event>()
+  for burst in bursts { events += send(edit receiver, burst) }
+  events + wait(edit receiver, u32.max_value())
+}
+
+fn flaw_of(protocol: Protocol) -> Flaw? {
+  _ = Receiver.new([heater, protocol]) catch bad {
+    expect bad.protocol == 1
+    return bad.flaw
+  }
+
+  none
+}
+
+test "each listed address presses its own buttons, which keep it in their codes" {
+  (first, second) = (button(0x0410ef), button(0x0720df))
+  expect play([gate], [frame(gate, 0x0410ef), gate.repeat, frame(gate, 0x0720df)])
+    == [:press(first), :hold(first), :press(second), :release(first), :release(second)]
+}
+
+test "a rejected frame changes no timeout, and the repeat signal after it holds nothing" {
+  code: u64 = 0x0510ef
+  var receiver = Receiver.new([gate])
+  expect send(edit receiver, frame(gate, 0x0410ef)) == [:press(button(0x0410ef))]
+  expect send(edit receiver, frame(gate, code)) == [rejected(code)]
+  expect send(edit receiver, gate.repeat) == []
+  expect wait(edit receiver, timeout - 140_001) == []
+  expect wait(edit receiver, 1) == [:release(button(0x0410ef))]
+}
+
+test "a rejection comes as the burst ends, and names the first protocol with its timing" {
+  expect play([gate, heater], [frame(gate, 0x0610ef)]) == [rejected(0x0610ef)]
+
+  var receiver = Receiver.new([Protocol { ..heater, bits: 25 }, heater, gate])
+  var events = List<Event>()
+  receiver.feed_all(:on, frame(gate, 0x0610ef) + [burst_gap - 1], edit events)
+  expect events == [] and wait(edit receiver, 1) == [rejected(0x0610ef, 1)]
+}
+
+test "addresses tell two protocols apart, unless both list the one that was sent" {
+  expect play([gate, heater], [frame(gate, 0x051234)])
+    == [:press(button(0x051234, 1)), :release(button(0x051234, 1))]
+  expect play([gate, at_addresses(heater, [0x04])], [frame(gate, 0x0410ef)])
+    == [:ambiguous(Clash { first: 0, second: 1 })]
+  expect play([gate, heater, gate], [frame(gate, 0x0410ef)])
+    == [:ambiguous(Clash { first: 0, second: 2 })]
+}
+
+test "a rejected frame ends another protocol's hold, as any unknown remote does" {
+  other = Protocol { ..heater, header: [2000, 2000] }
+  expect play([gate, other], [frame(gate, 0x0410ef), frame(other, 0x061234), gate.repeat])
+    == [:press(button(0x0410ef)), rejected(0x061234, 1), :release(button(0x0410ef))]
+}
+
+test "an address may be all of a 64-bit code" {
+  ones = u64.max_value()
+  wide = Protocol {
+    coding: :pulse_width(300, 600, 300),
+    bits: 64,
+    address: Address { at: 0, bits: 64, values: [ones] },
+  }
+
+  expect play([wide], [frame(wide, ones), frame(wide, ones >> 1)])
+    == [:press(button(ones)), rejected(ones >> 1), :release(button(ones))]
+}
+
+test "an address has to be inside the code, and list values that it can have" {
+  outside = Address { at: each(-1, 17, 64, Int.max_value(), Int.min_value()), bits: 8, values: [4] }
+  expect flaw_of(Protocol { ..gate, address: outside }) == :address_outside_code
+  expect flaw_of(at_addresses(gate, [])) == :address_has_no_value
+  expect flaw_of(at_addresses(gate, [0x04, 0x104])) == :address_too_wide
+  expect flaw_of(at_addresses(gate, [0, 0xff, 0xff])) is none
+}
+
+test "the older refusals go by timing alone" {
+  // This repeat signal is timed as code 0, which has an unlisted address.
+  expect flaw_of(Protocol { ..gate, repeat: frame(gate, 0).map(micros => micros) })
+    == :repeat_fits_frame
+}
