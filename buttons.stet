@@ -1,5 +1,5 @@
 // Keeps track of which buttons are held, and turns frames and passing time into events.
-import ./matcher { Button, Clash, Matcher, Rejection, hides_frame }
+import ./matcher { Button, Clash, Matcher, Rejection, Verdict, hides_frame, verdict_on }
 import ./model { Down, Report }
 import ./protocol { Length }
 
@@ -248,9 +248,10 @@ pub fn Buttons.hear_repeat(edit self, protocol: Size, timeout: Length, edit even
   @hear_frame(@held[at].button, timeout, edit events)
 }
 
-// Takes a burst that was noise, rejected or ambiguous. If it may have been another button's frame,
-// then the repeat signals that follow may be that button's.
-pub fn Buttons.hear_unread(edit self, matcher: Matcher) {
+// Takes the frames that a burst may have been, but wasn't read as. The repeat signals that follow
+// one of those may be another button's.
+pub fn Buttons.hear_unread(edit self, matcher: Matcher, verdict: Verdict) {
+  proved require verdict == verdict_on(matcher.table, matcher.burst)
   claim every button: Button { @time_left(button) == (old self).time_left(button) }
   claim every button: Button { @is_held(button) == (old self).is_held(button) }
   claim every button: Button {
@@ -263,7 +264,7 @@ pub fn Buttons.hear_unread(edit self, matcher: Matcher) {
   claim @report([]) == (old self).report([]).hear_unread(matcher.table, matcher.burst)
 
   for edit held in @held {
-    if held.takes_repeats and matcher.hides_frame_of(held.button.protocol) {
+    if held.takes_repeats and matcher.hides_frame_of(held.button.protocol, verdict) {
       held.takes_repeats = false
     }
   }

@@ -98,8 +98,9 @@ pub spec fn hides_frame(compiled: Table, burst: [u32], protocol: Size) -> Bool {
   sender = compiled.protocols.get(protocol) else return false
   match verdict_on(compiled, burst) {
     :noise | :rejected(_) => burst.size >= sender.bits
-    :ambiguous(_) => has_any_frame_timing(sender, compiled.options, burst)
-    :frame(_) | :repeat(_) => false
+    :ambiguous(_) | :repeat(_) => has_any_frame_timing(sender, compiled.options, burst)
+    :frame(button) =>
+      button.protocol != protocol and has_any_frame_timing(sender, compiled.options, burst)
   }
 }
 
@@ -248,15 +249,16 @@ pub fn Matcher.verdict(self) -> Verdict {
 }
 
 // Whether the burst may have been a frame of this protocol, although the verdict isn't that.
-pub fn Matcher.hides_frame_of(self, protocol: Size) -> Bool {
+pub fn Matcher.hides_frame_of(self, protocol: Size, verdict: Verdict) -> Bool {
+  proved require verdict == verdict_on(@table, @burst)
   claim result == hides_frame(@table, @burst, protocol)
 
   proof frame_lane_is_left(@table, @burst, protocol)
-  match @verdict() {
+  match verdict {
     :noise | :rejected(_) =>
       @table.protocols.get(protocol) is some(sender) and @duration_count >= sender.bits
-    :ambiguous(_) =>
+    :frame(button) if button.protocol == protocol => false
+    :frame(_) | :repeat(_) | :ambiguous(_) =>
       @lanes[..@running].any(lane => @table.states[lane.state].ending == :frame(protocol))
-    :frame(_) | :repeat(_) => false
   }
 }

@@ -106,18 +106,15 @@ pub spec fn timeout_of(compiled: Table, protocol: Size) -> Int {
 }
 
 pub spec fn Report.hear(self, compiled: Table, burst: Burst) -> Report {
+  report = @hear_unread(compiled, burst.durations)
   match verdict_on(compiled, burst.durations) {
-    :noise => @hear_unread(compiled, burst.durations)
-    :rejected(rejection) => Report {
-      ..@hear_unread(compiled, burst.durations),
-      events: @events + [:rejected(rejection)],
-    }
-    :frame(button) => @hear_frame(button, burst.ends_at + timeout_of(compiled, button.protocol))
-    :repeat(protocol) => @hear_repeat(protocol, burst.ends_at + timeout_of(compiled, protocol))
-    :ambiguous(clash) => Report {
-      ..@hear_unread(compiled, burst.durations),
-      events: @events + [:ambiguous(clash)],
-    }
+    :noise => report
+    :rejected(rejection) => Report { ..report, events: @events + [:rejected(rejection)] }
+    :frame(button) =>
+      report.hear_frame(button, burst.ends_at + timeout_of(compiled, button.protocol))
+    :repeat(protocol) =>
+      report.hear_repeat(protocol, burst.ends_at + timeout_of(compiled, protocol))
+    :ambiguous(clash) => Report { ..report, events: @events + [:ambiguous(clash)] }
   }
 }
 

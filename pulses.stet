@@ -161,7 +161,7 @@ pub fn Receiver.feed(edit self, level: Level, micros: u32, edit events: List<Eve
   }
 
   // A burst that fits any protocol only takes a held button's repeat signals away from it by being
-  // a frame of that button's own protocol.
+  // timed as a frame of that button's own protocol.
   claim every button: Button {
     if not verdict.fits_nothing()
         and bursts.first() is some(burst)
@@ -352,17 +352,13 @@ fn Receiver.end_burst(edit self, edit events: List<Event>) {
     }
   }
 
-  match @matcher.verdict() {
-    :noise => @buttons.hear_unread(@matcher)
-    :rejected(rejection) => {
-      @buttons.hear_unread(@matcher)
-      events.push(:rejected(rejection))
-    }
+  verdict = @matcher.verdict()
+  @buttons.hear_unread(@matcher, verdict)
+  match verdict {
+    :noise => {}
+    :rejected(rejection) => events.push(:rejected(rejection))
     :frame(button) => @buttons.hear_frame(button, @timeouts[button.protocol], edit events)
     :repeat(protocol) => @buttons.hear_repeat(protocol, @timeouts[protocol], edit events)
-    :ambiguous(clash) => {
-      @buttons.hear_unread(@matcher)
-      events.push(:ambiguous(clash))
-    }
+    :ambiguous(clash) => events.push(:ambiguous(clash))
   }
 }

@@ -76,10 +76,9 @@ spec fn is_timed_from(
 // Repeat signals are for the button in their protocol's latest frame, and for none after a burst
 // that may have been such a frame.
 pub spec fn is_latest(compiled: Table, burst: [u32], button: Button, was_latest: Bool) -> Bool {
-  match verdict_on(compiled, burst) {
-    :frame(heard) => if heard.protocol == button.protocol { heard == button } else { was_latest }
-    :noise | :rejected(_) | :ambiguous(_) =>
-      was_latest and not hides_frame(compiled, burst, button.protocol)
-    :repeat(_) => was_latest
+  if verdict_on(compiled, burst) is :frame(heard) and heard.protocol == button.protocol {
+    return heard == button
   }
+
+  was_latest and not hides_frame(compiled, burst, button.protocol)
 }

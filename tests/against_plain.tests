@@ -61,7 +61,12 @@ pub fn describe_code(edit rng: Rng, protocol: Protocol) -> Protocol {
 }
 
 // Returns up to four protocols that the receiver accepts, of which some are much like the last.
-fn draw_protocols(edit rng: Rng, options: Options, fewest_bits: BitCount) -> List<Protocol> {
+fn draw_protocols(
+  edit rng: Rng,
+  options: Options,
+  fewest_bits: BitCount,
+  are_described: Bool,
+) -> List<Protocol> {
   var protocols = List<Protocol>()
   count = 1 + rng.below(4)
   while protocols.size < count {
@@ -70,6 +75,7 @@ fn draw_protocols(edit rng: Rng, options: Options, fewest_bits: BitCount) -> Lis
       protocol = Protocol { ..protocol, header: last.header, coding: last.coding, bits: last.bits }
     }
 
+    if are_described { protocol = describe_code(edit rng, protocol) }
     _ = Receiver.new([protocol], options) catch _ { continue }
     protocols.push(protocol)
   }
@@ -101,10 +107,10 @@ fn add_pieces(edit rng: Rng, edit signal: List<Piece>, level: Level, micros: u32
   }
 }
 
-fn scene_for(seed: u64, fewest_bits: BitCount = 1) -> Scene {
+fn scene_for(seed: u64, fewest_bits: BitCount = 1, are_described: Bool = false) -> Scene {
   var rng = random.new(seed), signal = List<Piece>()
   options = Options { stretch: i32(rng.below(5) - 2), burst_gap: u32(20 + rng.below(30)) }
-  protocols = draw_protocols(edit rng, options, fewest_bits)
+  protocols = draw_protocols(edit rng, options, fewest_bits, are_described)
   var remote_in_use = 0
   for _ in 0..40 {
     if rng.chance(0.3) { remote_in_use = rng.below(protocols.size) }
@@ -190,4 +196,23 @@ test "the scenes with the longest codes have each kind of event, and use all 64 
   expect events.count(event => event is :press(button) and button.code >> 63 == 1) > 20
   expect events.count(event => event is :hold(_)) > 10
   expect events.count(event => event is :ambiguous(_)) > 10
+}
+
+test "they agree on protocols that describe their codes" (seed: u64, fewest_bits: BitCount) {
+  set_time_limit(120s)
+  scene = scene_for(seed, each(1, fewest_bits), are_described: true)
+  _ = play(scene)
+  play_in_captures(scene, seed)
+}
+
+test "the scenes with described codes have plenty of each kind of event" {
+  set_time_limit(120s)
+  events = List
+    .filled_by(400, seed => play(scene_for(u64(seed), are_described: true)))
+    .flat_map(each => each)
+  presses = events.count(event => event is :press(_))
+  expect presses > 500 and events.count(event => event is :release(_)) == presses
+  expect events.count(event => event is :hold(_)) > 200
+  expect events.count(event => event is :ambiguous(_)) > 100
+  expect events.count(event => event is :rejected(_)) > 200
 }

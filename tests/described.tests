@@ -90,6 +90,20 @@ test "addresses tell two protocols apart, unless both list the one that was sent
     == [:ambiguous(Clash { first: 0, second: 2 })]
 }
 
+test "a frame with a wrong address stops its protocol's repeats, even if another reads it" {
+  (first, second) = (button(0x0410ef), button(0x051234, 1))
+  expect play([gate, heater], [frame(gate, 0x0410ef), frame(gate, 0x051234), gate.repeat])
+    == [:press(first), :press(second), :release(first), :release(second)]
+}
+
+test "so does one that is another protocol's repeat signal, until the next good frame" {
+  slow = Protocol { ..gate, timeout: 900_000 }
+  other = Protocol { ..heater, bits: 25, repeat: frame(gate, 0x051234).map(micros => micros) }
+  (good, bad, key) = (frame(gate, 0x0410ef), frame(gate, 0x051234), button(0x0410ef))
+  expect play([slow, other], [good, bad, gate.repeat, gate.repeat, good, gate.repeat])
+    == [:press(key), :hold(key), :hold(key), :release(key)]
+}
+
 test "a rejected frame ends another protocol's hold, as any unknown remote does" {
   other = Protocol { ..heater, header: [2000, 2000] }
   expect play([gate, other], [frame(gate, 0x0410ef), frame(other, 0x061234), gate.repeat])

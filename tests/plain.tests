@@ -1,6 +1,6 @@
 // A slow decoder that is written from the rules alone. It stores the whole waveform, keeps a clock,
 // and compares each burst with the frame of every code that it could be.
-import pulses { Button, Clash, Event, Level, Options, Protocol }
+import pulses { Button, Clash, Event, Level, Options, Protocol, Rejection }
 import ../testing/remote
 
 pub data Piece { level: Level, micros: u32 }
@@ -9,7 +9,7 @@ pub data Timed { at: Int, event: Event }
 // A burst's pulses and gaps, and the moment at which the silence after it became long enough.
 data Burst { durations: List<Int>, ends_at: Int }
 
-// What a burst is to one protocol. A repeat signal has no code.
+// What a burst's timing is to one protocol. A repeat signal has no code.
 data Reading { protocol: Size, code: u64? }
 
 data Down { button: Button, until: Int }
@@ -81,6 +81,17 @@ fn readings_of(measured: [Int], protocols: [Protocol], stretch: Int) -> List<Rea
   readings
 }
 
+// Returns a run of a code's bits, lowest first.
+fn bits_at(code: u64, at: Int, count: Size) -> List<Bool> {
+  List.filled_by(count, i => (code >> (at + i)) % 2 == 1)
+}
+
+fn is_good(protocol: Protocol, code: u64) -> Bool {
+  address = protocol.address else return true
+  sent = bits_at(code, address.at, address.bits)
+  address.values.any(value => bits_at(value, 0, address.bits) == sent)
+}
+
 fn release_until(now: Int, edit down: List<Down>, edit events: List<Timed>) {
   for due in down.filter(each => each.until <= now).sorted_by(each => each.until) {
     events.push(Timed { at: due.until, event: :release(due.button) })
@@ -94,9 +105,23 @@ pub fn decode(protocols: [Protocol], options: Options, signal: [Piece]) -> List<
   for burst in bursts_in(signal, options.burst_gap) {
     now = burst.ends_at
     release_until(now, edit down, edit events)
-    readings = readings_of(burst.durations, protocols, options.stretch)
+    var readings = List<Reading>(), rejections = List<Rejection>()
+    for timed in readings_of(burst.durations, protocols, options.stretch) {
+      if timed.code is some(code) and not is_good(protocols[timed.protocol], code) {
+        rejections.push(Rejection { protocol: timed.protocol, code })
+        _ = latest_code.swap_remove(timed.protocol)
+      } else {
+        readings.push(timed)
+      }
+    }
+
     match readings {
-      [] => latest_code.retain((index, _) => burst.durations.size < protocols[index].bits)
+      [] => {
+        latest_code.retain((index, _) => burst.durations.size < protocols[index].bits)
+        if rejections.first() is some(first) {
+          events.push(Timed { at: now, event: :rejected(first) })
+        }
+      }
       [first, second, ..] => {
         expect first.protocol != second.protocol
         clash = Clash { first: first.protocol, second: second.protocol }
