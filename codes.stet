@@ -1,6 +1,6 @@
 // Applies what a protocol says about its code, once a frame's timing has given the bits.
 import ./frames { is_good_code }
-import ./protocol { BitCount, Flaw, Protocol }
+import ./protocol { BitCount, Check, Flaw, Protocol }
 
 // Returns a word whose lowest bits are set.
 fn ones(bits: BitCount) -> u64 { u64.max_value() >> (64 - bits) }
@@ -8,12 +8,23 @@ fn ones(bits: BitCount) -> u64 { u64.max_value() >> (64 - bits) }
 // Returns a run of a code's bits, as a number.
 fn run_of(code: u64, at: Int, bits: BitCount) -> u64 { (code >> at) & ones(bits) }
 
+fn has_odd_ones(word: u64) -> Bool { word.count_ones() % 2 == 1 }
+
 // Whether a run of bits is inside the protocol's code.
 fn has_run(protocol: Protocol, at: Int, bits: BitCount) -> Bool { 0 <= at <= protocol.bits - bits }
 
+fn is_inside(protocol: Protocol, check: Check) -> Bool {
+  match check {
+    :copied(at, from, bits) | :inverted(at, from, bits) =>
+      has_run(protocol, at, bits) and has_run(protocol, from, bits)
+    :even_ones(mask) | :odd_ones(mask) => mask <= ones(protocol.bits)
+  }
+}
+
 // What the functions that read a code rely on, and `vet` makes sure of.
 pub spec fn names_own_bits(protocol: Protocol) -> Bool {
-  if protocol.address is some(address) { has_run(protocol, address.at, address.bits) }
+  (every check in protocol.checks { is_inside(protocol, check) })
+    and if protocol.address is some(address) { has_run(protocol, address.at, address.bits) }
 }
 
 // Fails if what a protocol says about its code has to be a mistake.
@@ -25,13 +36,25 @@ pub fn vet(protocol: Protocol) fails Flaw {
     if address.values.is_empty() { fail :address_has_no_value }
     if address.values.any(value => value > ones(address.bits)) { fail :address_too_wide }
   }
+
+  if not protocol.checks.all(check => is_inside(protocol, check)) { fail :check_outside_code }
 }
 
-// Whether a code has one of the protocol's addresses.
+fn is_passed(check: Check, code: u64) -> Bool {
+  match check {
+    :copied(at, from, bits) => run_of(code, at, bits) == run_of(code, from, bits)
+    :inverted(at, from, bits) => run_of(code, at, bits) == run_of(~code, from, bits)
+    :even_ones(mask) => not has_odd_ones(code & mask)
+    :odd_ones(mask) => has_odd_ones(code & mask)
+  }
+}
+
+// Whether a code passes the protocol's checks, and has one of its addresses.
 pub fn accepts(protocol: Protocol, code: u64) -> Bool {
   proved require names_own_bits(protocol)
   claim result == is_good_code(protocol, code)
 
+  if not protocol.checks.all(check => is_passed(check, code)) { return false }
   address = protocol.address else return true
   address.values.has(run_of(code, address.at, address.bits))
 }

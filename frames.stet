@@ -2,7 +2,7 @@
 // table of states, which is proved to agree with it.
 part proofs/frames
 
-import ./protocol { Address, Direction, Level, Options, Protocol }
+import ./protocol { Address, Check, Direction, Level, Options, Protocol }
 
 // Whether a measured duration is within tolerance of a length, once the stretch is taken out.
 pub spec fn is_within(
@@ -139,11 +139,25 @@ pub spec fn has_address(code: u64, address: Address, value: u64) -> Bool {
   }
 }
 
-// Whether a code's address is listed.
-pub spec fn is_good_code(protocol: Protocol, code: u64) -> Bool {
-  if protocol.address is some(address) {
-    any value in address.values { has_address(code, address, value) }
+pub spec fn passes(code: u64, check: Check) -> Bool {
+  match check {
+    :copied(at, from, bits) => every i in 0..bits {
+      has_bit(code, at + i) == has_bit(code, from + i)
+    }
+    :inverted(at, from, bits) => every i in 0..bits {
+      has_bit(code, at + i) != has_bit(code, from + i)
+    }
+    :even_ones(mask) => (code & mask).count_ones() % 2 == 0
+    :odd_ones(mask) => (code & mask).count_ones() % 2 == 1
   }
+}
+
+// Whether a code's address is listed, and it passes every check.
+pub spec fn is_good_code(protocol: Protocol, code: u64) -> Bool {
+  (every check in protocol.checks { passes(code, check) })
+    and if protocol.address is some(address) {
+      any value in address.values { has_address(code, address, value) }
+    }
 }
 
 pub spec fn fits_frame(protocol: Protocol, options: Options, code: u64, burst: [u32]) -> Bool {

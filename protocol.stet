@@ -31,6 +31,16 @@ pub type Coding =
 // code. Bit 0 is the lowest of the code as a number, whichever is sent first.
 pub data Address { at: Int, bits: BitCount, values: List<u64> }
 
+// Something that is true of every code that a remote sends. Runs are given as an address's is.
+pub type Check =
+  // The run at `at` is the same as the run at `from`.
+  | copied(at: Int, from: Int, bits: BitCount)
+  // The run at `at` differs in every bit from the run at `from`.
+  | inverted(at: Int, from: Int, bits: BitCount)
+  // The code has an even number of 1s among the bits that are set in the mask.
+  | even_ones(mask: u64)
+  | odd_ones(mask: u64)
+
 // A frame is a header and then a code's bits. Lengths are those that the remote sends.
 pub data Protocol {
   // Pulses and gaps in turn, starting with a pulse. Before widths, it's empty or ends with a gap.
@@ -46,8 +56,9 @@ pub data Protocol {
   tolerance: Percent = 25,
   // A button is released when this long has passed since it was last reported as pressed or held.
   timeout: Length = 150_000,
-  // A frame only fits if its address has one of the listed values.
+  // A frame only fits if its address has one of the listed values, and it passes every check.
   address: Address? = none,
+  checks: List<Check> = [],
 }
 
 pub data Options {
@@ -69,6 +80,7 @@ pub table Flaw         | advice: Str {
   address_outside_code | "its address has a bit outside its code, so move it or shorten it"
   address_has_no_value | "its address lists no value, so list one or leave the address out"
   address_too_wide     | "a value is too wide for its address, so change it or widen the address"
+  check_outside_code   | "a check names a bit outside its code, so change the check"
 }
 
 // Says why the protocol at this position in the caller's list can't be decoded.

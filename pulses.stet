@@ -18,6 +18,7 @@ import ./states { Table }
 pub type Protocol = protocol.Protocol
 pub type Coding = protocol.Coding
 pub type Address = protocol.Address
+pub type Check = protocol.Check
 pub type Direction = protocol.Direction
 pub type BitOrder = protocol.BitOrder
 pub type BitCount = protocol.BitCount

@@ -1,6 +1,6 @@
 // Checks which protocols are accepted, against flaws that are found by listing all their frames.
 // The proofs would pass if every protocol were refused, and the scenes skip those that are.
-import pulses { Flaw, Options, Protocol, Receiver }
+import pulses { Check, Flaw, Options, Protocol, Receiver }
 import random
 import ../testing/remote
 import ./against_plain { describe_code, draw_protocol }
@@ -67,11 +67,25 @@ fn flaws_of(protocol: Protocol, options: Options) -> List<Flaw> {
   flaws
 }
 
+fn run_places(at: Int, bits: Size) -> List<Int> { List.filled_by(bits, i => at + i) }
+
+fn places_of(check: Check) -> List<Int> {
+  match check {
+    :copied(at, from, bits) | :inverted(at, from, bits) =>
+      run_places(at, bits) + run_places(from, bits)
+    :even_ones(mask) | :odd_ones(mask) =>
+      run_places(0, 64).filter(place => (mask >> place) % 2 == 1)
+  }
+}
+
 fn code_flaws_of(protocol: Protocol) -> List<Flaw> {
   var flaws = List<Flaw>()
+  own = run_places(0, protocol.bits)
+  checked = protocol.checks.flat_map(places_of)
+  if not checked.all(place => own.has(place)) { flaws.push(:check_outside_code) }
   if protocol.address is some(address) {
-    places = List.filled_by(address.bits, i => address.at + i)
-    if places.any(place => not (0 <= place < protocol.bits)) { flaws.push(:address_outside_code) }
+    places = run_places(address.at, address.bits)
+    if not places.all(place => own.has(place)) { flaws.push(:address_outside_code) }
     if address.values.is_empty() { flaws.push(:address_has_no_value) }
     if address.values.any(value => value.bit_width() > address.bits) {
       flaws.push(:address_too_wide)

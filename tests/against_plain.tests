@@ -1,7 +1,9 @@
 // Plays random scenes to the receiver and to the plain decoder. Lengths are only a few
 // microseconds, so that protocols often clash, and durations and timeouts often fall right on a
 // boundary.
-import pulses { Address, BitCount, Coding, Event, Length, Level, Options, Protocol, Receiver }
+import pulses {
+  Address, BitCount, Check, Coding, Event, Length, Level, Options, Protocol, Receiver,
+}
 import random { Rng }
 import ../testing/remote
 import ./plain { Piece }
@@ -46,6 +48,19 @@ fn draw_place(edit rng: Rng, protocol: Protocol, bits: BitCount) -> Int {
   rng.below(last + 1)
 }
 
+fn draw_check(edit rng: Rng, protocol: Protocol) -> Check {
+  bits = 1 + rng.below(min(protocol.bits, 2))
+  at = draw_place(edit rng, protocol, bits)
+  from = draw_place(edit rng, protocol, bits)
+  mask = rng.next() >> max(64 - protocol.bits - Int(rng.chance(0.05)), 0)
+  match rng.below(4) {
+    0 => :copied(at, from, bits)
+    1 => :inverted(at, from, bits)
+    2 => :even_ones(mask)
+    else => :odd_ones(mask)
+  }
+}
+
 // Adds a description of the code, which may have flaws. Its runs are short, so that a random code
 // is often good.
 pub fn describe_code(edit rng: Rng, protocol: Protocol) -> Protocol {
@@ -57,6 +72,7 @@ pub fn describe_code(edit rng: Rng, protocol: Protocol) -> Protocol {
     described.address = Address { at, bits, values }
   }
 
+  while rng.chance(0.5) { described.checks.push(draw_check(edit rng, protocol)) }
   described
 }
 

@@ -1,5 +1,5 @@
 // Examples of protocols that describe their codes.
-import pulses { Address, Button, Clash, Event, Flaw, Protocol, Receiver, Rejection }
+import pulses { Address, Button, Check, Clash, Event, Flaw, Protocol, Receiver, Rejection }
 import ../testing/remote
 
 const burst_gap: u32 = 6_000
@@ -11,13 +11,24 @@ const gate = Protocol {
   bits: 24,
   repeat: [4000, 1000, 500],
   address: Address { at: 16, bits: 8, values: [0x04, 0x07] },
+  checks: [:inverted(at: 0, from: 8, bits: 8)],
 }
 
-const heater = Protocol { ..at_addresses(gate, [0x05]), repeat: [] }
+const heater = Protocol { ..at_addresses(gate, [0x05]), repeat: [], checks: [] }
+
+const wide = Protocol {
+  header: [2400, 600],
+  coding: :pulse_width(zero: 300, one: 600, gap: 300),
+  bits: 64,
+  order: :low_first,
+  checks: [:copied(at: 0, from: 8, bits: 8), :odd_ones(0x7fff_ffff_ffff_0000)],
+}
 
 fn at_addresses(protocol: Protocol, values: List<u64>) -> Protocol {
   Protocol { ..protocol, address: Address { at: 16, bits: 8, values } }
 }
+
+fn gate_with(check: Check) -> Protocol { Protocol { ..gate, checks: gate.checks + [check] } }
 
 fn frame(protocol: Protocol, code: u64) -> List<u32> {
   remote.measured(remote.frame(protocol, code))
@@ -63,7 +74,7 @@ test "each listed address presses its own buttons, which keep it in their codes"
 }
 
 test "a rejected frame changes no timeout, and the repeat signal after it holds nothing" {
-  code: u64 = 0x0510ef
+  code = u64(each(0x0411ef, 0x0510ef))
   var receiver = Receiver.new([gate])
   expect send(edit receiver, frame(gate, 0x0410ef)) == [:press(button(0x0410ef))]
   expect send(edit receiver, frame(gate, code)) == [rejected(code)]
@@ -90,6 +101,19 @@ test "addresses tell two protocols apart, unless both list the one that was sent
     == [:ambiguous(Clash { first: 0, second: 2 })]
 }
 
+test "a check tells two protocols apart when a frame fails it" {
+  expect play([gate, at_addresses(heater, [0x04])], [frame(gate, 0x0411ef)])
+    == [:press(button(0x0411ef, 1)), :release(button(0x0411ef, 1))]
+}
+
+test "any one flipped bit fails a check that covers it, and bit 0 is lowest in either order" {
+  protocol = Protocol { ..wide, order: each(:low_first, :high_first) }
+  expect play([protocol], [frame(protocol, 0x12a2a)])
+    == [:press(button(0x12a2a)), :release(button(0x12a2a))]
+  code = u64(0x12a2a) ^ (u64(1) << each(0..63))
+  expect play([protocol], [frame(protocol, code)]) == [rejected(code)]
+}
+
 test "a frame with a wrong address stops its protocol's repeats, even if another reads it" {
   (first, second) = (button(0x0410ef), button(0x051234, 1))
   expect play([gate, heater], [frame(gate, 0x0410ef), frame(gate, 0x051234), gate.repeat])
@@ -112,13 +136,13 @@ test "a rejected frame ends another protocol's hold, as any unknown remote does"
 
 test "an address may be all of a 64-bit code" {
   ones = u64.max_value()
-  wide = Protocol {
+  whole = Protocol {
     coding: :pulse_width(300, 600, 300),
     bits: 64,
     address: Address { at: 0, bits: 64, values: [ones] },
   }
 
-  expect play([wide], [frame(wide, ones), frame(wide, ones >> 1)])
+  expect play([whole], [frame(whole, ones), frame(whole, ones >> 1)])
     == [:press(button(ones)), rejected(ones >> 1), :release(button(ones))]
 }
 
@@ -128,6 +152,13 @@ test "an address has to be inside the code, and list values that it can have" {
   expect flaw_of(at_addresses(gate, [])) == :address_has_no_value
   expect flaw_of(at_addresses(gate, [0x04, 0x104])) == :address_too_wide
   expect flaw_of(at_addresses(gate, [0, 0xff, 0xff])) is none
+}
+
+test "a check has to be inside the code" {
+  at = each(-1, 17, 64, Int.max_value(), Int.min_value())
+  check: Check =
+    each(:copied(at, 0, 8), :inverted(0, at, 8), :even_ones(1 << 24), :odd_ones(1 << 24))
+  expect flaw_of(gate_with(check)) == :check_outside_code
 }
 
 test "the older refusals go by timing alone" {

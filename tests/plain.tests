@@ -1,6 +1,6 @@
 // A slow decoder that is written from the rules alone. It stores the whole waveform, keeps a clock,
 // and compares each burst with the frame of every code that it could be.
-import pulses { Button, Clash, Event, Level, Options, Protocol, Rejection }
+import pulses { Button, Check, Clash, Event, Level, Options, Protocol, Rejection }
 import ../testing/remote
 
 pub data Piece { level: Level, micros: u32 }
@@ -86,7 +86,27 @@ fn bits_at(code: u64, at: Int, count: Size) -> List<Bool> {
   List.filled_by(count, i => (code >> (at + i)) % 2 == 1)
 }
 
+fn ones_among(mask: u64, code: u64) -> Int {
+  var count = 0
+  for place in 0..64 {
+    if (mask >> place) % 2 == 1 and (code >> place) % 2 == 1 { count += 1 }
+  }
+
+  count
+}
+
+pub fn passes(code: u64, check: Check) -> Bool {
+  match check {
+    :copied(at, from, bits) => bits_at(code, at, bits) == bits_at(code, from, bits)
+    :inverted(at, from, bits) =>
+      bits_at(code, at, bits) == bits_at(code, from, bits).map(bit => not bit)
+    :even_ones(mask) => ones_among(mask, code) % 2 == 0
+    :odd_ones(mask) => ones_among(mask, code) % 2 == 1
+  }
+}
+
 fn is_good(protocol: Protocol, code: u64) -> Bool {
+  if protocol.checks.any(check => not passes(code, check)) { return false }
   address = protocol.address else return true
   sent = bits_at(code, address.at, address.bits)
   address.values.any(value => bits_at(value, 0, address.bits) == sent)
