@@ -1,4 +1,5 @@
 // Applies what a protocol says about its code, once a frame's timing has given the bits.
+import ./equations
 import ./frames { is_good_code }
 import ./protocol { BitCount, Check, Flaw, Protocol }
 
@@ -27,6 +28,11 @@ pub spec fn names_own_bits(protocol: Protocol) -> Bool {
     and if protocol.address is some(address) { has_run(protocol, address.at, address.bits) }
 }
 
+fn address_mask(protocol: Protocol) -> u64 {
+  address = protocol.address else return 0
+  ones(address.bits) << address.at
+}
+
 // Fails if what a protocol says about its code has to be a mistake.
 pub fn vet(protocol: Protocol) fails Flaw {
   claim if succeeds { names_own_bits(protocol) }
@@ -38,6 +44,14 @@ pub fn vet(protocol: Protocol) fails Flaw {
   }
 
   if not protocol.checks.all(check => is_inside(protocol, check)) { fail :check_outside_code }
+  demands = equations.demands_on(address_mask(protocol), protocol.checks)
+  if protocol.address is some(address) {
+    for value in address.values {
+      if not demands.all(demand => demand.holds_of(value << address.at)) {
+        fail :address_fails_checks
+      }
+    }
+  }
 }
 
 fn is_passed(check: Check, code: u64) -> Bool {

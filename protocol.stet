@@ -81,6 +81,8 @@ pub table Flaw         | advice: Str {
   address_has_no_value | "its address lists no value, so list one or leave the address out"
   address_too_wide     | "a value is too wide for its address, so change it or widen the address"
   check_outside_code   | "a check names a bit outside its code, so change the check"
+  checks_contradict    | "no code could pass its checks, so change or remove one"
+  address_fails_checks | "its checks rule out one of its addresses, so change a check or the list"
 }
 
 // Says why the protocol at this position in the caller's list can't be decoded.

@@ -1,9 +1,11 @@
 // Checks which protocols are accepted, against flaws that are found by listing all their frames.
 // The proofs would pass if every protocol were refused, and the scenes skip those that are.
-import pulses { Check, Flaw, Options, Protocol, Receiver }
-import random
+import pulses { Address, BitCount, Check, Flaw, Options, Protocol, Receiver }
+import random { Rng }
 import ../testing/remote
+import ../testing/samples
 import ./against_plain { describe_code, draw_protocol }
+import ./plain
 
 // What the sensor may measure for one length that was sent.
 data Window { shortest: Int, longest: Int }
@@ -92,7 +94,54 @@ fn code_flaws_of(protocol: Protocol) -> List<Flaw> {
     }
   }
 
+  if flaws.is_empty() and not has_good_code(Protocol { ..protocol, address: none }) {
+    flaws.push(:checks_contradict)
+  }
+
+  if flaws.is_empty() and protocol.address is some(address) {
+    for value in address.values {
+      if not has_good_code(Protocol {
+        ..protocol,
+        address: Address { ..address, values: [value] },
+      }) {
+        flaws.push(:address_fails_checks)
+      }
+    }
+  }
+
   flaws
+}
+
+fn has_good_code(protocol: Protocol) -> Bool {
+  List.filled_by(1 << protocol.bits, code => u64(code)).any(code => plain.is_good(protocol, code))
+}
+
+fn refusal_of(protocol: Protocol) -> Flaw? {
+  _ = Receiver.new([protocol]) catch bad { return bad.flaw }
+  none
+}
+
+// Returns a protocol with an address and some checks, on runs of any length, that this code passes.
+fn protocol_around(edit rng: Rng, code: u64, bits: BitCount, check_count: Size) -> Protocol {
+  var checks = List<Check>()
+  while checks.size < check_count {
+    length = 1 + rng.below(bits)
+    (at, from) = (rng.below(bits - length + 1), rng.below(bits - length + 1))
+    mask = rng.next() >> (64 - bits)
+    choices: List<Check> = [
+      :copied(at, from, length),
+      :inverted(at, from, length),
+      :even_ones(mask),
+      :odd_ones(mask),
+    ]
+    check = choices[rng.below(4)]
+    if plain.passes(code, check) { checks.push(check) }
+  }
+
+  length = 1 + rng.below(bits)
+  at = rng.below(bits - length + 1)
+  value = ((code >> at) <<% (64 - length)) >> (64 - length)
+  Protocol { ..samples.fan, bits, checks, address: Address { at, bits: length, values: [value] } }
 }
 
 // Returns the reason for a refusal, after checking that it's true and that no flaw got past.
@@ -123,4 +172,36 @@ test "the protocols that are tried have each flaw that short lengths can, and ma
   expect described.count(reason => reason is none) > 200
   reasons = timed + described
   for flaw in Flaw.all { expect reasons.has(flaw) == (flaw is not :pulse_too_long) }
+}
+
+test "many checks on 8 bits are refused exactly if trying every code shows a flaw" (seed: u64) {
+  var rng = random.new(seed)
+  count = rng.below(10)
+  var protocol = protocol_around(edit rng, rng.next() >> 56, 8, count)
+
+  // These suit another code, so they may or may not clash with the rest.
+  other = protocol_around(edit rng, rng.next() >> 56, 8, rng.below(3))
+  protocol.checks += other.checks
+  if rng.chance(0.5) { protocol.address = other.address }
+  expect refusal_of(protocol) == code_flaws_of(protocol).first()
+}
+
+test "checks that some code passes are accepted, until one contradicts the sum of others" (
+  seed: u64,
+  bits: BitCount,
+) {
+  var rng = random.new(seed)
+  code = rng.next() >> (64 - bits)
+  var protocol = protocol_around(edit rng, code, bits, rng.below(100))
+  expect refusal_of(protocol) is none
+
+  var sum: u64 = 0
+  for check in protocol.checks {
+    if check is :even_ones(mask) | :odd_ones(mask) and rng.chance(0.5) { sum ^= mask }
+  }
+
+  protocol.checks.push(
+    if plain.passes(code, :odd_ones(sum)) { :even_ones(sum) } else { :odd_ones(sum) }
+  )
+  expect refusal_of(protocol) == :checks_contradict
 }

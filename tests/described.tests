@@ -161,6 +161,25 @@ test "a check has to be inside the code" {
   expect flaw_of(gate_with(check)) == :check_outside_code
 }
 
+test "checks that no code could pass are refused" {
+  expect flaw_of(gate_with(:copied(at: 0, from: 8, bits: 8))) == :checks_contradict
+  expect flaw_of(gate_with(:odd_ones(0xffff))) == :checks_contradict
+  expect flaw_of(gate_with(:even_ones(0xffff))) is none
+  expect flaw_of(gate_with(each(:inverted(3, 3, 1), :odd_ones(0)))) == :checks_contradict
+  expect flaw_of(gate_with(each(:copied(3, 3, 1), :even_ones(0)))) is none
+}
+
+test "so are checks that rule out a listed address, even if another is left" {
+  expect flaw_of(gate_with(:even_ones(0xff_0000))) == :address_fails_checks
+  expect flaw_of(gate_with(:odd_ones(0xff_0000))) is none
+  expect flaw_of(at_addresses(gate_with(:odd_ones(0xff_0000)), [0x04, 0x05]))
+    == :address_fails_checks
+
+  // The low 16 bits always have eight 1s, so this is about the address too.
+  expect flaw_of(gate_with(:even_ones(0xff_ffff))) == :address_fails_checks
+  expect flaw_of(gate_with(:even_ones(0xff_fffe))) is none
+}
+
 test "the older refusals go by timing alone" {
   // This repeat signal is timed as code 0, which has an unlisted address.
   expect flaw_of(Protocol { ..gate, repeat: frame(gate, 0).map(micros => micros) })

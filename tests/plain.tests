@@ -105,7 +105,7 @@ pub fn passes(code: u64, check: Check) -> Bool {
   }
 }
 
-fn is_good(protocol: Protocol, code: u64) -> Bool {
+pub fn is_good(protocol: Protocol, code: u64) -> Bool {
   if protocol.checks.any(check => not passes(code, check)) { return false }
   address = protocol.address else return true
   sent = bits_at(code, address.at, address.bits)
