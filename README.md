@@ -21,6 +21,7 @@ fn main() {
     match event {
       :press(button) => Console.print("press {button.code} of protocol {button.protocol}")
       :hold(button) => Console.print("hold {button.code}")
+      :pressed_again(button) => Console.print("press {button.code} again")
       :release(button) => Console.print("release {button.code}")
       :ambiguous(clash) => Console.print("protocol {clash.first} or {clash.second}?")
       :rejected(frame) => Console.print("rejected {frame.code}")

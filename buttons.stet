@@ -1,6 +1,6 @@
 // Keeps track of which buttons are held, and turns frames and passing time into events.
 import ./matcher { Button, Clash, Matcher, Rejection, Verdict, hides_frame, verdict_on }
-import ./model { Down, Report }
+import ./model { Down, Report, event_for }
 import ./protocol { Length }
 
 pub type Event =
@@ -8,6 +8,8 @@ pub type Event =
   | press(Button)
   // A button that is held was heard again, and its timeout starts over.
   | hold(Button)
+  // The same, but its toggle bit has changed, so it was let go of and pushed again in that time.
+  | pressed_again(Button)
   // A button's timeout has passed since it was last heard.
   | release(Button)
   // A burst fitted two protocols, so it counts for neither.
@@ -17,7 +19,8 @@ pub type Event =
 
 // Time is counted down, so there is no clock that could overflow.
 // A repeat signal has no code, so it's taken to be for the button in its protocol's latest frame.
-type Held { button: Button, time_left: Length, takes_repeats: Bool }
+// `toggle` is the toggle bit of the button's last frame.
+type Held { button: Button, time_left: Length, takes_repeats: Bool, toggle: Bool }
 
 spec data Elapsed { micros: Int }
 
@@ -44,6 +47,11 @@ pub spec fn Buttons.takes_repeats(self, button: Button) -> Bool {
   @held.any(held => held.button == button and held.takes_repeats)
 }
 
+// The toggle bit of the last frame that was read for a button, or none if it isn't held.
+pub spec fn Buttons.toggle_of(self, button: Button) -> Bool? {
+  @held.first_where(held => held.button == button)?.toggle
+}
+
 pub spec fn Buttons.now(self) -> Int { @clock.micros }
 
 // These buttons and events, as the model sees them.
@@ -56,11 +64,12 @@ spec fn as_down(all: [Held], now: Int) -> [Down] {
     button: held.button,
     due: now + held.time_left,
     takes_repeats: held.takes_repeats,
+    toggle: held.toggle,
   })
 }
 
 // Says whether a button is down after these events. It's none if one of them comes out of turn: a
-// press while the button is down, or a hold or a release while it's up.
+// press while the button is down, or any other of its events while it's up.
 pub spec fn is_down_after(events: [Event], button: Button, was_down: Bool) -> Bool? {
   last = events.last() else return was_down
   is_down = try is_down_after(events[..events.size - 1], button, was_down)
@@ -68,7 +77,7 @@ pub spec fn is_down_after(events: [Event], button: Button, was_down: Bool) -> Bo
     return if is_down { none } else { true }
   }
 
-  if last == :hold(button) {
+  if last == :hold(button) or last == :pressed_again(button) {
     return if is_down { true } else { none }
   }
 
@@ -101,7 +110,7 @@ pub proof fn turns_add_up(first: [Event], second: [Event], button: Button, was_d
 pub proof fn stays_up(events: [Event], button: Button) {
   claim if is_down_after(events, button, false) is some(is_down)
       and not events.has(:press(button)) {
-    not is_down and not events.has(:hold(button))
+    not is_down and not renews(events, button)
   }
 }
 
@@ -129,7 +138,7 @@ pub proof fn accounts_add_up(
 
 // Whether these events start a button's timeout over.
 pub spec fn renews(events: [Event], button: Button) -> Bool {
-  events.has(:press(button)) or events.has(:hold(button))
+  events.has(:press(button)) or events.has(:hold(button)) or events.has(:pressed_again(button))
 }
 
 // A button's timeout ran for exactly this long, and it's still held only if some of that is left.
@@ -166,6 +175,10 @@ pub fn Buttons.pass(edit self, micros: u32, edit events: List<Event>) {
     @takes_repeats(button) == ((old self).takes_repeats(button) and @is_held(button))
   }
 
+  claim every button: Button {
+    if @is_held(button) { @toggle_of(button) == (old self).toggle_of(button) }
+  }
+
   claim @now() == (old self).now() + micros
   claim @report(events) == (old self).report(old events).until(@now())
 
@@ -183,10 +196,19 @@ pub fn Buttons.pass(edit self, micros: u32, edit events: List<Event>) {
   @clock = proof_only(Elapsed { micros: now })
 }
 
-pub fn Buttons.hear_frame(edit self, button: Button, timeout: Length, edit events: List<Event>) {
+pub fn Buttons.hear_frame(
+  edit self,
+  button: Button,
+  toggle: Bool,
+  timeout: Length,
+  edit events: List<Event>,
+) {
   claim accounts_for(old events, events, old self, self)
-  claim events
-    == old events + [if (old self).is_held(button) { :hold(button) } else { :press(button) }]
+  claim events == old events + [event_for(button, (old self).toggle_of(button), toggle)]
+  claim every other: Button {
+    @toggle_of(other) == if other == button { toggle } else { (old self).toggle_of(other) }
+  }
+
   claim every other: Button {
     @time_left(other) == if other == button { timeout } else { (old self).time_left(other) }
   }
@@ -201,11 +223,12 @@ pub fn Buttons.hear_frame(edit self, button: Button, timeout: Length, edit event
   }
 
   claim @now() == (old self).now()
-  claim @report(events) == (old self).report(old events).hear_frame(button, @now() + timeout)
+  claim @report(events)
+    == (old self).report(old events).hear_frame(button, toggle, @now() + timeout)
 
   if @held.find_where(held => held.button == button) is some(at) {
-    _ = @held.remove(at)
-    events.push(:hold(button))
+    last = @held.remove(at)
+    events.push(if last.toggle == toggle { :hold(button) } else { :pressed_again(button) })
   } else {
     events.push(:press(button))
   }
@@ -215,7 +238,7 @@ pub fn Buttons.hear_frame(edit self, button: Button, timeout: Length, edit event
   }
 
   place = @held.find_where(held => held.time_left > timeout) else @held.size
-  @held.insert(place, Held { button, time_left: timeout, takes_repeats: true })
+  @held.insert(place, Held { button, time_left: timeout, takes_repeats: true, toggle })
 }
 
 pub fn Buttons.hear_repeat(edit self, protocol: Size, timeout: Length, edit events: List<Event>) {
@@ -240,12 +263,13 @@ pub fn Buttons.hear_repeat(edit self, protocol: Size, timeout: Length, edit even
         == (button.protocol == protocol and (old self).takes_repeats(button))
   }
 
+  claim every button: Button { @toggle_of(button) == (old self).toggle_of(button) }
   claim events.size <= (old events).size + 1
   claim @now() == (old self).now()
   claim @report(events) == (old self).report(old events).hear_repeat(protocol, @now() + timeout)
 
   at = @held.find_where(held => held.takes_repeats and held.button.protocol == protocol) else return
-  @hear_frame(@held[at].button, timeout, edit events)
+  @hear_frame(@held[at].button, @held[at].toggle, timeout, edit events)
 }
 
 // Takes the frames that a burst may have been, but wasn't read as. The repeat signals that follow
@@ -253,6 +277,7 @@ pub fn Buttons.hear_repeat(edit self, protocol: Size, timeout: Length, edit even
 pub fn Buttons.hear_unread(edit self, matcher: Matcher, verdict: Verdict) {
   proved require verdict == verdict_on(matcher.table, matcher.burst)
   claim every button: Button { @time_left(button) == (old self).time_left(button) }
+  claim every button: Button { @toggle_of(button) == (old self).toggle_of(button) }
   claim every button: Button { @is_held(button) == (old self).is_held(button) }
   claim every button: Button {
     @takes_repeats(button)

@@ -1,6 +1,6 @@
 // Applies what a protocol says about its code, once a frame's timing has given the bits.
 import ./equations
-import ./frames { is_good_code }
+import ./frames { button_code, is_good_code, is_toggled }
 import ./protocol { BitCount, Check, Flaw, Protocol }
 
 // Returns a word whose lowest bits are set.
@@ -25,12 +25,25 @@ fn is_inside(protocol: Protocol, check: Check) -> Bool {
 // What the functions that read a code rely on, and `vet` makes sure of.
 pub spec fn names_own_bits(protocol: Protocol) -> Bool {
   (every check in protocol.checks { is_inside(protocol, check) })
+    and (if protocol.toggle is some(bit) { has_run(protocol, bit, 1) })
     and if protocol.address is some(address) { has_run(protocol, address.at, address.bits) }
 }
 
 fn address_mask(protocol: Protocol) -> u64 {
   address = protocol.address else return 0
   ones(address.bits) << address.at
+}
+
+fn check_mask(check: Check) -> u64 {
+  match check {
+    :copied(at, from, bits) | :inverted(at, from, bits) => (ones(bits) << at) | (ones(bits) << from)
+    :even_ones(mask) | :odd_ones(mask) => mask
+  }
+}
+
+fn toggle_mask(protocol: Protocol) -> u64 {
+  bit = protocol.toggle else return 0
+  u64(1) << bit
 }
 
 // Fails if what a protocol says about its code has to be a mistake.
@@ -44,6 +57,12 @@ pub fn vet(protocol: Protocol) fails Flaw {
   }
 
   if not protocol.checks.all(check => is_inside(protocol, check)) { fail :check_outside_code }
+  if protocol.toggle is some(bit) and not has_run(protocol, bit, 1) { fail :toggle_outside_code }
+
+  toggle = toggle_mask(protocol)
+  if toggle & address_mask(protocol) != 0 { fail :toggle_in_address }
+  if protocol.checks.any(check => toggle & check_mask(check) != 0) { fail :toggle_in_check }
+
   demands = equations.demands_on(address_mask(protocol), protocol.checks)
   if protocol.address is some(address) {
     for value in address.values {
@@ -71,4 +90,13 @@ pub fn accepts(protocol: Protocol, code: u64) -> Bool {
   if not protocol.checks.all(check => is_passed(check, code)) { return false }
   address = protocol.address else return true
   address.values.has(run_of(code, address.at, address.bits))
+}
+
+// Returns a code with its toggle bit as 0, and whether that bit was 1.
+pub fn split_toggle(protocol: Protocol, code: u64) -> (u64, Bool) {
+  proved require names_own_bits(protocol)
+  claim result == (button_code(protocol, code), is_toggled(protocol, code))
+
+  mask = toggle_mask(protocol)
+  (code & ~mask, code & mask != 0)
 }

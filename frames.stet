@@ -160,6 +160,16 @@ pub spec fn is_good_code(protocol: Protocol, code: u64) -> Bool {
     }
 }
 
+// Whether a code has a toggle bit, and it's 1.
+pub spec fn is_toggled(protocol: Protocol, code: u64) -> Bool {
+  protocol.toggle is some(bit) and has_bit(code, bit)
+}
+
+// The code of the button that a frame is for, which has its toggle bit as 0.
+pub spec fn button_code(protocol: Protocol, code: u64) -> u64 {
+  if protocol.toggle is some(bit) and has_bit(code, bit) { code ^ (u64(1) << bit) } else { code }
+}
+
 pub spec fn fits_frame(protocol: Protocol, options: Options, code: u64, burst: [u32]) -> Bool {
   has_frame_timing(protocol, options, code, burst) and is_good_code(protocol, code)
 }

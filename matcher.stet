@@ -3,13 +3,13 @@ part proofs/matcher
 
 import ./codes
 import ./frames {
-  Reading, fits_protocol, has_any_frame_timing, has_frame_timing, is_burst, is_good_code,
-  is_reading,
+  Reading, button_code, is_toggled, fits_protocol, has_any_frame_timing, has_frame_timing, is_burst,
+  is_good_code, is_reading,
 }
 import ./protocol { BadProtocol, Options, Protocol }
 import ./states { Lane, State, Table, reading_of, readings_from, walk }
 
-// A code, and the position of its protocol in the caller's list.
+// A code with any toggle bit as 0, and the position of its protocol in the caller's list.
 pub data Button { protocol: Size, code: u64 }
 
 // Two protocols that a burst fits. If it fits more, these are the first two in the caller's list.
@@ -21,11 +21,20 @@ pub data Rejection { protocol: Size, code: u64 }
 pub type Verdict =
   | noise
   | rejected(Rejection)
-  | frame(Button)
+  | frame(button: Button, toggle: Bool)
   | repeat(protocol: Size)
   | ambiguous(Clash)
 
-pub fn Verdict.fits_nothing(self) -> Bool { self is :noise | :rejected(_) }
+pub spec fn Verdict.fits_nothing(self) -> Bool { self is :noise | :rejected(_) }
+
+pub spec fn Verdict.is_frame_of(self, button: Button) -> Bool {
+  self is :frame(heard, _) and heard == button
+}
+
+// The verdict on a good frame, from its code as it was sent.
+pub spec fn frame_verdict(sender: Protocol, protocol: Size, code: u64) -> Verdict {
+  :frame(Button { protocol, code: button_code(sender, code) }, is_toggled(sender, code))
+}
 
 // Whether this is what the protocols' rules make of a burst.
 pub spec fn is_verdict(
@@ -40,7 +49,10 @@ pub spec fn is_verdict(
         and not has_any_frame_timing(protocol, options, burst)
     }
     :rejected(rejection) => is_rejection(protocols, options, burst, rejection)
-    :frame(button) => is_only_reading(protocols, options, burst, button.protocol, button.code)
+    :frame(button, _) => any code: u64 {
+      is_only_reading(protocols, options, burst, button.protocol, code)
+        and verdict == frame_verdict(protocols[button.protocol], button.protocol, code)
+    }
     :repeat(protocol) => is_only_reading(protocols, options, burst, protocol, none)
     :ambiguous(clash) => clash.first < clash.second < protocols.size
       and every at in 0..=clash.second {
@@ -99,7 +111,7 @@ pub spec fn hides_frame(compiled: Table, burst: [u32], protocol: Size) -> Bool {
   match verdict_on(compiled, burst) {
     :noise | :rejected(_) => burst.size >= sender.bits
     :ambiguous(_) | :repeat(_) => has_any_frame_timing(sender, compiled.options, burst)
-    :frame(button) =>
+    :frame(button, _) =>
       button.protocol != protocol and has_any_frame_timing(sender, compiled.options, burst)
   }
 }
@@ -232,8 +244,10 @@ pub fn Matcher.verdict(self) -> Verdict {
     proof readings_grow(@table.states, @lanes[..@running], at + 1)
     (protocol, fit) = match @table.states[lane.state].ending {
       :nothing => continue
-      :frame(protocol) if codes.accepts(@table.protocols[protocol], lane.code) =>
-        (protocol, Verdict.frame(Button { protocol, code: lane.code }))
+      :frame(protocol) if codes.accepts(@table.protocols[protocol], lane.code) => {
+        (code, toggle) = codes.split_toggle(@table.protocols[protocol], lane.code)
+        (protocol, Verdict.frame(Button { protocol, code }, toggle))
+      }
       :frame(protocol) => {
         if verdict is :noise { verdict = :rejected(Rejection { protocol, code: lane.code }) }
         continue
@@ -257,8 +271,8 @@ pub fn Matcher.hides_frame_of(self, protocol: Size, verdict: Verdict) -> Bool {
   match verdict {
     :noise | :rejected(_) =>
       @table.protocols.get(protocol) is some(sender) and @duration_count >= sender.bits
-    :frame(button) if button.protocol == protocol => false
-    :frame(_) | :repeat(_) | :ambiguous(_) =>
+    :frame(button, _) if button.protocol == protocol => false
+    :frame(_, _) | :repeat(_) | :ambiguous(_) =>
       @lanes[..@running].any(lane => @table.states[lane.state].ending == :frame(protocol))
   }
 }

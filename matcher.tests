@@ -14,7 +14,7 @@ fn burst_of(protocol: Protocol, code: u64) -> List<u32> {
   remote.measured(remote.frame(protocol, code))
 }
 
-fn frame_of(protocol: Size, code: u64) -> Verdict { :frame(Button { protocol, code }) }
+fn frame_of(protocol: Size, code: u64) -> Verdict { :frame(Button { protocol, code }, false) }
 
 test "bits are read from the widths of pulses, in either order" {
   burst: List<u32> = [2400, 600, 1200, 600, 1200, 600, 600]

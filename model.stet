@@ -56,8 +56,8 @@ pub spec fn Signal.ended_by(self, first: Level, durations: [u32]) -> [Burst] {
   @ended_by_one(first, micros) + @after_one(first, micros).ended_by(first.other(), durations[1..])
 }
 
-// A button that is held, and the moment at which it's due to be released.
-pub spec data Down { button: Button, due: Int, takes_repeats: Bool }
+// A button that is held, the moment at which it's due to be released, and its last toggle bit.
+pub spec data Down { button: Button, due: Int, takes_repeats: Bool, toggle: Bool }
 
 // The buttons that are held, in the order in which they're due, and all the events so far.
 pub spec data Report { down: List<Down>, events: List<Event> }
@@ -71,9 +71,16 @@ pub spec fn Report.until(self, now: Int) -> Report {
   Report { down: @down[1..], events: @events + [:release(first.button)] }.until(now)
 }
 
+// What a frame brings, given its button's last toggle bit, which is none if it isn't held.
+pub spec fn event_for(button: Button, last_toggle: Bool?, toggle: Bool) -> Event {
+  last = last_toggle else return :press(button)
+  if last == toggle { :hold(button) } else { :pressed_again(button) }
+}
+
 // Presses or holds a button, which then gets its protocol's repeat signals.
-pub spec fn Report.hear_frame(self, button: Button, due: Int) -> Report {
+pub spec fn Report.hear_frame(self, button: Button, toggle: Bool, due: Int) -> Report {
   found = @down.find_where(each => each.button == button)
+  last_toggle: Bool? = if found is some(at) { @down[at].toggle } else { none }
   others = (if found is some(at) { @down.without(at) } else { @down }).map(each => Down {
     ..each,
     takes_repeats: each.takes_repeats and each.button.protocol != button.protocol,
@@ -81,15 +88,15 @@ pub spec fn Report.hear_frame(self, button: Button, due: Int) -> Report {
 
   place = others.find_where(each => each.due > due) else others.size
   Report {
-    down: others[..place] + [Down { button, due, takes_repeats: true }] + others[place..],
-    events: @events + [if found is none { :press(button) } else { :hold(button) }],
+    down: others[..place] + [Down { button, due, takes_repeats: true, toggle }] + others[place..],
+    events: @events + [event_for(button, last_toggle, toggle)],
   }
 }
 
 pub spec fn Report.hear_repeat(self, protocol: Size, due: Int) -> Report {
   at = @down.find_where(each => each.takes_repeats and each.button.protocol == protocol)
     else return self
-  @hear_frame(@down[at].button, due)
+  @hear_frame(@down[at].button, @down[at].toggle, due)
 }
 
 pub spec fn Report.hear_unread(self, compiled: Table, burst: [u32]) -> Report {
@@ -110,8 +117,8 @@ pub spec fn Report.hear(self, compiled: Table, burst: Burst) -> Report {
   match verdict_on(compiled, burst.durations) {
     :noise => report
     :rejected(rejection) => Report { ..report, events: @events + [:rejected(rejection)] }
-    :frame(button) =>
-      report.hear_frame(button, burst.ends_at + timeout_of(compiled, button.protocol))
+    :frame(button, toggle) =>
+      report.hear_frame(button, toggle, burst.ends_at + timeout_of(compiled, button.protocol))
     :repeat(protocol) =>
       report.hear_repeat(protocol, burst.ends_at + timeout_of(compiled, protocol))
     :ambiguous(clash) => Report { ..report, events: @events + [:ambiguous(clash)] }

@@ -59,6 +59,8 @@ pub data Protocol {
   // A frame only fits if its address has one of the listed values, and it passes every check.
   address: Address? = none,
   checks: List<Check> = [],
+  // The bit that the remote flips each time that a button is pushed. It's 0 in a button's code.
+  toggle: Int? = none,
 }
 
 pub data Options {
@@ -83,6 +85,9 @@ pub table Flaw         | advice: Str {
   check_outside_code   | "a check names a bit outside its code, so change the check"
   checks_contradict    | "no code could pass its checks, so change or remove one"
   address_fails_checks | "its checks rule out one of its addresses, so change a check or the list"
+  toggle_outside_code  | "its toggle bit is outside its code, so choose one from 0 to bits - 1"
+  toggle_in_address    | "its toggle bit is in its address, so take it out of the address"
+  toggle_in_check      | "its toggle bit is in a check, so take it out of the check"
 }
 
 // Says why the protocol at this position in the caller's list can't be decoded.

@@ -2,7 +2,7 @@
 // function makes the real calls, so that its claims are about them. Nothing runs these.
 import ./buttons { renews }
 import ./rules
-import ./frames { fits_frame, fits_protocol, fits_repeat }
+import ./frames { button_code, fits_frame, fits_protocol, fits_repeat }
 import ./matcher { Verdict }
 import ./pulses { Button, Event, Level, Options, Protocol, Receiver, Snapshot }
 
@@ -11,10 +11,14 @@ spec fn fits_no_other(protocols: [Protocol], options: Options, burst: [u32], onl
   every at, protocol in protocols { at == only or not fits_protocol(protocol, options, burst) }
 }
 
-// The burst is within tolerance of this button's frame, and fits no other protocol.
+// The burst is within tolerance of a good frame of this button's, with either toggle bit, and fits
+// no other protocol.
 spec fn is_frame_of(protocols: [Protocol], options: Options, burst: [u32], button: Button) -> Bool {
   button.protocol < protocols.size
-    and fits_frame(protocols[button.protocol], options, button.code, burst)
+    and (any code: u64 {
+      fits_frame(protocols[button.protocol], options, code, burst)
+        and button_code(protocols[button.protocol], code) == button.code
+    })
     and fits_no_other(protocols, options, burst, button.protocol)
 }
 
@@ -31,9 +35,12 @@ pub fn send(edit receiver: Receiver, burst: [u32], silence: u32) -> List<Event> 
   // A button's frame presses or holds it, and no other. It's a press unless it was held already.
   claim every button: Button {
     if is_apart and is_frame_of(protocols, options, burst, button) {
-      (result.has(:press(button)) or (old receiver).is_held(button) and result.has(:hold(button)))
+      (result.has(:press(button)) or (old receiver).is_held(button) and renews(result, button))
         and every event in result {
-          event is :release(_) or event == :press(button) or event == :hold(button)
+          event is :release(_)
+            or event == :press(button)
+            or event == :hold(button)
+            or event == :pressed_again(button)
         }
     }
   }
@@ -64,7 +71,7 @@ pub fn send(edit receiver: Receiver, burst: [u32], silence: u32) -> List<Event> 
     signal.after(:on, burst).takes_one(:off, silence)
     matcher.verdict_is_right(compiled, burst)
     prove every button: Button {
-      if is_frame_of(protocols, options, burst, button) { verdict == :frame(button) }
+      if is_frame_of(protocols, options, burst, button) { verdict.is_frame_of(button) }
     } by {
       frame_is_found(protocols, options, burst, verdict, button)
     }
@@ -77,13 +84,13 @@ pub fn send(edit receiver: Receiver, burst: [u32], silence: u32) -> List<Event> 
       rules.each_has_a_burst(compiled, [], during)
       rules.each_has_a_burst(compiled, bursts, heard)
       prove every event in during { event is :release(_) }
-      if verdict is :frame(button) {
+      if verdict is :frame(button, _) {
         prove renews(heard, button)
         prove buttons.is_down_after(events[0..], button, (old receiver).is_held(button)) is not none
         prove events[0..] == events
         buttons.stays_up(events, button)
         prove events.has(:press(button))
-          or (old receiver).is_held(button) and events.has(:hold(button))
+          or (old receiver).is_held(button) and renews(events, button)
       }
 
       if verdict is :ambiguous(clash) { prove heard.has(:ambiguous(clash)) }
@@ -102,7 +109,7 @@ proof fn frame_is_found(
 ) {
   require matcher.is_verdict(protocols, options, burst, verdict)
   require is_frame_of(protocols, options, burst, button)
-  claim verdict == :frame(button)
+  claim verdict.is_frame_of(button)
 
   if verdict is :ambiguous(clash) {
     prove fits_protocol(protocols[clash.first], options, burst)
@@ -119,7 +126,7 @@ pub fn capture(edit receiver: Receiver, first: Level, durations: [u32]) -> List<
   spec bursts = (old receiver).signal().ended_by(first, durations)
 
   claim every event in result {
-    if event is :press(button) {
+    if event is :press(button) | :pressed_again(button) {
       any burst in bursts {
         is_frame_of(protocols, options, burst.durations, button)
           and not fits_repeat(protocols[button.protocol], options, burst.durations)

@@ -10,7 +10,7 @@ part proofs/pulses
 import ./buttons { Buttons, accounts_for, renews }
 import ./frames { frame, has_frame_timing }
 import ./matcher { Matcher, verdict_on }
-import ./model { Burst, Report, Signal, level_after }
+import ./model { Burst, Report, Signal, event_for, level_after }
 import ./protocol
 import ./rules { Span, bursts_explain, is_latest, keeps_time }
 import ./states { Table }
@@ -127,14 +127,32 @@ pub fn Receiver.feed(edit self, level: Level, micros: u32, edit events: List<Eve
 
   // A frame holds its button if that's still held as the burst ends, and otherwise presses it. A
   // repeat signal holds just its protocol's latest button, and only if that's still held then.
+  // If a frame's toggle bit has changed, its button is pressed again, once, in place of the hold.
   claim every button: Button {
     is_in_time = bursts.first() is some(burst)
       and (old @buttons).time_left(button) is some(left)
       and (old self).signal().now + left > burst.ends_at
-    is_heard = verdict == :frame(button)
+    is_heard = verdict.is_frame_of(button)
       or verdict == :repeat(button.protocol) and (old @buttons).takes_repeats(button)
-    events[start..].has(:hold(button)) == (is_heard and is_in_time)
-      and events[start..].has(:press(button)) == (verdict == :frame(button) and not is_in_time)
+    has_toggled = verdict is :frame(heard, toggle)
+      and heard == button
+      and (old @buttons).toggle_of(button) != toggle
+    events[start..].has(:hold(button)) == (is_heard and is_in_time and not has_toggled)
+      and events[start..].count(event => event == :pressed_again(button))
+        == Int(is_in_time and has_toggled)
+      and events[start..].has(:press(button)) == (verdict.is_frame_of(button) and not is_in_time)
+  }
+
+  // The toggle bit that a frame is compared with is that of the last frame read for its button.
+  claim every button: Button {
+    if @is_held(button) {
+      @buttons.toggle_of(button)
+        == if verdict is :frame(heard, toggle) and heard == button {
+          toggle
+        } else {
+          (old @buttons).toggle_of(button)
+        }
+    }
   }
 
   claim every button: Button {
@@ -323,7 +341,19 @@ fn Receiver.end_burst(edit self, edit events: List<Event>) {
   claim if fits == 0 { events[start..] is [] | [:rejected(_)] }
   claim if (old @matcher).verdict() is :noise { events[start..] == [] }
   claim if fits >= 2 { events[start..] is [:ambiguous(_)] }
-  claim if (old @matcher).verdict() is :frame(button) { renews(events[start..], button) }
+  claim if (old @matcher).verdict() is :frame(button, toggle) {
+    events[start..] == [event_for(button, (old @buttons).toggle_of(button), toggle)]
+  }
+
+  claim every button: Button {
+    @buttons.toggle_of(button)
+      == if (old @matcher).verdict() is :frame(heard, toggle) and heard == button {
+        toggle
+      } else {
+        (old @buttons).toggle_of(button)
+      }
+  }
+
   claim every button: Button {
     @buttons.time_left(button)
       == if renews(events[start..], button) {
@@ -335,11 +365,13 @@ fn Receiver.end_burst(edit self, edit events: List<Event>) {
 
   // Only a burst that is one protocol's frame, and nothing else, can press a button.
   claim every event in events[start..] {
-    if event is :press(button) { fits == 1 and (old @matcher).verdict() == :frame(button) }
+    if event is :press(button) | :pressed_again(button) {
+      fits == 1 and (old @matcher).verdict().is_frame_of(button)
+    }
   }
 
   claim every event in events[start..] {
-    if event is :hold(button) { (old self).is_held(button) }
+    if event is :hold(button) | :pressed_again(button) { (old self).is_held(button) }
   }
 
   claim every button: Button {
@@ -358,7 +390,8 @@ fn Receiver.end_burst(edit self, edit events: List<Event>) {
   match verdict {
     :noise => {}
     :rejected(rejection) => events.push(:rejected(rejection))
-    :frame(button) => @buttons.hear_frame(button, @timeouts[button.protocol], edit events)
+    :frame(button, toggle) =>
+      @buttons.hear_frame(button, toggle, @timeouts[button.protocol], edit events)
     :repeat(protocol) => @buttons.hear_repeat(protocol, @timeouts[protocol], edit events)
     :ambiguous(clash) => events.push(:ambiguous(clash))
   }

@@ -12,14 +12,19 @@ spec fn verdict_count(compiled: Table, bursts: [Burst], verdict: Verdict) -> Int
   bursts.count(burst => verdict_on(compiled, burst.durations) == verdict)
 }
 
-// Only a frame presses its button, and each frame presses or holds it. Any other hold needs a
-// repeat signal of its protocol. Each ambiguous or rejected burst is reported, and so counts for
-// nothing else.
+spec fn frame_count(compiled: Table, bursts: [Burst], button: Button) -> Int {
+  bursts.count(burst => verdict_on(compiled, burst.durations).is_frame_of(button))
+}
+
+// Only a frame presses its button, or presses it again, and each frame does that or holds it. Any
+// other hold needs a repeat signal of its protocol. Each ambiguous or rejected burst is reported,
+// and so counts for nothing else.
 pub spec fn bursts_explain(compiled: Table, bursts: [Burst], added: [Event]) -> Bool {
   (every button: Button {
     presses = added.count(event => event == :press(button))
+      + added.count(event => event == :pressed_again(button))
     holds = added.count(event => event == :hold(button))
-    frames = verdict_count(compiled, bursts, :frame(button))
+    frames = frame_count(compiled, bursts, button)
     repeats = verdict_count(compiled, bursts, :repeat(button.protocol))
     presses <= frames <= presses + holds <= frames + repeats
   })
@@ -64,8 +69,8 @@ spec fn is_timed_from(
 
   verdict = verdict_on(compiled, bursts[at].durations)
   left = bursts[at].ends_at + timeout_of(compiled, button.protocol) - after.now()
-  (verdict == :frame(button) or verdict == :repeat(button.protocol))
-    and verdict_count(compiled, bursts[at + 1..], :frame(button)) == 0
+  (verdict.is_frame_of(button) or verdict == :repeat(button.protocol))
+    and frame_count(compiled, bursts[at + 1..], button) == 0
     and if left > 0 {
       after.time_left(button) is some(time) and time == left
     } else {
@@ -76,7 +81,7 @@ spec fn is_timed_from(
 // Repeat signals are for the button in their protocol's latest frame, and for none after a burst
 // that may have been such a frame.
 pub spec fn is_latest(compiled: Table, burst: [u32], button: Button, was_latest: Bool) -> Bool {
-  if verdict_on(compiled, burst) is :frame(heard) and heard.protocol == button.protocol {
+  if verdict_on(compiled, burst) is :frame(heard, _) and heard.protocol == button.protocol {
     return heard == button
   }
 

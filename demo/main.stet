@@ -51,6 +51,7 @@ fn describe(event: Event) -> Text {
   match event {
     :press(button) => "press {name_of(button)}"
     :hold(button) => "hold {name_of(button)}"
+    :pressed_again(button) => "press {name_of(button)} again"
     :release(button) => "release {name_of(button)}"
     :ambiguous(clash) => "ambiguous: {names[clash.first]} or {names[clash.second]}"
     :rejected(frame) => "rejected: {names[frame.protocol]} {frame.code}"

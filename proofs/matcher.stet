@@ -37,8 +37,8 @@ spec fn verdict_for(protocols: [Protocol], readings: [Reading]) -> Verdict {
     return :ambiguous(Clash { first: first.protocol, second: second.protocol })
   }
 
-  if first.code is some(code) {
-    :frame(Button { protocol: first.protocol, code })
+  if first.code is some(code) and protocols.get(first.protocol) is some(sender) {
+    frame_verdict(sender, first.protocol, code)
   } else {
     :repeat(first.protocol)
   }

@@ -80,7 +80,7 @@ proof fn Span.timings_add_up(self, next: Span, compiled: Table, button: Button) 
       }
     }
   } else {
-    prove renews(@added, button) and verdict_count(compiled, next.bursts, :frame(button)) == 0
+    prove renews(@added, button) and frame_count(compiled, next.bursts, button) == 0
     prove every at in 0..@bursts.size {
       if is_timed_from(compiled, @bursts, at, @after, button) {
         is_timed_from(compiled, whole.bursts, at, whole.after, button)
@@ -93,8 +93,8 @@ proof fn Span.timings_add_up(self, next: Span, compiled: Table, button: Button) 
 
 pub spec fn is_caused_by(event: Event, verdict: Verdict) -> Bool {
   match event {
-    :press(button) => verdict == :frame(button)
-    :hold(button) => verdict == :frame(button) or verdict == :repeat(button.protocol)
+    :press(button) | :pressed_again(button) => verdict.is_frame_of(button)
+    :hold(button) => verdict.is_frame_of(button) or verdict == :repeat(button.protocol)
     :release(_) => false
     :ambiguous(clash) => verdict == :ambiguous(clash)
     :rejected(rejection) => verdict == :rejected(rejection)

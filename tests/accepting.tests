@@ -85,8 +85,14 @@ fn code_flaws_of(protocol: Protocol) -> List<Flaw> {
   own = run_places(0, protocol.bits)
   checked = protocol.checks.flat_map(places_of)
   if not checked.all(place => own.has(place)) { flaws.push(:check_outside_code) }
+  if protocol.toggle is some(bit) {
+    if not own.has(bit) { flaws.push(:toggle_outside_code) }
+    if checked.has(bit) { flaws.push(:toggle_in_check) }
+  }
+
   if protocol.address is some(address) {
     places = run_places(address.at, address.bits)
+    if protocol.toggle is some(bit) and places.has(bit) { flaws.push(:toggle_in_address) }
     if not places.all(place => own.has(place)) { flaws.push(:address_outside_code) }
     if address.values.is_empty() { flaws.push(:address_has_no_value) }
     if address.values.any(value => value.bit_width() > address.bits) {

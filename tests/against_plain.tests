@@ -73,6 +73,7 @@ pub fn describe_code(edit rng: Rng, protocol: Protocol) -> Protocol {
   }
 
   while rng.chance(0.5) { described.checks.push(draw_check(edit rng, protocol)) }
+  if rng.chance(0.5) { described.toggle = draw_place(edit rng, protocol, 1) }
   described
 }
 
@@ -99,12 +100,23 @@ fn draw_protocols(
   protocols
 }
 
+// Returns any code. A remote with a toggle bit often sends its last one again, flipped or not.
+fn draw_code(edit rng: Rng, protocol: Protocol, edit last: u64) -> u64 {
+  last = if protocol.toggle is some(bit) and rng.chance(0.6) {
+    last ^ (u64(rng.below(2)) << bit)
+  } else {
+    rng.next()
+  }
+
+  last
+}
+
 // Returns a frame, a repeat signal or noise, which is sometimes damaged.
-fn draw_burst(edit rng: Rng, protocol: Protocol, stretch: Int) -> List<u32> {
+fn draw_burst(edit rng: Rng, protocol: Protocol, stretch: Int, edit last_code: u64) -> List<u32> {
   var sent = match rng.below(8) {
     0 => draw_lengths(edit rng, 1 + rng.below(6)).map(length => Int(length))
     1..=3 if not protocol.repeat.is_empty() => protocol.repeat.map(length => Int(length))
-    else => remote.frame(protocol, rng.next())
+    else => remote.frame(protocol, draw_code(edit rng, protocol, edit last_code))
   }
 
   if rng.chance(0.4) { sent[rng.below(sent.size)] += rng.below(9) - 2 }
@@ -127,10 +139,15 @@ fn scene_for(seed: u64, fewest_bits: BitCount = 1, are_described: Bool = false) 
   var rng = random.new(seed), signal = List<Piece>()
   options = Options { stretch: i32(rng.below(5) - 2), burst_gap: u32(20 + rng.below(30)) }
   protocols = draw_protocols(edit rng, options, fewest_bits, are_described)
-  var remote_in_use = 0
+  var remote_in_use = 0, last_code: u64 = 0
   for _ in 0..40 {
     if rng.chance(0.3) { remote_in_use = rng.below(protocols.size) }
-    for at, micros in draw_burst(edit rng, protocols[remote_in_use], options.stretch) {
+    for at, micros in draw_burst(
+      edit rng,
+      protocols[remote_in_use],
+      options.stretch,
+      edit last_code,
+    ) {
       add_pieces(edit rng, edit signal, if at % 2 == 0 { :on } else { :off }, micros)
     }
 
@@ -231,4 +248,5 @@ test "the scenes with described codes have plenty of each kind of event" {
   expect events.count(event => event is :hold(_)) > 200
   expect events.count(event => event is :ambiguous(_)) > 100
   expect events.count(event => event is :rejected(_)) > 200
+  expect events.count(event => event is :pressed_again(_)) > 100
 }

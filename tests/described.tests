@@ -22,6 +22,14 @@ const wide = Protocol {
   bits: 64,
   order: :low_first,
   checks: [:copied(at: 0, from: 8, bits: 8), :odd_ones(0x7fff_ffff_ffff_0000)],
+  toggle: 63,
+}
+
+const tuner = Protocol {
+  header: [889],
+  coding: :transition(half: 889, one: :off_to_on),
+  bits: 13,
+  toggle: 11,
 }
 
 fn at_addresses(protocol: Protocol, values: List<u64>) -> Protocol {
@@ -144,6 +152,80 @@ test "an address may be all of a 64-bit code" {
 
   expect play([whole], [frame(whole, ones), frame(whole, ones >> 1)])
     == [:press(button(ones)), rejected(ones >> 1), :release(button(ones))]
+}
+
+test "each change of a held button's toggle bit presses it again, and starts its timeout over" {
+  key = button(0x1010)
+  steps: List<(u64, Event)> = [
+    (0x1010, :press(key)),
+    (0x1010, :hold(key)),
+    (0x1810, :pressed_again(key)),
+    (0x1810, :hold(key)),
+    (0x1010, :pressed_again(key)),
+  ]
+
+  var receiver = Receiver.new([tuner])
+  for (code, event) in steps {
+    expect send(edit receiver, frame(tuner, code)) == [event]
+    expect receiver.is_held(key) and not receiver.is_held(button(0x1810))
+  }
+
+  expect wait(edit receiver, timeout - 1) == [] and receiver.is_held(key)
+  expect wait(edit receiver, 1) == [:release(key)] and not receiver.is_held(key)
+  expect wait(edit receiver, u32.max_value()) == []
+}
+
+test "once a button is released, its next frame is a press, whatever its toggle bit" {
+  key = button(0x1010)
+  is_late = each(false, true)
+  var receiver = Receiver.new([tuner])
+  expect send(edit receiver, frame(tuner, 0x1010)) == [:press(key)]
+  expect send(edit receiver, frame(tuner, 0x1810), if is_late { 150_000 } else { 149_999 })
+    == if is_late { [:release(key), :press(key)] } else { [:pressed_again(key)] }
+  expect wait(edit receiver, u32.max_value()) == [:release(key)]
+}
+
+test "a toggle bit is compared with its own button's last frame, and not with another's" {
+  (up, down) = (button(0x1010), button(0x1011))
+  expect play([tuner], [frame(tuner, 0x1010), frame(tuner, 0x1811), frame(tuner, 0x1810)])
+    == [:press(up), :press(down), :pressed_again(up), :release(down), :release(up)]
+  expect play([tuner], [frame(tuner, 0x1010), frame(tuner, 0x1811), frame(tuner, 0x1010)])
+    == [:press(up), :press(down), :hold(up), :release(down), :release(up)]
+}
+
+test "neither a repeat signal nor a rejected frame changes a toggle bit" {
+  protocol = Protocol { ..gate, bits: 25, toggle: 24, timeout: 900_000 }
+  key = button(0x0410ef)
+  (set, clear) = (frame(protocol, 0x10410ef), frame(protocol, 0x0410ef))
+  expect play(
+    [protocol],
+    [set, gate.repeat, set, frame(protocol, 0x0411ef), set, clear, gate.repeat],
+  )
+    == [
+      :press(key),
+      :hold(key),
+      :hold(key),
+      rejected(0x0411ef),
+      :hold(key),
+      :pressed_again(key),
+      :hold(key),
+      :release(key),
+    ]
+}
+
+test "the top bit of 64 may toggle, and a rejected code keeps it" {
+  expect play([wide], [frame(wide, 0x8000_0000_0001_2a2a)])
+    == [:press(button(0x12a2a)), :release(button(0x12a2a))]
+  code: u64 = each(0x8000_0000_0003_2a2a, 0x12a2b)
+  expect play([wide], [frame(wide, code)]) == [rejected(code)]
+}
+
+test "a toggle bit has to be inside the code, and outside its address and checks" {
+  expect flaw_of(Protocol { ..tuner, toggle: each(-1, 13, 64) }) == :toggle_outside_code
+  expect flaw_of(Protocol { ..tuner, toggle: each(0, 12) }) is none
+  expect flaw_of(Protocol { ..gate, toggle: each(3, 15) }) == :toggle_in_check
+  expect flaw_of(Protocol { ..gate, toggle: each(16, 23) }) == :toggle_in_address
+  expect flaw_of(Protocol { ..wide, toggle: 62 }) == :toggle_in_check
 }
 
 test "an address has to be inside the code, and list values that it can have" {

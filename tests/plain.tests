@@ -12,7 +12,8 @@ data Burst { durations: List<Int>, ends_at: Int }
 // What a burst's timing is to one protocol. A repeat signal has no code.
 data Reading { protocol: Size, code: u64? }
 
-data Down { button: Button, until: Int }
+// `sent` is the code of the button's last frame, with its toggle bit.
+data Down { button: Button, until: Int, sent: u64 }
 
 fn bursts_in(signal: [Piece], burst_gap: Int) -> List<Burst> {
   var bursts = List<Burst>(), durations = List<Int>(), now = 0
@@ -112,6 +113,11 @@ pub fn is_good(protocol: Protocol, code: u64) -> Bool {
   address.values.any(value => bits_at(value, 0, address.bits) == sent)
 }
 
+fn without_toggle(protocol: Protocol, code: u64) -> u64 {
+  bit = protocol.toggle else return code
+  code - ((code >> bit) % 2) * (u64(1) << bit)
+}
+
 fn release_until(now: Int, edit down: List<Down>, edit events: List<Timed>) {
   for due in down.filter(each => each.until <= now).sorted_by(each => each.until) {
     events.push(Timed { at: due.until, event: :release(due.button) })
@@ -153,12 +159,24 @@ pub fn decode(protocols: [Protocol], options: Options, signal: [Piece]) -> List<
       [reading] => {
         code = reading.code else latest_code.get(reading.protocol) else continue
         latest_code[reading.protocol] = code
-        button = Button { protocol: reading.protocol, code }
-        is_down = down.any(each => each.button == button)
-        if reading.code is none and not is_down { continue }
-        events.push(Timed { at: now, event: if is_down { :hold(button) } else { :press(button) } })
+        button = Button {
+          protocol: reading.protocol,
+          code: without_toggle(protocols[reading.protocol], code),
+        }
+
+        last_sent = down.first_where(each => each.button == button)?.sent
+        if reading.code is none and last_sent is none { continue }
+        event: Event = if last_sent is none {
+          :press(button)
+        } else if reading.code is none or last_sent == code {
+          :hold(button)
+        } else {
+          :pressed_again(button)
+        }
+
+        events.push(Timed { at: now, event })
         down.retain(each => each.button != button)
-        down.push(Down { button, until: now + protocols[reading.protocol].timeout })
+        down.push(Down { button, until: now + protocols[reading.protocol].timeout, sent: code })
       }
     }
   }
