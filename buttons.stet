@@ -233,9 +233,23 @@ pub fn Buttons.hear_frame(
     events.push(:press(button))
   }
 
+  spec others = as_down(@held, @now())
+  spec before = as_down(old @held, @now())
+  prove others
+    == if before.find_where(each => each.button == button) is some(found) {
+      before.without(found)
+    } else {
+      before
+    }
+
   for edit held in @held {
     if held.button.protocol == button.protocol { held.takes_repeats = false }
   }
+
+  prove as_down(@held, @now()) == others.map(each => Down {
+    ..each,
+    takes_repeats: each.takes_repeats and each.button.protocol != button.protocol,
+  })
 
   place = @held.find_where(held => held.time_left > timeout) else @held.size
   @held.insert(place, Held { button, time_left: timeout, takes_repeats: true, toggle })

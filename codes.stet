@@ -1,7 +1,9 @@
 // Applies what a protocol says about its code, once a frame's timing has given the bits.
+part proofs/runs
+
 import ./equations
-import ./frames { button_code, is_good_code, is_toggled }
-import ./protocol { BitCount, Check, Flaw, Protocol }
+import ./frames { button_code, has_address, is_good_code, is_toggled }
+import ./protocol { Address, BitCount, Check, Flaw, Protocol }
 
 // Returns a word whose lowest bits are set.
 fn ones(bits: BitCount) -> u64 { u64.max_value() >> (64 - bits) }
@@ -89,6 +91,7 @@ pub fn accepts(protocol: Protocol, code: u64) -> Bool {
 
   if not protocol.checks.all(check => is_passed(check, code)) { return false }
   address = protocol.address else return true
+  proof has_one_address(code, address)
   address.values.has(run_of(code, address.at, address.bits))
 }
 
@@ -96,6 +99,9 @@ pub fn accepts(protocol: Protocol, code: u64) -> Bool {
 pub fn split_toggle(protocol: Protocol, code: u64) -> (u64, Bool) {
   proved require names_own_bits(protocol)
   claim result == (button_code(protocol, code), is_toggled(protocol, code))
+  claim every i in 0..64 {
+    has_bit(result.0, i) == (has_bit(code, i) and protocol.toggle != i)
+  }
 
   mask = toggle_mask(protocol)
   (code & ~mask, code & mask != 0)

@@ -386,6 +386,7 @@ fn Receiver.end_burst(edit self, edit events: List<Event>) {
   }
 
   verdict = @matcher.verdict()
+  proof matcher.repeat_hides_no_own_frame(@compiled(), burst.durations)
   @buttons.hear_unread(@matcher, verdict)
   match verdict {
     :noise => {}

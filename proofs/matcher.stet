@@ -77,3 +77,11 @@ proof fn frame_lane_is_left(compiled: Table, burst: [u32], protocol: Size) {
   frame_lanes_are_read(compiled.states, lanes, protocol)
   compiled.reads_by_the_rules(burst)
 }
+
+pub proof fn repeat_hides_no_own_frame(compiled: Table, burst: [u32]) {
+  claim if verdict_on(compiled, burst) is :repeat(protocol) {
+    not hides_frame(compiled, burst, protocol)
+  }
+
+  verdict_is_right(compiled, burst)
+}
