@@ -3,8 +3,8 @@ part proofs/matcher
 
 import ./codes
 import ./frames {
-  Reading, button_code, is_toggled, fits_protocol, has_any_frame_timing, has_frame_timing, is_burst,
-  is_good_code, is_reading,
+  Reading, button_code, fits_protocol, has_any_frame_timing, has_frame_timing, is_burst,
+  is_good_code, is_reading, is_toggled,
 }
 import ./protocol { BadProtocol, Options, Protocol }
 import ./states { Lane, State, Table, reading_of, readings_from, walk }
@@ -234,7 +234,6 @@ pub fn Matcher.verdict(self) -> Verdict {
   var verdict = Verdict.noise, fitted: Size? = none
   for at, lane in @lanes[..@running] {
     spec so_far = readings_of(@table.states, @lanes[..at])
-
     spec fitting = so_far.filter(reading => is_fit(@table.protocols, reading))
 
     invariant fitting.size <= 1

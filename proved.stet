@@ -1,10 +1,15 @@
 // The rules of NOTES.md that take several calls, or that are best said without the model. Each
 // function makes the real calls, so that its claims are about them. Nothing runs these.
+part proofs/proved
+
 import ./buttons { renews }
 import ./rules
-import ./frames { button_code, fits_frame, fits_protocol, fits_repeat }
-import ./matcher { Verdict }
-import ./pulses { Button, Event, Level, Options, Protocol, Receiver, Snapshot }
+import ./frames {
+  button_code, fits_frame, fits_protocol, fits_repeat, has_frame_timing, is_good_code, is_toggled,
+}
+import ./matcher { Verdict, is_rejection }
+import ./pulses { Button, Event, Level, Options, Protocol, Receiver, Rejection, Snapshot }
+import ./states { Table }
 
 // The burst fits no protocol but the one at this position.
 spec fn fits_no_other(protocols: [Protocol], options: Options, burst: [u32], only: Int) -> Bool {
@@ -33,6 +38,7 @@ pub fn send(edit receiver: Receiver, burst: [u32], silence: u32) -> List<Event> 
   claim if silence >= options.burst_gap { receiver.signal().is_silent() }
 
   // A button's frame presses or holds it, and no other. It's a press unless it was held already.
+  // Here, pressing it again counts as holding it.
   claim every button: Button {
     if is_apart and is_frame_of(protocols, options, burst, button) {
       (result.has(:press(button)) or (old receiver).is_held(button) and renews(result, button))
@@ -61,6 +67,14 @@ pub fn send(edit receiver: Receiver, burst: [u32], silence: u32) -> List<Event> 
     }
   }
 
+  // A burst that fits none, but is timed as a frame, is reported, and presses and holds nothing.
+  claim every rejection: Rejection {
+    if is_apart and is_rejection(protocols, options, burst, rejection) {
+      result.has(:rejected(rejection))
+        and every event in result { event is :release(_) or event == :rejected(rejection) }
+    }
+  }
+
   spec signal = receiver.signal()
   spec verdict = matcher.verdict_on(compiled, burst)
   var events = List<Event>()
@@ -74,6 +88,12 @@ pub fn send(edit receiver: Receiver, burst: [u32], silence: u32) -> List<Event> 
       if is_frame_of(protocols, options, burst, button) { verdict.is_frame_of(button) }
     } by {
       frame_is_found(protocols, options, burst, verdict, button)
+    }
+
+    prove every rejection: Rejection {
+      if is_rejection(protocols, options, burst, rejection) { verdict == :rejected(rejection) }
+    } by {
+      rejection_is_found(protocols, options, burst, verdict, rejection)
     }
 
     if is_apart and verdict is not :noise {
@@ -94,27 +114,11 @@ pub fn send(edit receiver: Receiver, burst: [u32], silence: u32) -> List<Event> 
       }
 
       if verdict is :ambiguous(clash) { prove heard.has(:ambiguous(clash)) }
+      if verdict is :rejected(rejection) { prove heard.has(:rejected(rejection)) }
     }
   }
 
   events
-}
-
-proof fn frame_is_found(
-  protocols: [Protocol],
-  options: Options,
-  burst: [u32],
-  verdict: Verdict,
-  button: Button,
-) {
-  require matcher.is_verdict(protocols, options, burst, verdict)
-  require is_frame_of(protocols, options, burst, button)
-  claim verdict.is_frame_of(button)
-
-  if verdict is :ambiguous(clash) {
-    prove fits_protocol(protocols[clash.first], options, burst)
-      and fits_protocol(protocols[clash.second], options, burst)
-  }
 }
 
 // Rules 2 to 4: whatever the signal, a press needs a burst that is within tolerance of that
@@ -134,6 +138,13 @@ pub fn capture(edit receiver: Receiver, first: Level, durations: [u32]) -> List<
     }
   }
 
+  // Nothing else is ever reported as rejected.
+  claim every event in result {
+    if event is :rejected(rejection) {
+      any burst in bursts { is_rejection(protocols, options, burst.durations, rejection) }
+    }
+  }
+
   var events = List<Event>()
   receiver.feed_all(first, durations, edit events)
   proof {
@@ -148,6 +159,77 @@ pub fn capture(edit receiver: Receiver, first: Level, durations: [u32]) -> List<
       )
     } by {
       matcher.verdict_is_right(compiled, burst.durations)
+    }
+  }
+
+  events
+}
+
+// Rules 8 and 9: what any one call does to a button. At most one burst ends in it. Each claim hands
+// on what the next call's needs, so they carry through a signal of any length.
+pub fn watch(edit receiver: Receiver, level: Level, micros: u32, button: Button) -> List<Event> {
+  spec compiled = (old receiver).compiled()
+  spec protocols = compiled.protocols
+  spec options = compiled.options
+  spec ended = (old receiver).signal().ended_by(level, [micros]).first()
+  spec before = (old receiver).held_buttons()
+  spec again = result.count(event => event == :pressed_again(button))
+
+  // A frame with an unlisted address or a failed check does nothing for any of its protocol's
+  // buttons, whatever other protocols make of it, and leaves none of them taking repeat signals.
+  claim every code: u64 {
+    if ended is some(burst)
+        and protocols.get(button.protocol) is some(sender)
+        and has_frame_timing(sender, options, code, burst.durations)
+        and not is_good_code(sender, code) {
+      not renews(result, button) and not receiver.held_buttons().takes_repeats(button)
+    }
+  } by {
+    if ended is some(burst) {
+      bad_frame_is_unread(compiled, burst.durations, button.protocol, code)
+    }
+  }
+
+  // That stays so, through any repeat signals, until a good frame of the button's own.
+  claim if not before.takes_repeats(button)
+      and not (ended is some(burst) and is_frame_of(protocols, options, burst.durations, button)) {
+    not renews(result, button) and not receiver.held_buttons().takes_repeats(button)
+  }
+
+  // A button's frame presses it again, once, exactly if it's still held and the toggle bit isn't
+  // the one that was kept. The new one is then kept.
+  claim every code: u64 {
+    if ended is some(burst)
+        and is_frame_of(protocols, options, burst.durations, button)
+        and has_frame_timing(protocols[button.protocol], options, code, burst.durations) {
+      toggle = is_toggled(protocols[button.protocol], code)
+      is_in_time = before.time_left(button) is some(left)
+        and (old receiver).signal().now + left > burst.ends_at
+      again == Int(is_in_time and before.toggle_of(button) != toggle)
+        and if receiver.is_held(button) { receiver.held_buttons().toggle_of(button) == toggle }
+    }
+  }
+
+  // Nothing else presses it again, or changes the bit that is kept.
+  claim if not (ended is some(burst) and is_frame_of(protocols, options, burst.durations, button)) {
+    again == 0
+      and if receiver.is_held(button) {
+        receiver.held_buttons().toggle_of(button) == before.toggle_of(button)
+      }
+  }
+
+  var events = List<Event>()
+  receiver.feed(level, micros, edit events)
+  proof {
+    prove events[0..] == events
+    if ended is some(burst) {
+      verdict = matcher.verdict_on(compiled, burst.durations)
+      matcher.verdict_is_right(compiled, burst.durations)
+      if is_frame_of(protocols, options, burst.durations, button) {
+        frame_is_found(protocols, options, burst.durations, verdict, button)
+      }
+
+      prove verdict.is_frame_of(button) == is_frame_of(protocols, options, burst.durations, button)
     }
   }
 

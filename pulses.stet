@@ -58,6 +58,8 @@ internal spec fn Receiver.signal(self) -> Signal {
   }
 }
 
+internal spec fn Receiver.held_buttons(self) -> Buttons { @buttons }
+
 // A receiver and the caller's list of events, at one moment.
 internal spec data Snapshot { receiver: Receiver, events: List<Event> }
 

@@ -65,3 +65,18 @@ proof fn halves_are_long(
     )
   }
 }
+
+pub proof fn fit_has_same_size(
+  protocol: Protocol,
+  options: Options,
+  level: Level,
+  sent: [Int],
+  durations: [u32],
+) {
+  decreases sent.size
+  claim if fits(protocol, options, level, sent, durations) { sent.size == durations.size }
+
+  if sent.size > 0 and durations.size > 0 {
+    fit_has_same_size(protocol, options, level.other(), sent[1..], durations[1..])
+  }
+}

@@ -1,0 +1,65 @@
+// Finds the verdict on a burst, from what the protocols say of it.
+part of proved
+
+proof fn frame_is_found(
+  protocols: [Protocol],
+  options: Options,
+  burst: [u32],
+  verdict: Verdict,
+  button: Button,
+) {
+  require matcher.is_verdict(protocols, options, burst, verdict)
+  require is_frame_of(protocols, options, burst, button)
+  claim verdict.is_frame_of(button)
+
+  if verdict is :ambiguous(clash) {
+    prove fits_protocol(protocols[clash.first], options, burst)
+      and fits_protocol(protocols[clash.second], options, burst)
+  }
+}
+
+proof fn rejection_is_found(
+  protocols: [Protocol],
+  options: Options,
+  burst: [u32],
+  verdict: Verdict,
+  rejection: Rejection,
+) {
+  require matcher.is_verdict(protocols, options, burst, verdict)
+  require is_rejection(protocols, options, burst, rejection)
+  claim verdict == :rejected(rejection)
+
+  prove has_frame_timing(protocols[rejection.protocol], options, rejection.code, burst)
+
+  match verdict {
+    :noise => {}
+    :rejected(other) => {
+      prove has_frame_timing(protocols[other.protocol], options, other.code, burst)
+      prove other.protocol == rejection.protocol
+    }
+    :frame(button, _) => {
+      prove fits_protocol(protocols[button.protocol], options, burst)
+    }
+    :repeat(only) => { prove fits_protocol(protocols[only], options, burst) }
+    :ambiguous(clash) => { prove fits_protocol(protocols[clash.first], options, burst) }
+  }
+}
+
+proof fn bad_frame_is_unread(compiled: Table, burst: [u32], protocol: Size, code: u64) {
+  spec verdict = matcher.verdict_on(compiled, burst)
+
+  require protocol < compiled.protocols.size
+  require has_frame_timing(compiled.protocols[protocol], compiled.options, code, burst)
+  require not is_good_code(compiled.protocols[protocol], code)
+
+  claim matcher.hides_frame(compiled, burst, protocol)
+  claim verdict != :repeat(protocol)
+  claim if verdict is :frame(button, _) { button.protocol != protocol }
+
+  sender = compiled.protocols[protocol]
+  matcher.verdict_is_right(compiled, burst)
+  frames.frames_are_long(sender)
+  prove frames.has_any_frame_timing(sender, compiled.options, burst)
+  prove verdict is not :noise
+  frames.fit_has_same_size(sender, compiled.options, :on, frames.frame(sender, code), burst)
+}
