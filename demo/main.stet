@@ -1,7 +1,7 @@
-// A gadget that understands four invented remotes. It plays a recording in place of a sensor.
-import pulses { Button, Event, Options, Protocol, Receiver }
+// A gadget that understands five invented remotes. It plays a recording in place of a sensor.
+import pulses { Address, Button, Event, Options, Protocol, Receiver }
 
-const names: List<Text> = ["lamp", "fan", "radio", "heater"]
+const names: List<Text> = ["lamp", "fan", "radio", "heater", "door"]
 
 const protocols: List<Protocol> = [
   Protocol { header: [2400, 600], coding: :pulse_width(zero: 600, one: 1200, gap: 600), bits: 4 },
@@ -14,6 +14,15 @@ const protocols: List<Protocol> = [
   Protocol { header: [900], coding: :transition(half: 900, one: :off_to_on), bits: 4 },
   // The heater differs from the lamp only in its 1s, so code 0 could be from either.
   Protocol { header: [2400, 600], coding: :pulse_width(zero: 600, one: 2100, gap: 600), bits: 4 },
+  // From the top, the door's code is a toggle bit, a 2-bit address, a 2-bit key and its inverse.
+  Protocol {
+    header: [7000, 3000],
+    coding: :gap_width(zero: 500, one: 1500, pulse: 500),
+    bits: 7,
+    address: Address { at: 4, bits: 2, values: [0b10] },
+    checks: [:inverted(at: 0, from: 2, bits: 2)],
+    toggle: 6,
+  },
 ]
 
 // Microseconds on and off in turn, from a sensor that stretches each pulse by about 200.
@@ -42,6 +51,34 @@ const recording: List<Scene> = [
   Scene {
     title: "The lamp or the heater sends code 0",
     durations: [2590, 410, 795, 400, 810, 395, 800, 405, 790, 300_000],
+  },
+  Scene {
+    title: "The door's button 38 is tapped",
+    durations: [
+      7195, 2810, 710, 295, 700, 1310, 705, 310, 690, 310, 690, 1305, 700, 1310, 695, 295, 705,
+      60_000,
+    ],
+  },
+  Scene {
+    title: "It's tapped again at once, which flips its toggle bit",
+    durations: [
+      7210, 2810, 705, 1305, 695, 1295, 695, 310, 705, 290, 690, 1295, 710, 1290, 700, 290, 700,
+      300_000,
+    ],
+  },
+  Scene {
+    title: "A neighbour's remote sends the same key, with its own address",
+    durations: [
+      7205, 2810, 705, 305, 705, 310, 705, 1295, 700, 290, 690, 1295, 705, 1295, 700, 305, 700,
+      300_000,
+    ],
+  },
+  Scene {
+    title: "The door's button 38 arrives with its last bit wrong",
+    durations: [
+      7205, 2810, 705, 310, 700, 1310, 710, 305, 710, 295, 700, 1290, 700, 1310, 695, 1300, 710,
+      300_000,
+    ],
   },
 ]
 

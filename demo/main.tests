@@ -24,5 +24,14 @@ test "each scene does what its title says" {
       release radio 12
     The lamp or the heater sends code 0
       ambiguous: lamp or heater
+    The door's button 38 is tapped
+      press door 38
+    It's tapped again at once, which flips its toggle bit
+      press door 38 again
+      release door 38
+    A neighbour's remote sends the same key, with its own address
+      rejected: door 22
+    The door's button 38 arrives with its last bit wrong
+      rejected: door 39
     """
 }
