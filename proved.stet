@@ -148,7 +148,6 @@ pub fn capture(edit receiver: Receiver, first: Level, durations: [u32]) -> List<
   var events = List<Event>()
   receiver.feed_all(first, durations, edit events)
   proof {
-    prove events[0..] == events
     rules.each_has_a_burst(compiled, bursts, events)
     prove every burst in bursts {
       matcher.is_verdict(
@@ -221,7 +220,6 @@ pub fn watch(edit receiver: Receiver, level: Level, micros: u32, button: Button)
   var events = List<Event>()
   receiver.feed(level, micros, edit events)
   proof {
-    prove events[0..] == events
     if ended is some(burst) {
       verdict = matcher.verdict_on(compiled, burst.durations)
       matcher.verdict_is_right(compiled, burst.durations)

@@ -115,7 +115,6 @@ pub fn compile(protocols: [Protocol], options: Options) -> Table fails BadProtoc
   for index, protocol in protocols {
     // A protocol only adds states, so those before it are still read as they were.
     invariant is_compiled(states, starts, protocols[..index], options)
-    invariant every earlier in protocols[..index] { names_own_bits(earlier) }
 
     spec (earlier_states, earlier_starts) = (states, starts)
     {

@@ -31,18 +31,11 @@ proof fn rejection_is_found(
 
   prove has_frame_timing(protocols[rejection.protocol], options, rejection.code, burst)
 
-  match verdict {
-    :noise => {}
-    :rejected(other) => {
-      prove has_frame_timing(protocols[other.protocol], options, other.code, burst)
-      prove other.protocol == rejection.protocol
-    }
-    :frame(button, _) => {
-      prove fits_protocol(protocols[button.protocol], options, burst)
-    }
-    :repeat(only) => { prove fits_protocol(protocols[only], options, burst) }
-    :ambiguous(clash) => { prove fits_protocol(protocols[clash.first], options, burst) }
+  if verdict is :rejected(other) {
+    prove has_frame_timing(protocols[other.protocol], options, other.code, burst)
   }
+
+  if verdict is :ambiguous(clash) { prove fits_protocol(protocols[clash.first], options, burst) }
 }
 
 proof fn bad_frame_is_unread(compiled: Table, burst: [u32], protocol: Size, code: u64) {
@@ -59,7 +52,5 @@ proof fn bad_frame_is_unread(compiled: Table, burst: [u32], protocol: Size, code
   sender = compiled.protocols[protocol]
   matcher.verdict_is_right(compiled, burst)
   frames.frames_are_long(sender)
-  prove frames.has_any_frame_timing(sender, compiled.options, burst)
-  prove verdict is not :noise
   frames.fit_has_same_size(sender, compiled.options, :on, frames.frame(sender, code), burst)
 }

@@ -7,14 +7,8 @@ proof fn has_one_address(code: u64, address: Address) {
   require 0 <= address.at <= 64 - address.bits
 
   claim every value: u64 { has_address(code, address, value) == (value == run) } by {
-    run_is_address(code, address)
     same_bits_are_equal(value, run)
   }
-}
-
-proof fn run_is_address(code: u64, address: Address) {
-  require 0 <= address.at <= 64 - address.bits
-  claim has_address(code, address, run_of(code, address.at, address.bits))
 }
 
 proof fn same_bits_are_equal(a: u64, b: u64) {

@@ -309,11 +309,6 @@ proof fn Source.reads_protocol(self, states: [State], starts: [Size], burst: [u3
   }
 }
 
-proof fn readings_add_up(states: [State], first: [Size], second: [Size], burst: [u32]) {
-  claim readings_from(states, first + second, burst)
-    == readings_from(states, first, burst) + readings_from(states, second, burst)
-}
-
 proof fn reads_all(
   states: [State],
   starts: [Size],
@@ -333,5 +328,4 @@ proof fn reads_all(
   own = starts.size - lane_count(protocol)
   reads_all(states, starts[..own], protocols[..index], options, burst)
   Source { protocol, index, options }.reads_protocol(states, starts[own..], burst)
-  readings_add_up(states, starts[..own], starts[own..], burst)
 }
