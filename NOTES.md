@@ -1,12 +1,7 @@
 # Notes
 
 ## Open questions
-- **The checks rule out one listed address, but not another. Is the protocol refused?** We say yes,
-  since the remote with that address could never press anything. The ticket's "with one of the listed
-  addresses" could also mean that one usable address is enough.
-- **Does a rejected frame end the holds of protocols whose timing it doesn't have?** We say yes, if it
-  has a duration for each of their bits. It fits no protocol, so like any unknown remote it may have
-  been their damaged frame. So a neighbour's remote can end a hold early, as noise can.
+None.
 
 ## Rules that must always hold
 1. A clean press gives me the button that I pressed, although the sensor stretches its pulses.
@@ -21,6 +16,8 @@
    and nor does a repeat signal between it and the next good frame.
 9. While a button is held, a change of its toggle bit is reported as pressed again exactly once, and
    nothing else ever is.
+10. No hold is reported before its button's hold delay has passed, and none is left out after that.
+11. With a hold delay of 0, no hold is left out, and every event is as it would be without the feature.
 
 ## Other rules
 - A repeat signal is for the button in its protocol's latest frame. After a burst that may have been
@@ -28,13 +25,18 @@
 - Such a burst has the timing of the protocol's frame but isn't read as that, whoever else reads it. Or
   it fits nothing, and has at least as many durations as the protocol has bits. So a flicker doesn't
   end a hold, and nor does a frame of which less was seen.
+- A rejected frame fits nothing, so it can end another protocol's hold, as noise can.
 - A burst that fits no protocol, but has the timing of a frame, is reported as rejected, with the first
   such protocol and the code as it was sent. It changes no timeout.
 - A button's code has its toggle bit as 0. That bit is compared with the last frame that was read for
   the same button, so a rejected or ambiguous frame, or another button's, doesn't count.
 - A protocol is refused if it names a bit outside its code, has its toggle bit in its address or a
-  check, lists no address or one too wide, or has checks that no code could pass, alone or with one of
-  its addresses. The other refusals go by timing alone, and come first.
+  check, lists no address or one too wide, or has checks that no code could pass, or that rule out
+  even one of its listed addresses. The other refusals go by timing alone, and come first.
+- A hold delay is counted for each button, from the end of the burst that last pressed it, or pressed
+  it again, to the end of the burst that would bring the hold. A hold exactly at the delay is reported.
+- An earlier hold is never reported, and the end of the delay brings no event. Only the event is left
+  out: its burst still starts the timeout over, and a frame still gets its protocol's repeat signals.
 - A repeat signal that two protocols share is ambiguous, even if only one has a button held.
 - Pressing a second button doesn't release the first early.
 - The stretch is a fixed number that the caller gives.
