@@ -6,9 +6,9 @@ import ./protocol { Length }
 pub type Event =
   // A frame came for a button that wasn't held.
   | press(Button)
-  // A button that is held was heard again, and its timeout starts over.
+  // A button that is held was heard again, after its protocol's hold delay.
   | hold(Button)
-  // The same, but its toggle bit has changed, so it was let go of and pushed again in that time.
+  // A button that is held has a new toggle bit, so it was let go of and pushed again.
   | pressed_again(Button)
   // A button's timeout has passed since it was last heard.
   | release(Button)
@@ -20,7 +20,11 @@ pub type Event =
 // Time is counted down, so there is no clock that could overflow.
 // A repeat signal has no code, so it's taken to be for the button in its protocol's latest frame.
 // `toggle` is the toggle bit of the button's last frame.
-type Held { button: Button, time_left: Length, takes_repeats: Bool, toggle: Bool }
+// `lasts` is the time from its last press to its release, so passing time needn't change it.
+type Held { button: Button, time_left: Length, takes_repeats: Bool, toggle: Bool, lasts: Int }
+
+// This stops at the largest u32, by when any hold delay has passed.
+fn Held.since_press(self) -> u32 { u32(min(@lasts - @time_left, u32.max_value())) }
 
 spec data Elapsed { micros: Int }
 
@@ -201,6 +205,7 @@ pub fn Buttons.hear_frame(
   button: Button,
   toggle: Bool,
   timeout: Length,
+  hold_delay: u32,
   edit events: List<Event>,
 ) {
   claim accounts_for(old events, events, old self, self)
@@ -226,9 +231,15 @@ pub fn Buttons.hear_frame(
   claim @report(events)
     == (old self).report(old events).hear_frame(button, toggle, @now() + timeout)
 
+  var since_press: u32 = 0
   if @held.find_where(held => held.button == button) is some(at) {
     last = @held.remove(at)
-    events.push(if last.toggle == toggle { :hold(button) } else { :pressed_again(button) })
+    if last.toggle == toggle {
+      since_press = last.since_press()
+      if since_press >= hold_delay { events.push(:hold(button)) }
+    } else {
+      events.push(:pressed_again(button))
+    }
   } else {
     events.push(:press(button))
   }
@@ -252,10 +263,17 @@ pub fn Buttons.hear_frame(
   })
 
   place = @held.find_where(held => held.time_left > timeout) else @held.size
-  @held.insert(place, Held { button, time_left: timeout, takes_repeats: true, toggle })
+  lasts = Int(since_press) + timeout
+  @held.insert(place, Held { button, time_left: timeout, takes_repeats: true, toggle, lasts })
 }
 
-pub fn Buttons.hear_repeat(edit self, protocol: Size, timeout: Length, edit events: List<Event>) {
+pub fn Buttons.hear_repeat(
+  edit self,
+  protocol: Size,
+  timeout: Length,
+  hold_delay: u32,
+  edit events: List<Event>,
+) {
   claim accounts_for(old events, events, old self, self)
   claim every button: Button { @is_held(button) == (old self).is_held(button) }
   claim every button: Button {
@@ -283,7 +301,7 @@ pub fn Buttons.hear_repeat(edit self, protocol: Size, timeout: Length, edit even
   claim @report(events) == (old self).report(old events).hear_repeat(protocol, @now() + timeout)
 
   at = @held.find_where(held => held.takes_repeats and held.button.protocol == protocol) else return
-  @hear_frame(@held[at].button, @held[at].toggle, timeout, edit events)
+  @hear_frame(@held[at].button, @held[at].toggle, timeout, hold_delay, edit events)
 }
 
 // Takes the frames that a burst may have been, but wasn't read as. The repeat signals that follow

@@ -54,13 +54,16 @@ pub data Protocol {
   repeat: List<Length> = [],
   // How far each duration may be from its length, once the stretch is taken out.
   tolerance: Percent = 25,
-  // A button is released when this long has passed since it was last reported as pressed or held.
+  // A button is released when this long has passed since its frame or repeat signal was last heard.
   timeout: Length = 150_000,
   // A frame only fits if its address has one of the listed values, and it passes every check.
   address: Address? = none,
   checks: List<Check> = [],
   // The bit that the remote flips each time that a button is pushed. It's 0 in a button's code.
   toggle: Int? = none,
+  // A hold is only reported once this many microseconds have passed since its button was last
+  // pressed, or pressed again. An earlier one still starts the timeout over.
+  hold_delay: u32 = 0,
 }
 
 pub data Options {

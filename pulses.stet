@@ -393,9 +393,14 @@ fn Receiver.end_burst(edit self, edit events: List<Event>) {
   match verdict {
     :noise => {}
     :rejected(rejection) => events.push(:rejected(rejection))
-    :frame(button, toggle) =>
-      @buttons.hear_frame(button, toggle, @timeouts[button.protocol], edit events)
-    :repeat(protocol) => @buttons.hear_repeat(protocol, @timeouts[protocol], edit events)
+    :frame(button, toggle) => {
+      hold_delay = @matcher.table.protocols[button.protocol].hold_delay
+      @buttons.hear_frame(button, toggle, @timeouts[button.protocol], hold_delay, edit events)
+    }
+    :repeat(protocol) => {
+      hold_delay = @matcher.table.protocols[protocol].hold_delay
+      @buttons.hear_repeat(protocol, @timeouts[protocol], hold_delay, edit events)
+    }
     :ambiguous(clash) => events.push(:ambiguous(clash))
   }
 }
