@@ -2,7 +2,7 @@
 // microseconds, so that protocols often clash, and durations and timeouts often fall right on a
 // boundary.
 import pulses {
-  Address, BitCount, Check, Coding, Event, Length, Level, Options, Protocol, Receiver,
+  Address, BitCount, Button, Check, Coding, Event, Length, Level, Options, Protocol, Receiver,
 }
 import random { Rng }
 import ../testing/remote
@@ -159,6 +159,39 @@ fn scene_for(seed: u64, fewest_bits: BitCount = 1, are_described: Bool = false) 
   Scene { protocols, options, signal }
 }
 
+// Gives most protocols a delay. Some are the very time from a press to one of its holds, or a
+// microsecond more.
+fn with_delays(scene: Scene, seed: u64) -> Scene {
+  var rng = random.new(seed), delayed = copy scene
+  for index, edit protocol in delayed.protocols {
+    ages = with_ages(scene).filter_map(((event, age)) => {
+      if event is :hold(button) and button.protocol == index { age } else { none }
+    })
+
+    protocol.hold_delay = match rng.below(6) {
+      0 => 0
+      1 => u32.max_value()
+      2..=4 if rng.choice(ages) is some(age) => u32(age + rng.below(2))
+      else => u32(rng.below(2 * protocol.timeout))
+    }
+  }
+
+  delayed
+}
+
+// Returns the plain decoder's events, and with each hold the time since its button's last press.
+fn with_ages(scene: Scene) -> List<(Event, Int)> {
+  var pressed_at = Map<Button, Int>(), aged = List<(Event, Int)>()
+  for each in plain.decode(scene.protocols, scene.options, scene.signal) {
+    if each.event is :press(button) | :pressed_again(button) { pressed_at[button] = each.at }
+    aged.push(
+      (each.event, if each.event is :hold(button) { each.at - pressed_at[button] } else { 0 })
+    )
+  }
+
+  aged
+}
+
 // Expects each event from the very call in which it's due, and returns them all.
 fn play(scene: Scene) -> List<Event> {
   expected = plain.decode(scene.protocols, scene.options, scene.signal)
@@ -249,4 +282,36 @@ test "the scenes with described codes have plenty of each kind of event" {
   expect events.count(event => event is :ambiguous(_)) > 100
   expect events.count(event => event is :rejected(_)) > 200
   expect events.count(event => event is :pressed_again(_)) > 100
+}
+
+test "they agree on protocols with hold delays" (seed: u64, fewest_bits: BitCount) {
+  set_time_limit(120s)
+  scene = with_delays(scene_for(seed, each(1, fewest_bits), are_described: seed % 2 == 0), seed)
+  _ = play(scene)
+  play_in_captures(scene, seed)
+}
+
+test "delays take out just the holds that a caller with a clock would, and change nothing else" {
+  set_time_limit(120s)
+  var margins = List<Int>()
+  for seed in 0..400 {
+    scene = scene_for(u64(seed), are_described: seed % 2 == 0)
+    delayed = with_delays(scene, u64(seed))
+    var kept = List<Event>()
+    for (event, age) in with_ages(scene) {
+      if event is :hold(button) {
+        margin = age - delayed.protocols[button.protocol].hold_delay
+        margins.push(margin)
+        if margin < 0 { continue }
+      }
+
+      kept.push(event)
+    }
+
+    expect play(delayed) == kept
+  }
+
+  // Plenty of holds come on each side of the delay, and right at it.
+  expect margins.count(margin => margin < -1) > 200 and margins.count(margin => margin > 0) > 200
+  expect margins.count(margin => margin == -1) > 30 and margins.count(margin => margin == 0) > 30
 }

@@ -128,6 +128,7 @@ fn release_until(now: Int, edit down: List<Down>, edit events: List<Timed>) {
 
 pub fn decode(protocols: [Protocol], options: Options, signal: [Piece]) -> List<Timed> {
   var events = List<Timed>(), down = List<Down>(), latest_code = Map<Size, u64>()
+  var pressed_at = Map<Button, Int>()
   for burst in bursts_in(signal, options.burst_gap) {
     now = burst.ends_at
     release_until(now, edit down, edit events)
@@ -174,7 +175,10 @@ pub fn decode(protocols: [Protocol], options: Options, signal: [Piece]) -> List<
           :pressed_again(button)
         }
 
-        events.push(Timed { at: now, event })
+        if event is not :hold(_) { pressed_at[button] = now }
+        is_early =
+          event is :hold(_) and now < pressed_at[button] + protocols[reading.protocol].hold_delay
+        if not is_early { events.push(Timed { at: now, event }) }
         down.retain(each => each.button != button)
         down.push(Down { button, until: now + protocols[reading.protocol].timeout, sent: code })
       }
