@@ -21,7 +21,14 @@ pub type Event =
 // A repeat signal has no code, so it's taken to be for the button in its protocol's latest frame.
 // `toggle` is the toggle bit of the button's last frame.
 // `lasts` is the time from its last press to its release, so passing time needn't change it.
-type Held { button: Button, time_left: Length, takes_repeats: Bool, toggle: Bool, lasts: Int }
+type Held {
+  button: Button,
+  time_left: Length,
+  takes_repeats: Bool,
+  toggle: Bool,
+  lasts: Int,
+  pressed_at: ProofOnly<Elapsed>,
+}
 
 // This stops at the largest u32, by when any hold delay has passed.
 fn Held.since_press(self) -> u32 { u32(min(@lasts - @time_left, u32.max_value())) }
@@ -45,6 +52,11 @@ pub type Buttons { held: List<Held>, clock: ProofOnly<Elapsed> }
       }
     }
   }
+  claim every held in @held {
+    held.time_left <= held.lasts
+      and min(held.lasts - held.time_left, u32.max_value())
+        == min(@clock.micros - held.pressed_at.micros, u32.max_value())
+  }
 
 // Whether a button is held, and its protocol's next repeat signal would be for it.
 pub spec fn Buttons.takes_repeats(self, button: Button) -> Bool {
@@ -54,6 +66,24 @@ pub spec fn Buttons.takes_repeats(self, button: Button) -> Bool {
 // The toggle bit of the last frame that was read for a button, or none if it isn't held.
 pub spec fn Buttons.toggle_of(self, button: Button) -> Bool? {
   @held.first_where(held => held.button == button)?.toggle
+}
+
+// Whether a button's timeout won't yet have passed at this moment.
+pub spec fn Buttons.is_held_at(self, button: Button, moment: Int) -> Bool {
+  @time_left(button) is some(left) and @now() + left > moment
+}
+
+// The moment at which a button was last pressed, or pressed again, or none if it isn't held.
+pub spec fn Buttons.pressed_at(self, button: Button) -> Int? {
+  claim if result is some(moment) { moment <= @now() }
+
+  held = try @held.first_where(held => held.button == button)
+  held.pressed_at.micros
+}
+
+// Whether a button is held, and a hold at this moment would come before the delay has passed.
+pub spec fn Buttons.is_early(self, button: Button, moment: Int, hold_delay: Int) -> Bool {
+  @pressed_at(button) is some(pressed) and moment - pressed < hold_delay
 }
 
 pub spec fn Buttons.now(self) -> Int { @clock.micros }
@@ -69,6 +99,7 @@ spec fn as_down(all: [Held], now: Int) -> [Down] {
     due: now + held.time_left,
     takes_repeats: held.takes_repeats,
     toggle: held.toggle,
+    pressed_at: held.pressed_at.micros,
   })
 }
 
@@ -140,7 +171,12 @@ pub proof fn accounts_add_up(
   }
 }
 
-// Whether these events start a button's timeout over.
+// Whether these events start a button's hold delay over.
+pub spec fn pushes(events: [Event], button: Button) -> Bool {
+  events.has(:press(button)) or events.has(:pressed_again(button))
+}
+
+// Whether these events start a button's timeout over. So does a hold that is left out of them.
 pub spec fn renews(events: [Event], button: Button) -> Bool {
   events.has(:press(button)) or events.has(:hold(button)) or events.has(:pressed_again(button))
 }
@@ -183,6 +219,10 @@ pub fn Buttons.pass(edit self, micros: u32, edit events: List<Event>) {
     if @is_held(button) { @toggle_of(button) == (old self).toggle_of(button) }
   }
 
+  claim every button: Button {
+    if @is_held(button) { @pressed_at(button) == (old self).pressed_at(button) }
+  }
+
   claim @now() == (old self).now() + micros
   claim @report(events) == (old self).report(old events).until(@now())
 
@@ -208,8 +248,19 @@ pub fn Buttons.hear_frame(
   hold_delay: u32,
   edit events: List<Event>,
 ) {
+  spec event = event_for(button, (old self).toggle_of(button), toggle)
+  spec is_left_out = event is :hold(_) and (old self).is_early(button, (old self).now(), hold_delay)
+
   claim accounts_for(old events, events, old self, self)
-  claim events == old events + [event_for(button, (old self).toggle_of(button), toggle)]
+  claim events == if is_left_out { old events } else { old events + [event] }
+  claim every other: Button {
+    if other == button and event is not :hold(_) {
+      @pressed_at(other) is some(moment) and moment == @now()
+    } else {
+      @pressed_at(other) == (old self).pressed_at(other)
+    }
+  }
+
   claim every other: Button {
     @toggle_of(other) == if other == button { toggle } else { (old self).toggle_of(other) }
   }
@@ -229,13 +280,13 @@ pub fn Buttons.hear_frame(
 
   claim @now() == (old self).now()
   claim @report(events)
-    == (old self).report(old events).hear_frame(button, toggle, @now() + timeout)
+    == (old self).report(old events).hear_frame(button, toggle, @now(), timeout, hold_delay)
 
-  var since_press: u32 = 0
+  var since_press: u32 = 0, pressed_at = @clock
   if @held.find_where(held => held.button == button) is some(at) {
     last = @held.remove(at)
     if last.toggle == toggle {
-      since_press = last.since_press()
+      (since_press, pressed_at) = (last.since_press(), last.pressed_at)
       if since_press >= hold_delay { events.push(:hold(button)) }
     } else {
       events.push(:pressed_again(button))
@@ -264,7 +315,14 @@ pub fn Buttons.hear_frame(
 
   place = @held.find_where(held => held.time_left > timeout) else @held.size
   lasts = Int(since_press) + timeout
-  @held.insert(place, Held { button, time_left: timeout, takes_repeats: true, toggle, lasts })
+  @held.insert(place, Held {
+    button,
+    time_left: timeout,
+    takes_repeats: true,
+    toggle,
+    lasts,
+    pressed_at,
+  })
 }
 
 pub fn Buttons.hear_repeat(
@@ -278,7 +336,7 @@ pub fn Buttons.hear_repeat(
   claim every button: Button { @is_held(button) == (old self).is_held(button) }
   claim every button: Button {
     @time_left(button)
-      == if renews(events[(old events).size..], button) {
+      == if button.protocol == protocol and (old self).takes_repeats(button) {
         timeout
       } else {
         (old self).time_left(button)
@@ -292,13 +350,17 @@ pub fn Buttons.hear_repeat(
   claim every button: Button {
     @takes_repeats(button) == (old self).takes_repeats(button)
       and events[(old events).size..].has(:hold(button))
-        == (button.protocol == protocol and (old self).takes_repeats(button))
+        == (button.protocol == protocol
+          and (old self).takes_repeats(button)
+          and not (old self).is_early(button, @now(), hold_delay))
   }
 
   claim every button: Button { @toggle_of(button) == (old self).toggle_of(button) }
+  claim every button: Button { @pressed_at(button) == (old self).pressed_at(button) }
   claim events.size <= (old events).size + 1
   claim @now() == (old self).now()
-  claim @report(events) == (old self).report(old events).hear_repeat(protocol, @now() + timeout)
+  claim @report(events)
+    == (old self).report(old events).hear_repeat(protocol, @now(), timeout, hold_delay)
 
   at = @held.find_where(held => held.takes_repeats and held.button.protocol == protocol) else return
   @hear_frame(@held[at].button, @held[at].toggle, timeout, hold_delay, edit events)
@@ -310,6 +372,7 @@ pub fn Buttons.hear_unread(edit self, matcher: Matcher, verdict: Verdict) {
   proved require verdict == verdict_on(matcher.table, matcher.burst)
   claim every button: Button { @time_left(button) == (old self).time_left(button) }
   claim every button: Button { @toggle_of(button) == (old self).toggle_of(button) }
+  claim every button: Button { @pressed_at(button) == (old self).pressed_at(button) }
   claim every button: Button { @is_held(button) == (old self).is_held(button) }
   claim every button: Button {
     @takes_repeats(button)

@@ -56,8 +56,9 @@ pub spec fn Signal.ended_by(self, first: Level, durations: [u32]) -> [Burst] {
   @ended_by_one(first, micros) + @after_one(first, micros).ended_by(first.other(), durations[1..])
 }
 
-// A button that is held, the moment at which it's due to be released, and its last toggle bit.
-pub spec data Down { button: Button, due: Int, takes_repeats: Bool, toggle: Bool }
+// A button that is held, the moment at which it's due to be released, its last toggle bit, and the
+// moment at which it was last pressed, or pressed again.
+pub spec data Down { button: Button, due: Int, takes_repeats: Bool, toggle: Bool, pressed_at: Int }
 
 // The buttons that are held, in the order in which they're due, and all the events so far.
 pub spec data Report { down: List<Down>, events: List<Event> }
@@ -77,8 +78,16 @@ pub spec fn event_for(button: Button, last_toggle: Bool?, toggle: Bool) -> Event
   if last == toggle { :hold(button) } else { :pressed_again(button) }
 }
 
-// Presses or holds a button, which then gets its protocol's repeat signals.
-pub spec fn Report.hear_frame(self, button: Button, toggle: Bool, due: Int) -> Report {
+// Presses or holds a button, which then gets its protocol's repeat signals. A hold that comes
+// before the delay has passed isn't reported.
+pub spec fn Report.hear_frame(
+  self,
+  button: Button,
+  toggle: Bool,
+  now: Int,
+  timeout: Int,
+  hold_delay: Int,
+) -> Report {
   found = @down.find_where(each => each.button == button)
   last_toggle: Bool? = if found is some(at) { @down[at].toggle } else { none }
   others = (if found is some(at) { @down.without(at) } else { @down }).map(each => Down {
@@ -86,17 +95,32 @@ pub spec fn Report.hear_frame(self, button: Button, toggle: Bool, due: Int) -> R
     takes_repeats: each.takes_repeats and each.button.protocol != button.protocol,
   })
 
+  event = event_for(button, last_toggle, toggle)
+  pressed_at = if found is some(at) and event is :hold(_) { @down[at].pressed_at } else { now }
+  due = now + timeout
   place = others.find_where(each => each.due > due) else others.size
   Report {
-    down: others[..place] + [Down { button, due, takes_repeats: true, toggle }] + others[place..],
-    events: @events + [event_for(button, last_toggle, toggle)],
+    down: others[..place]
+      + [Down { button, due, takes_repeats: true, toggle, pressed_at }]
+      + others[place..],
+    events: if event is :hold(_) and now < pressed_at + hold_delay {
+      @events
+    } else {
+      @events + [event]
+    },
   }
 }
 
-pub spec fn Report.hear_repeat(self, protocol: Size, due: Int) -> Report {
+pub spec fn Report.hear_repeat(
+  self,
+  protocol: Size,
+  now: Int,
+  timeout: Int,
+  hold_delay: Int,
+) -> Report {
   at = @down.find_where(each => each.takes_repeats and each.button.protocol == protocol)
     else return self
-  @hear_frame(@down[at].button, @down[at].toggle, due)
+  @hear_frame(@down[at].button, @down[at].toggle, now, timeout, hold_delay)
 }
 
 pub spec fn Report.hear_unread(self, compiled: Table, burst: [u32]) -> Report {
@@ -112,15 +136,28 @@ pub spec fn timeout_of(compiled: Table, protocol: Size) -> Int {
   compiled.protocols.get(protocol)?.timeout else 0
 }
 
+pub spec fn hold_delay_of(compiled: Table, protocol: Size) -> Int {
+  compiled.protocols.get(protocol)?.hold_delay else 0
+}
+
 pub spec fn Report.hear(self, compiled: Table, burst: Burst) -> Report {
   report = @hear_unread(compiled, burst.durations)
   match verdict_on(compiled, burst.durations) {
     :noise => report
     :rejected(rejection) => Report { ..report, events: @events + [:rejected(rejection)] }
-    :frame(button, toggle) =>
-      report.hear_frame(button, toggle, burst.ends_at + timeout_of(compiled, button.protocol))
-    :repeat(protocol) =>
-      report.hear_repeat(protocol, burst.ends_at + timeout_of(compiled, protocol))
+    :frame(button, toggle) => report.hear_frame(
+      button,
+      toggle,
+      burst.ends_at,
+      timeout_of(compiled, button.protocol),
+      hold_delay_of(compiled, button.protocol),
+    )
+    :repeat(protocol) => report.hear_repeat(
+      protocol,
+      burst.ends_at,
+      timeout_of(compiled, protocol),
+      hold_delay_of(compiled, protocol),
+    )
     :ambiguous(clash) => Report { ..report, events: @events + [:ambiguous(clash)] }
   }
 }

@@ -2,10 +2,11 @@
 // function makes the real calls, so that its claims are about them. Nothing runs these.
 part proofs/proved
 
-import ./buttons { renews }
+import ./buttons { Buttons, counted_down, renews }
 import ./rules
 import ./frames {
-  button_code, fits_frame, fits_protocol, fits_repeat, has_frame_timing, is_good_code, is_toggled,
+  button_code, fits_frame, fits_protocol, fits_repeat, has_frame_timing, is_burst, is_good_code,
+  is_toggled,
 }
 import ./matcher { Verdict, is_rejection }
 import ./pulses { Button, Event, Level, Options, Protocol, Receiver, Rejection, Snapshot }
@@ -27,21 +28,32 @@ spec fn is_frame_of(protocols: [Protocol], options: Options, burst: [u32], butto
     and fits_no_other(protocols, options, burst, button.protocol)
 }
 
+// Nothing pressed or held this button, not even by a hold that was left out, so its timeout ran on.
+spec fn is_unheard(button: Button, events: [Event], before: Buttons, after: Buttons) -> Bool {
+  not renews(events, button) and counted_down(before, after, button, after.now() - before.now())
+}
+
 // Rules 1 and 3: what is reported for a burst that has silence before and after it.
 pub fn send(edit receiver: Receiver, burst: [u32], silence: u32) -> List<Event> {
   spec compiled = (old receiver).compiled()
   spec protocols = compiled.protocols
   spec options = compiled.options
   spec is_apart = (old receiver).signal().is_silent() and silence >= options.burst_gap
+  spec before = (old receiver).held_buttons()
+  spec ends_at = before.now() + burst.sum() + options.burst_gap
 
   // Whatever came before, it's ready for the next burst. So is a new receiver.
   claim if silence >= options.burst_gap { receiver.signal().is_silent() }
 
   // A button's frame presses or holds it, and no other. It's a press unless it was held already.
-  // Here, pressing it again counts as holding it.
+  // Here, pressing it again counts as holding it. Only its hold delay can keep it from being
+  // reported.
   claim every button: Button {
     if is_apart and is_frame_of(protocols, options, burst, button) {
-      (result.has(:press(button)) or (old receiver).is_held(button) and renews(result, button))
+      is_early = before.is_early(button, ends_at, protocols[button.protocol].hold_delay)
+      (result.has(:press(button))
+          or (old receiver).is_held(button) and renews(result, button)
+          or is_early and before.is_held_at(button, ends_at))
         and every event in result {
           event is :release(_)
             or event == :press(button)
@@ -75,6 +87,18 @@ pub fn send(edit receiver: Receiver, burst: [u32], silence: u32) -> List<Event> 
     }
   }
 
+  // A burst starts no timeout over, unless it fits just that button's protocol. That takes in the
+  // holds that are left out.
+  claim every button: Button {
+    if is_apart
+        and is_burst(options, :on, burst)
+        and not (protocols.get(button.protocol) is some(sender)
+          and fits_protocol(sender, options, burst)
+          and fits_no_other(protocols, options, burst, button.protocol)) {
+      is_unheard(button, result, before, receiver.held_buttons())
+    }
+  }
+
   spec signal = receiver.signal()
   spec verdict = matcher.verdict_on(compiled, burst)
   var events = List<Event>()
@@ -96,7 +120,7 @@ pub fn send(edit receiver: Receiver, burst: [u32], silence: u32) -> List<Event> 
       rejection_is_found(protocols, options, burst, verdict, rejection)
     }
 
-    if is_apart and verdict is not :noise {
+    if is_apart and is_burst(options, :on, burst) {
       signal.takes_a_burst(options, burst, silence)
       heard = events[during.size..]
       bursts = signal.after(:on, burst).ended_by(:off, [silence])
@@ -105,12 +129,14 @@ pub fn send(edit receiver: Receiver, burst: [u32], silence: u32) -> List<Event> 
       rules.each_has_a_burst(compiled, bursts, heard)
       prove every event in during { event is :release(_) }
       if verdict is :frame(button, _) {
-        prove renews(heard, button)
+        is_early = before.is_early(button, ends_at, protocols[button.protocol].hold_delay)
+        prove renews(heard, button) or is_early and before.is_held_at(button, ends_at)
         prove buttons.is_down_after(events[0..], button, (old receiver).is_held(button)) is not none
         prove events[0..] == events
         buttons.stays_up(events, button)
         prove events.has(:press(button))
           or (old receiver).is_held(button) and renews(events, button)
+          or is_early and before.is_held_at(button, ends_at)
       }
 
       if verdict is :ambiguous(clash) { prove heard.has(:ambiguous(clash)) }
@@ -181,7 +207,8 @@ pub fn watch(edit receiver: Receiver, level: Level, micros: u32, button: Button)
         and protocols.get(button.protocol) is some(sender)
         and has_frame_timing(sender, options, code, burst.durations)
         and not is_good_code(sender, code) {
-      not renews(result, button) and not receiver.held_buttons().takes_repeats(button)
+      is_unheard(button, result, before, receiver.held_buttons())
+        and not receiver.held_buttons().takes_repeats(button)
     }
   } by {
     if ended is some(burst) {
@@ -192,7 +219,8 @@ pub fn watch(edit receiver: Receiver, level: Level, micros: u32, button: Button)
   // That stays so, through any repeat signals, until a good frame of the button's own.
   claim if not before.takes_repeats(button)
       and not (ended is some(burst) and is_frame_of(protocols, options, burst.durations, button)) {
-    not renews(result, button) and not receiver.held_buttons().takes_repeats(button)
+    is_unheard(button, result, before, receiver.held_buttons())
+      and not receiver.held_buttons().takes_repeats(button)
   }
 
   // A button's frame presses it again, once, exactly if it's still held and the toggle bit isn't

@@ -7,12 +7,12 @@ pub module
 
 part proofs/pulses
 
-import ./buttons { Buttons, accounts_for, renews }
+import ./buttons { Buttons, accounts_for, counted_down, pushes, renews }
 import ./frames { frame, has_frame_timing }
 import ./matcher { Matcher, verdict_on }
-import ./model { Burst, Report, Signal, event_for, level_after }
+import ./model { Burst, Report, Signal, event_for, hold_delay_of, level_after, timeout_of }
 import ./protocol
-import ./rules { Span, bursts_explain, is_latest, keeps_time }
+import ./rules { Span, bursts_explain, is_for, is_latest, keeps_delays, keeps_time }
 import ./states { Table }
 
 pub type Protocol = protocol.Protocol
@@ -126,23 +126,57 @@ pub fn Receiver.feed(edit self, level: Level, micros: u32, edit events: List<Eve
   // A button is released when its timeout has passed since it was last heard, and not before.
   claim @signal().now == (old self).signal().now + micros
   claim keeps_time(@compiled(), bursts, events[start..], old @buttons, @buttons)
+  claim keeps_delays(@compiled(), events[start..], old @buttons, @buttons)
+
+  // Its frame or repeat signal starts that over, whether or not a hold is reported, and nothing
+  // else does.
+  claim every button: Button {
+    if bursts.first() is some(burst)
+        and is_for(verdict, old @buttons, button)
+        and (verdict is :frame(_, _) or (old @buttons).is_held_at(button, burst.ends_at)) {
+      left = burst.ends_at + timeout_of(@compiled(), button.protocol) - @signal().now
+      if left > 0 {
+        @buttons.time_left(button) is some(time) and time == left
+      } else {
+        not @is_held(button)
+      }
+    } else {
+      counted_down(old @buttons, @buttons, button, micros)
+    }
+  }
 
   // A frame holds its button if that's still held as the burst ends, and otherwise presses it. A
   // repeat signal holds just its protocol's latest button, and only if that's still held then.
   // If a frame's toggle bit has changed, its button is pressed again, once, in place of the hold.
+  // A hold is left out exactly if its burst ends before the button's hold delay has passed.
   claim every button: Button {
-    is_in_time = bursts.first() is some(burst)
-      and (old @buttons).time_left(button) is some(left)
-      and (old self).signal().now + left > burst.ends_at
-    is_heard = verdict.is_frame_of(button)
-      or verdict == :repeat(button.protocol) and (old @buttons).takes_repeats(button)
+    is_in_time = bursts.first() is some(burst) and (old @buttons).is_held_at(button, burst.ends_at)
+    is_early = bursts.first() is some(burst)
+      and (old @buttons).is_early(
+        button,
+        burst.ends_at,
+        hold_delay_of(@compiled(), button.protocol),
+      )
+    is_heard = is_for(verdict, old @buttons, button)
     has_toggled = verdict is :frame(heard, toggle)
       and heard == button
       and (old @buttons).toggle_of(button) != toggle
-    events[start..].has(:hold(button)) == (is_heard and is_in_time and not has_toggled)
+    events[start..].has(:hold(button))
+        == (is_heard and is_in_time and not has_toggled and not is_early)
       and events[start..].count(event => event == :pressed_again(button))
         == Int(is_in_time and has_toggled)
       and events[start..].has(:press(button)) == (verdict.is_frame_of(button) and not is_in_time)
+  }
+
+  // That delay runs from the end of the burst that last pressed the button, or pressed it again.
+  claim every button: Button {
+    if @buttons.pressed_at(button) is some(moment) {
+      if pushes(events[start..], button) {
+        bursts.first() is some(burst) and moment == burst.ends_at
+      } else {
+        (old @buttons).pressed_at(button) == moment
+      }
+    }
   }
 
   // The toggle bit that a frame is compared with is that of the last frame read for its button.
@@ -250,6 +284,7 @@ pub fn Receiver.feed_all(edit self, first: Level, durations: [u32], edit events:
   claim accounts_for(old events, events, old @buttons, @buttons)
   claim @signal().now == (old self).signal().now + durations.sum()
   claim keeps_time(@compiled(), bursts, events[(old events).size..], old @buttons, @buttons)
+  claim keeps_delays(@compiled(), events[(old events).size..], old @buttons, @buttons)
 
   var at = 0
   while at < durations.size {
@@ -344,7 +379,19 @@ fn Receiver.end_burst(edit self, edit events: List<Event>) {
   claim if (old @matcher).verdict() is :noise { events[start..] == [] }
   claim if fits >= 2 { events[start..] is [:ambiguous(_)] }
   claim if (old @matcher).verdict() is :frame(button, toggle) {
-    events[start..] == [event_for(button, (old @buttons).toggle_of(button), toggle)]
+    event = event_for(button, (old @buttons).toggle_of(button), toggle)
+    is_early =
+      (old @buttons).is_early(button, burst.ends_at, hold_delay_of(@compiled(), button.protocol))
+    if event is :hold(_) and is_early { events[start..] == [] } else { events[start..] == [event] }
+  }
+
+  claim keeps_delays(@compiled(), events[start..], old @buttons, @buttons)
+  claim every button: Button {
+    if pushes(events[start..], button) {
+      @buttons.pressed_at(button) is some(moment) and moment == burst.ends_at
+    } else {
+      @buttons.pressed_at(button) == (old @buttons).pressed_at(button)
+    }
   }
 
   claim every button: Button {
@@ -358,11 +405,21 @@ fn Receiver.end_burst(edit self, edit events: List<Event>) {
 
   claim every button: Button {
     @buttons.time_left(button)
-      == if renews(events[start..], button) {
+      == if is_for((old @matcher).verdict(), old @buttons, button) {
         @timeouts.get(button.protocol)
       } else {
         (old @buttons).time_left(button)
       }
+  }
+
+  claim every button: Button {
+    is_early =
+      (old @buttons).is_early(button, burst.ends_at, hold_delay_of(@compiled(), button.protocol))
+    if is_for((old @matcher).verdict(), old @buttons, button) {
+      renews(events[start..], button) or is_early
+    } else {
+      not renews(events[start..], button)
+    }
   }
 
   // Only a burst that is one protocol's frame, and nothing else, can press a button.
@@ -383,7 +440,9 @@ fn Receiver.end_burst(edit self, edit events: List<Event>) {
 
   claim every button: Button {
     if (old @matcher).verdict() == :repeat(button.protocol) {
-      events[start..].has(:hold(button)) == (old @buttons).takes_repeats(button)
+      is_early =
+        (old @buttons).is_early(button, burst.ends_at, hold_delay_of(@compiled(), button.protocol))
+      events[start..].has(:hold(button)) == ((old @buttons).takes_repeats(button) and not is_early)
     }
   }
 

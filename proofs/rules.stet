@@ -8,6 +8,11 @@ pub spec fn Span.keeps_rules(self, compiled: Table) -> Bool {
   @before.now() <= @after.now()
     and bursts_explain(compiled, @bursts, @added)
     and keeps_time(compiled, @bursts, @added, @before, @after)
+    and keeps_delays(compiled, @added, @before, @after)
+}
+
+spec fn Span.keeps_time_of(self, compiled: Table, button: Button) -> Bool {
+  is_on_time(compiled, @bursts, @added, @before, @after, button)
 }
 
 pub spec fn Span.join(self, next: Span) -> Span {
@@ -27,17 +32,25 @@ pub proof fn Span.only_waits(self, compiled: Table) {
     counted_down(@before, @after, button, @after.now() - @before.now())
   }
 
+  require every button: Button {
+    if @after.is_held(button) { @after.pressed_at(button) == @before.pressed_at(button) }
+  }
+
   claim @keeps_rules(compiled)
 }
 
 pub proof fn Span.hears_one(self, compiled: Table) {
   require @bursts.size == 1, @before.now() == @after.now() == @bursts[0].ends_at
-  require bursts_explain(compiled, @bursts, @added)
+  require bursts_explain(compiled, @bursts, @added), keeps_delays(compiled, @added, @before, @after)
   require every button: Button {
-    if renews(@added, button) {
-      @after.time_left(button) is some(time) and time == timeout_of(compiled, button.protocol)
+    verdict = verdict_on(compiled, @bursts[0].durations)
+    if is_for(verdict, @before, button) {
+      @after.time_left(button) is some(time)
+        and time == timeout_of(compiled, button.protocol)
+        and (renews(@added, button)
+          or @before.is_early(button, @before.now(), hold_delay_of(compiled, button.protocol)))
     } else {
-      @after.time_left(button) == @before.time_left(button)
+      @after.time_left(button) == @before.time_left(button) and not renews(@added, button)
     }
   }
 
@@ -52,13 +65,8 @@ pub proof fn Span.adds_up(self, next: Span, compiled: Table) {
   claim whole.keeps_rules(compiled)
 
   prove bursts_explain(compiled, whole.bursts, whole.added)
-  prove every button: Button {
-    if renews(whole.added, button) {
-      any at in 0..whole.bursts.size {
-        is_timed_from(compiled, whole.bursts, at, whole.after, button)
-      }
-    }
-  } by {
+  prove keeps_delays(compiled, whole.added, whole.before, whole.after)
+  prove every button: Button { whole.keeps_time_of(compiled, button) } by {
     @timings_add_up(next, compiled, button)
   }
 }
@@ -66,27 +74,35 @@ pub proof fn Span.adds_up(self, next: Span, compiled: Table) {
 proof fn Span.timings_add_up(self, next: Span, compiled: Table, button: Button) {
   spec whole = @join(next)
 
-  require @keeps_rules(compiled), next.keeps_rules(compiled), identical(@after, next.before)
-  require renews(whole.added, button)
+  require @keeps_time_of(compiled, button), next.keeps_time_of(compiled, button)
+  require identical(@after, next.before), @before.now() <= @after.now() <= next.after.now()
+  require keeps_delays(compiled, @added, @before, @after)
 
-  claim any at in 0..whole.bursts.size {
-    is_timed_from(compiled, whole.bursts, at, whole.after, button)
-  }
+  claim whole.keeps_time_of(compiled, button)
 
-  if renews(next.added, button) {
+  prove frame_count(compiled, whole.bursts, button)
+    == frame_count(compiled, @bursts, button) + frame_count(compiled, next.bursts, button)
+  prove renews(whole.added, button) == (renews(@added, button) or renews(next.added, button))
+  if was_heard(compiled, next.bursts, next.after, button) {
     prove every at in 0..next.bursts.size {
       if is_timed_from(compiled, next.bursts, at, next.after, button) {
         is_timed_from(compiled, whole.bursts, @bursts.size + at, whole.after, button)
       }
     }
+
+    prove was_heard(compiled, whole.bursts, whole.after, button)
   } else {
-    prove renews(@added, button) and frame_count(compiled, next.bursts, button) == 0
+    prove frame_count(compiled, next.bursts, button) == 0
     prove every at in 0..@bursts.size {
       if is_timed_from(compiled, @bursts, at, @after, button) {
         is_timed_from(compiled, whole.bursts, at, whole.after, button)
       }
     } by {
       prove whole.bursts[at + 1..] == @bursts[at + 1..] + next.bursts
+    }
+
+    prove if was_heard(compiled, @bursts, @after, button) {
+      was_heard(compiled, whole.bursts, whole.after, button)
     }
   }
 }
