@@ -149,6 +149,13 @@ pub proof fn stays_up(events: [Event], button: Button) {
   }
 }
 
+// A button that ends up down wasn't released, unless it was pressed too.
+pub proof fn stays_down(events: [Event], button: Button, was_down: Bool) {
+  claim if is_down_after(events, button, was_down) == true and not events.has(:press(button)) {
+    not events.has(:release(button))
+  }
+}
+
 pub proof fn accounts_add_up(
   earlier: [Event],
   between: [Event],

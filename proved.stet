@@ -2,7 +2,7 @@
 // function makes the real calls, so that its claims are about them. Nothing runs these.
 part proofs/proved
 
-import ./buttons { Buttons, counted_down, renews }
+import ./buttons { Buttons, counted_down, pushes, renews }
 import ./rules
 import ./frames {
   button_code, fits_frame, fits_protocol, fits_repeat, has_frame_timing, is_burst, is_good_code,
@@ -25,6 +25,18 @@ spec fn is_frame_of(protocols: [Protocol], options: Options, burst: [u32], butto
       fits_frame(protocols[button.protocol], options, code, burst)
         and button_code(protocols[button.protocol], code) == button.code
     })
+    and fits_no_other(protocols, options, burst, button.protocol)
+}
+
+// The burst is within tolerance of the repeat signal of this button's protocol, and fits no other.
+spec fn is_repeat_for(
+  protocols: [Protocol],
+  options: Options,
+  burst: [u32],
+  button: Button,
+) -> Bool {
+  button.protocol < protocols.size
+    and fits_repeat(protocols[button.protocol], options, burst)
     and fits_no_other(protocols, options, burst, button.protocol)
 }
 
@@ -164,6 +176,15 @@ pub fn capture(edit receiver: Receiver, first: Level, durations: [u32]) -> List<
     }
   }
 
+  // Rule 10: a tap that is over within the delay brings no hold, however many frames it sends.
+  claim every button: Button {
+    if not (old receiver).is_held(button)
+        and protocols.get(button.protocol) is some(sender)
+        and durations.sum() < sender.hold_delay {
+      not result.has(:hold(button))
+    }
+  }
+
   // Nothing else is ever reported as rejected.
   claim every event in result {
     if event is :rejected(rejection) {
@@ -256,6 +277,80 @@ pub fn watch(edit receiver: Receiver, level: Level, micros: u32, button: Button)
       }
 
       prove verdict.is_frame_of(button) == is_frame_of(protocols, options, burst.durations, button)
+    }
+  }
+
+  events
+}
+
+// Rules 10 and 11: when any one call reports a hold. As above, the claims carry from call to call.
+pub fn push(edit receiver: Receiver, level: Level, micros: u32, button: Button) -> List<Event> {
+  spec compiled = (old receiver).compiled()
+  spec protocols = compiled.protocols
+  spec options = compiled.options
+  spec ended = (old receiver).signal().ended_by(level, [micros]).first()
+  spec before = (old receiver).held_buttons()
+
+  // The button is still held as its frame ends, with the same toggle bit, or a repeat signal for
+  // it.
+  spec would_hold = ended is some(burst)
+    and before.is_held_at(button, burst.ends_at)
+    and (is_frame_of(protocols, options, burst.durations, button)
+        and not result.has(:pressed_again(button))
+      or is_repeat_for(protocols, options, burst.durations, button)
+        and before.takes_repeats(button))
+
+  // That brings one hold if the delay has passed since its last press, and nothing else brings any.
+  claim result.count(event => event == :hold(button)) == Int(
+    would_hold
+      and ended is some(burst)
+      and before.pressed_at(button) is some(moment)
+      and burst.ends_at - moment >= protocols[button.protocol].hold_delay
+  )
+
+  // With no delay, it always does.
+  claim if would_hold and protocols[button.protocol].hold_delay == 0 { result.has(:hold(button)) }
+
+  // The moment that is kept is the end of the last burst that pressed it, or pressed it again.
+  claim if receiver.is_held(button) {
+    receiver.held_buttons().pressed_at(button) is some(moment)
+      and if pushes(result, button) {
+        ended is some(burst) and moment == burst.ends_at
+      } else {
+        before.pressed_at(button) == moment
+      }
+  }
+
+  // However long the delay, a button isn't let go of while its remote is still heard in time.
+  claim if would_hold
+      and ended is some(burst)
+      and receiver.signal().now < burst.ends_at + protocols[button.protocol].timeout {
+    receiver.is_held(button) and not result.has(:release(button))
+  }
+
+  var events = List<Event>()
+  receiver.feed(level, micros, edit events)
+  proof {
+    if ended is some(burst) {
+      verdict = matcher.verdict_on(compiled, burst.durations)
+      matcher.verdict_is_right(compiled, burst.durations)
+      if is_frame_of(protocols, options, burst.durations, button) {
+        frame_is_found(protocols, options, burst.durations, verdict, button)
+      }
+
+      if is_repeat_for(protocols, options, burst.durations, button) {
+        repeat_is_found(compiled, burst.durations, button)
+      }
+
+      prove verdict.is_frame_of(button) == is_frame_of(protocols, options, burst.durations, button)
+      buttons.stays_down(events[0..], button, before.is_held(button))
+      prove events[0..] == events
+      prove if verdict.is_frame_of(button) or verdict == :repeat(button.protocol) {
+        if before.is_held_at(button, burst.ends_at) { not events.has(:press(button)) }
+      }
+
+      prove (verdict == :repeat(button.protocol))
+        == is_repeat_for(protocols, options, burst.durations, button)
     }
   }
 

@@ -8,11 +8,13 @@ pub module
 part proofs/pulses
 
 import ./buttons { Buttons, accounts_for, counted_down, pushes, renews }
-import ./frames { frame, has_frame_timing }
+import ./frames { frame, has_any_frame_timing }
 import ./matcher { Matcher, verdict_on }
 import ./model { Burst, Report, Signal, event_for, hold_delay_of, level_after, timeout_of }
 import ./protocol
-import ./rules { Span, bursts_explain, is_for, is_latest, keeps_delays, keeps_time }
+import ./rules {
+  Span, bursts_explain, is_for, is_latest, keeps_delays, keeps_time, restarts_timeouts,
+}
 import ./states { Table }
 
 pub type Protocol = protocol.Protocol
@@ -224,12 +226,12 @@ pub fn Receiver.feed(edit self, level: Level, micros: u32, edit events: List<Eve
         and (old @buttons).takes_repeats(button)
         and @is_held(button)
         and not @buttons.takes_repeats(button) {
-      any code: u64 {
-        has_frame_timing(sender, @compiled().options, code, burst.durations)
-      }
+      has_any_frame_timing(sender, @compiled().options, burst.durations)
     }
   } by {
-    if bursts.first() is some(burst) { matcher.verdict_is_right(@compiled(), burst.durations) }
+    if bursts.first() is some(burst) {
+      rules.only_own_frame_takes_over(@compiled(), burst.durations, button)
+    }
   }
 
   proof @signal().takes_one(level, micros)
@@ -261,6 +263,15 @@ pub fn Receiver.feed(edit self, level: Level, micros: u32, edit events: List<Eve
       early.adds_up(heard, @compiled())
       so_far.adds_up(late, @compiled())
       prove events[start..] == so_far.join(late).added
+
+      // Only releases come before and after the burst's own event. These steps keep the proof
+      // quick.
+      prove bursts.size == 1 and bursts[0].ends_at == heard.before.now()
+      prove verdict == @matcher.verdict()
+      rules.releases_hide_nothing(early.added, heard.added, late.added, events[start..])
+      prove every button: Button {
+        heard.before.is_held(button) == (old @buttons).is_held_at(button, bursts[0].ends_at)
+      }
     }
   } else {
     @buttons.pass(micros, edit events)
@@ -403,24 +414,7 @@ fn Receiver.end_burst(edit self, edit events: List<Event>) {
       }
   }
 
-  claim every button: Button {
-    @buttons.time_left(button)
-      == if is_for((old @matcher).verdict(), old @buttons, button) {
-        @timeouts.get(button.protocol)
-      } else {
-        (old @buttons).time_left(button)
-      }
-  }
-
-  claim every button: Button {
-    is_early =
-      (old @buttons).is_early(button, burst.ends_at, hold_delay_of(@compiled(), button.protocol))
-    if is_for((old @matcher).verdict(), old @buttons, button) {
-      renews(events[start..], button) or is_early
-    } else {
-      not renews(events[start..], button)
-    }
-  }
+  claim restarts_timeouts(@compiled(), burst.durations, events[start..], old @buttons, @buttons)
 
   // Only a burst that is one protocol's frame, and nothing else, can press a button.
   claim every event in events[start..] {

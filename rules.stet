@@ -4,6 +4,7 @@
 part proofs/rules
 
 import ./buttons { Buttons, Event, counted_down, pushes, renews }
+import ./frames
 import ./matcher { Button, Clash, Rejection, Verdict, hides_frame, verdict_on }
 import ./model { Burst, hold_delay_of, timeout_of }
 import ./states { Table }

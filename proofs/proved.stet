@@ -18,6 +18,20 @@ proof fn frame_is_found(
   }
 }
 
+proof fn repeat_is_found(compiled: Table, burst: [u32], button: Button) {
+  spec verdict = matcher.verdict_on(compiled, burst)
+
+  require is_repeat_for(compiled.protocols, compiled.options, burst, button)
+
+  claim verdict == :repeat(button.protocol)
+
+  matcher.verdict_is_right(compiled, burst)
+  if verdict is :ambiguous(clash) {
+    prove fits_protocol(compiled.protocols[clash.first], compiled.options, burst)
+      and fits_protocol(compiled.protocols[clash.second], compiled.options, burst)
+  }
+}
+
 proof fn rejection_is_found(
   protocols: [Protocol],
   options: Options,

@@ -39,20 +39,31 @@ pub proof fn Span.only_waits(self, compiled: Table) {
   claim @keeps_rules(compiled)
 }
 
+// A burst starts over the timeout of just the button that it's for. That's reported unless it's
+// early.
+pub spec fn restarts_timeouts(
+  compiled: Table,
+  burst: [u32],
+  added: [Event],
+  before: Buttons,
+  after: Buttons,
+) -> Bool {
+  every button: Button {
+    if is_for(verdict_on(compiled, burst), before, button) {
+      is_early = before.is_early(button, before.now(), hold_delay_of(compiled, button.protocol))
+      after.time_left(button) is some(time)
+        and time == timeout_of(compiled, button.protocol)
+        and (renews(added, button) or is_early)
+    } else {
+      after.time_left(button) == before.time_left(button) and not renews(added, button)
+    }
+  }
+}
+
 pub proof fn Span.hears_one(self, compiled: Table) {
   require @bursts.size == 1, @before.now() == @after.now() == @bursts[0].ends_at
   require bursts_explain(compiled, @bursts, @added), keeps_delays(compiled, @added, @before, @after)
-  require every button: Button {
-    verdict = verdict_on(compiled, @bursts[0].durations)
-    if is_for(verdict, @before, button) {
-      @after.time_left(button) is some(time)
-        and time == timeout_of(compiled, button.protocol)
-        and (renews(@added, button)
-          or @before.is_early(button, @before.now(), hold_delay_of(compiled, button.protocol)))
-    } else {
-      @after.time_left(button) == @before.time_left(button) and not renews(@added, button)
-    }
-  }
+  require restarts_timeouts(compiled, @bursts[0].durations, @added, @before, @after)
 
   claim @keeps_rules(compiled)
 }
@@ -131,4 +142,28 @@ proof fn has_a_burst(compiled: Table, bursts: [Burst], added: [Event], event: Ev
   require bursts_explain(compiled, bursts, added), added.has(event)
   claim event is :release(_)
     or any burst in bursts { is_caused_by(event, verdict_on(compiled, burst.durations)) }
+}
+
+pub proof fn only_own_frame_takes_over(compiled: Table, burst: [u32], button: Button) {
+  claim if not verdict_on(compiled, burst).fits_nothing()
+      and compiled.protocols.get(button.protocol) is some(sender)
+      and not is_latest(compiled, burst, button, true) {
+    frames.has_any_frame_timing(sender, compiled.options, burst)
+  }
+
+  matcher.verdict_is_right(compiled, burst)
+}
+
+pub proof fn releases_hide_nothing(early: [Event], heard: [Event], late: [Event], all: [Event]) {
+  require all == early + heard + late
+  require every event in early { event is :release(_) },
+    every event in late { event is :release(_) }
+
+  claim every button: Button {
+    all.has(:press(button)) == heard.has(:press(button))
+      and all.has(:hold(button)) == heard.has(:hold(button))
+      and all.has(:pressed_again(button)) == heard.has(:pressed_again(button))
+      and all.count(event => event == :pressed_again(button))
+        == heard.count(event => event == :pressed_again(button))
+  }
 }
