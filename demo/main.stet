@@ -4,7 +4,13 @@ import pulses { Address, Button, Event, Options, Protocol, Receiver }
 const names: List<Text> = ["lamp", "fan", "radio", "heater", "door"]
 
 const protocols: List<Protocol> = [
-  Protocol { header: [2400, 600], coding: :pulse_width(zero: 600, one: 1200, gap: 600), bits: 4 },
+  // The lamp's remote resends its frame every 40 ms, even for a tap, so its holds wait for 100 ms.
+  Protocol {
+    header: [2400, 600],
+    coding: :pulse_width(zero: 600, one: 1200, gap: 600),
+    bits: 4,
+    hold_delay: 100_000,
+  },
   Protocol {
     header: [4000, 2000],
     coding: :gap_width(zero: 500, one: 1500, pulse: 500),
@@ -28,10 +34,18 @@ const protocols: List<Protocol> = [
 // Microseconds on and off in turn, from a sensor that stretches each pulse by about 200.
 data Scene { title: Text, durations: List<u32> }
 
+const lamp_9: List<u32> = [2610, 395, 1390, 410, 805, 390, 790, 405, 1420]
+const lamp_9_again: List<u32> = [31_385] + lamp_9
+
 const recording: List<Scene> = [
+  Scene { title: "The lamp's button 9 is tapped", durations: lamp_9 + [300_000] },
   Scene {
-    title: "The lamp's button 9 is tapped",
-    durations: [2610, 395, 1390, 410, 805, 390, 790, 405, 1420, 300_000],
+    title: "A tap that sends three frames is over within the lamp's hold delay",
+    durations: lamp_9 + lamp_9_again + lamp_9_again + [300_000],
+  },
+  Scene {
+    title: "A push that sends five has two frames after the delay",
+    durations: lamp_9 + lamp_9_again + lamp_9_again + lamp_9_again + lamp_9_again + [300_000],
   },
   Scene {
     title: "The fan's button 5 goes down",

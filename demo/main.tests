@@ -8,6 +8,14 @@ test "each scene does what its title says" {
     The lamp's button 9 is tapped
       press lamp 9
       release lamp 9
+    A tap that sends three frames is over within the lamp's hold delay
+      press lamp 9
+      release lamp 9
+    A push that sends five has two frames after the delay
+      press lamp 9
+      hold lamp 9
+      hold lamp 9
+      release lamp 9
     The fan's button 5 goes down
       press fan 5
     It stays down, and sends two repeat signals
