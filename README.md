@@ -32,7 +32,7 @@ fn main() {
 }
 ```
 
-This prints `press 9 of protocol 0` and `release 9`. demo/main.stet has more, with holds, noise, an ambiguous burst, rejected frames and a toggle bit. Build it with `stet build demo/main.stet -o tmp/demo`.
+This prints `press 9 of protocol 0` and `release 9`. demo/main.stet has more, with holds, a hold delay, noise, an ambiguous burst, rejected frames and a toggle bit. Build it with `stet build demo/main.stet -o tmp/demo`.
 
 ## Protocols
 A *pulse* is a time with the light on, and a *gap* is a time with it off. Give lengths as the remote sends them.
@@ -45,12 +45,32 @@ A *pulse* is a time with the light on, and a *gap* is a time with it off. Give l
 | `header` | Pulses and gaps in turn, before the bits. Before widths it ends with a gap. Transitions need one, if only the pulse of a start bit | none |
 | `repeat` | Pulses and gaps in turn, ending with a pulse, that mean "still down" | none |
 | `tolerance` | The percent by which any duration may be off, from 0 to 99 | 25 |
-| `timeout` | The time from a button's last press or hold to its release. Make it longer than the time from the end of one of the remote's bursts to the end of the next | 150,000 |
+| `timeout` | The time from a button's last frame or repeat signal to its release. Make it longer than the time from the end of one of the remote's bursts to the end of the next | 150,000 |
+| `hold_delay` | The time after a press in which a button's holds aren't reported, from 0 to 4,294,967,295. See Telling a tap from a long push | 0 |
 | `address`, `checks`, `toggle` | What is in the code. See Describing the code | none |
 
 `Options` has `stretch`, which is taken off each measured pulse and added to each gap (0 by default), and `burst_gap`, the measured silence that ends a burst (6,000).
 
 `Receiver.new` fails with a `BadProtocol` that says what to change if a protocol couldn't be read reliably: for instance, if one duration could be both a 0 and a 1, a repeat signal could be a frame, or a gap could reach `burst_gap`.
+
+## Telling a tap from a long push
+Many remotes send three frames for even the quickest tap, which brings a press and two holds. Give the protocol a `hold_delay`, and it waits before it reports holds, as a keyboard does.
+
+```stet
+import remote/pulses { Protocol }
+
+const volume = Protocol {
+  header: [2400, 600],
+  coding: :pulse_width(zero: 600, one: 1200, gap: 600),
+  bits: 8,
+  hold_delay: 100_000,
+}
+```
+
+If this remote sends a frame every 40 ms, a tap of three frames is now a press and a release. A push of five also brings holds, 120 and 160 ms after the press.
+
+- **Counting.** Each button counts from the end of the burst that last pressed it, or pressed it again, to the end of the burst that would bring the hold, be that a frame or a repeat signal. A hold exactly at the delay is reported.
+- **An earlier hold** is left out for good, and the end of the delay brings no event by itself. The burst still starts the timeout over, so a delay may be longer than the timeout. No other event changes or moves.
 
 ## Describing the code
 Any well-timed frame presses a button, even a neighbour's or one with a flipped bit, unless you say more about its code.
@@ -95,7 +115,7 @@ Bits are numbered in the code as a number, so bit 0 is the lowest, whichever is 
 | `wake_after()` | Says how long you can sleep until the light next changes, or none if there's nothing to wait for. When you wake, feed it the time that has passed |
 | `is_held(button)` | Says whether a button has been pressed and not yet released |
 
-A burst is judged once `burst_gap` of silence has followed it, and has to fit from its first pulse to its last. A frame presses its button, or holds it if it's held already. A repeat signal holds its protocol's latest button, if that's still held. A burst that fits two protocols is `:ambiguous`, and one that fits none is `:rejected` or brings no event. If either may have been a protocol's frame, that protocol's repeat signals are ignored until its next frame, since they may be for another button. Each button has its own timeout, so a second one can be pressed just before the first is released. NOTES.md has the finer points.
+A burst is judged once `burst_gap` of silence has followed it, and has to fit from its first pulse to its last. A frame presses its button, or holds it if it's held already. A repeat signal holds its protocol's latest button, if that's still held. Either hold is only reported once any `hold_delay` has passed. A burst that fits two protocols is `:ambiguous`, and one that fits none is `:rejected` or brings no event. If either may have been a protocol's frame, that protocol's repeat signals are ignored until its next frame, since they may be for another button. Each button has its own timeout, so a second one can be pressed just before the first is released. NOTES.md has the finer points.
 
 ## Limits
 - **Noise can end a hold early.** A repeat signal has no code, so a burst that fits nothing is taken for a lost frame once it has a duration for each of the protocol's bits. An unknown remote can do that, and so can a frame that another protocol rejects. A frame of which less was seen, or nothing, still leaves its repeats to the button before it.
@@ -107,14 +127,14 @@ A burst is judged once `burst_gap` of silence has followed it, and has to fit fr
 - **A protocol whose frames outlast its timeout is accepted.** A held button is then pressed and released over and over, as it is under the default timeout if a 64-bit frame of 140 ms is resent after 10 ms.
 
 ## Memory and speed
-A protocol's changing state is 16 bytes, and 16 more if it has a repeat signal. A held button takes 24. What never changes is a copy of the protocol, and a table of about 128 bytes a bit, or 256 for transitions. Feeding only allocates to grow your list of events, or to hold more buttons at once than it has before.
+A protocol's changing state is 16 bytes, and 16 more if it has a repeat signal. A held button takes 32. What never changes is a copy of the protocol, and a table of about 128 bytes a bit, or 256 for transitions. Feeding only allocates to grow your list of events, or to hold more buttons at once than it has before.
 
 On one core of a shared Xeon, `feed_all` takes about 8 ns a duration with 4 protocols and 13 ns with 64, and `feed` takes 13 to 19 ns with 4. Time grows with the number of protocols that still fit a burst, and with the number of buttons held. That's every different code that was heard within its timeout, so a timeout of many minutes lets a stream of codes use up time and memory. To measure it, build bench/main.stet.
 
 Addresses and checks are gone through once, as a well-timed frame ends. That takes about 0.4 ns for each address and 4 ns for each check, and they add nothing to a protocol's changing state.
 
 ## What's proved
-These hold of both `feed` and `feed_all`, for any signal and any protocols that were accepted, with codes of up to 64 bits. The numbers are those of the rules in NOTES.md.
+These hold of both `feed` and `feed_all`, for any signal and any protocols that were accepted, with codes of up to 64 bits. The numbers are those of the rules in NOTES.md. A burst that holds a button is only reported as a hold once the delay has passed (10).
 - **The right button (1).** A burst with silence before and after it, that is within tolerance of a button's frame once the stretch is taken out, has a listed address, passes the checks and fits no other protocol, presses that button. If that's held already, it holds it or presses it again. It presses and holds no other.
 - **Tolerance (2).** A button is only pressed, or pressed again, by a burst that has each duration within tolerance of that button's frame, with either toggle bit, and none missing or left over.
 - **Ambiguity (3).** A burst that fits two protocols is reported as ambiguous, and presses and holds nothing. The report names the first two protocols that it fits, which are different ones.
@@ -125,7 +145,9 @@ These hold of both `feed` and `feed_all`, for any signal and any protocols that 
 - **Cutting (7).** Feeding a duration in two pieces, adding a call with no time in it, or feeding a capture one duration at a time gives the same events, then and later.
 - **Bad frames (8).** A frame with an unlisted address or a failed check presses and holds no button of that protocol, whatever other protocols make of it. Nothing else does after it, until a good frame of that button's own.
 - **Toggling (9).** A button is pressed again, once, exactly if its frame is read while it's still held, with a toggle bit that differs from its last frame's. A button's code is the frame's, with that bit as 0.
-- **Rejections.** A burst is only reported as rejected if it fits no protocol and has a frame's timing, with the first such protocol and the code as it was sent. Such a burst, with silence before and after it, is always reported. It presses and holds nothing, so every timeout runs on.
+- **Rejections.** A burst is only reported as rejected if it fits no protocol and has a frame's timing, with the first such protocol and the code as it was sent. Such a burst, with silence before and after it, is always reported. It presses and holds nothing, and every timeout runs on.
+- **Hold delay (10).** A burst that holds a button is reported as one hold, exactly if it ends at least the protocol's delay after the end of the burst that last pressed that button, or pressed it again. Nothing else brings a hold. So a signal that is shorter than the delay brings no hold of a button that was up before it. A hold that is left out still starts the timeout over.
+- **No delay (11).** With a delay of 0, no hold is left out.
 - **`wake_after`** is never 0, and never so long that you would sleep past an event, whether or not the light changed at the moment that you last fed it. It's the time until a release, or until a burst ends if the light is off from now on. That burst may be noise, and bring no event.
 
 ### Where the proofs stop
@@ -139,11 +161,12 @@ The claims are on `feed` and `feed_all` in pulses.stet, and in proved.stet, whic
 
 The files in proofs/ only hold steps. Two things are worth knowing:
 - That feeding never panics rests on the table's links, which are checked at run time, once, in `Receiver.new`.
-- Which button a repeat signal is for, that each of its holds starts the timeout over, whether a frame is a press, a hold or a press again, and what follows a bad frame, are claimed of `feed`. They carry over to `feed_all` by rule 7.
+- Which button a repeat signal is for, that each of its holds starts the timeout over, whether a frame is a press, a hold or a press again, exactly which holds are left out, and what follows a bad frame, are claimed of `feed`. They carry over to `feed_all` by rule 7.
 
 ## What's only tested
 - Which protocols `Receiver.new` accepts, the reason that it gives for a refusal, and that it doesn't panic. One that refused everything would pass the proofs. For codes of up to 4 bits, its answers are compared with flaws that are found by listing every frame. Whether any code passes some checks is compared with trying every code of up to 8 bits. For up to 64, checks are built around a code that passes them, and then made to contradict each other.
 - The order of different buttons' events within one call. It's proved to be the model's, but only tests say that the model's is that of NOTES.md.
+- That a delay changes nothing but holds, between two receivers. Random scenes with delays are compared with the same scenes without, less their early holds.
 - That the rest of feeding doesn't store the waveform either (6). A test feeds a million durations under a limit of 256 KB.
 
-Besides examples, the tests play random protocols with codes of 1 to 64 bits, with and without addresses, checks and toggle bits, and damaged signals, to the receiver and to a slow decoder (tests/plain.tests) that stores the waveform and searches for the code. The two have to give the same events in the same calls. That decoder doesn't use the definitions above, so it checks them too.
+Besides examples, the tests play random protocols with codes of 1 to 64 bits, with and without addresses, checks, toggle bits and hold delays, and damaged signals, to the receiver and to a slow decoder (tests/plain.tests) that stores the waveform and searches for the code. The two have to give the same events in the same calls. That decoder doesn't use the definitions above, so it checks them too.
