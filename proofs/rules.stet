@@ -95,12 +95,6 @@ proof fn Span.timings_add_up(self, next: Span, compiled: Table, button: Button) 
     == frame_count(compiled, @bursts, button) + frame_count(compiled, next.bursts, button)
   prove renews(whole.added, button) == (renews(@added, button) or renews(next.added, button))
   if was_heard(compiled, next.bursts, next.after, button) {
-    prove every at in 0..next.bursts.size {
-      if is_timed_from(compiled, next.bursts, at, next.after, button) {
-        is_timed_from(compiled, whole.bursts, @bursts.size + at, whole.after, button)
-      }
-    }
-
     prove was_heard(compiled, whole.bursts, whole.after, button)
   } else {
     prove frame_count(compiled, next.bursts, button) == 0
@@ -110,10 +104,6 @@ proof fn Span.timings_add_up(self, next: Span, compiled: Table, button: Button) 
       }
     } by {
       prove whole.bursts[at + 1..] == @bursts[at + 1..] + next.bursts
-    }
-
-    prove if was_heard(compiled, @bursts, @after, button) {
-      was_heard(compiled, whole.bursts, whole.after, button)
     }
   }
 }
