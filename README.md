@@ -118,7 +118,8 @@ Bits are numbered in the code as a number, so bit 0 is the lowest, whichever is 
 A burst is judged once `burst_gap` of silence has followed it, and has to fit from its first pulse to its last. A frame presses its button, or holds it if it's held already. A repeat signal holds its protocol's latest button, if that's still held. Either hold is only reported once any `hold_delay` has passed. A burst that fits two protocols is `:ambiguous`, and one that fits none is `:rejected` or brings no event. If either may have been a protocol's frame, that protocol's repeat signals are ignored until its next frame, since they may be for another button. Each button has its own timeout, so a second one can be pressed just before the first is released. NOTES.md has the finer points.
 
 ## Limits
-- **Noise can end a hold early.** A repeat signal has no code, so a burst that fits nothing is taken for a lost frame once it has a duration for each of the protocol's bits. An unknown remote can do that, and so can a frame that another protocol rejects. A frame of which less was seen, or nothing, still leaves its repeats to the button before it.
+- **Noise can end a hold early.** A repeat signal has no code, so a burst that fits nothing is taken for a lost frame once it has a duration for each of the protocol's bits. An unknown remote can do that, and so can a frame that another protocol rejects.
+- **A lost frame can leave its repeats to the button before it.** If that one is still held, it then stays held for as long as you push the new one. This happens if the frame is missed altogether, if it's cut short or split by a long gap so that no piece has a duration for each bit, or if it's so badly timed that it fits another protocol.
 - **A repeat signal that two protocols share is always ambiguous,** even if only one has a button held. So it holds neither, and their addresses can't help, since a repeat signal has none. Where you can, give such remotes one protocol with several addresses.
 - **Two buttons can be held at once.** Pressing a second doesn't release the first before its timeout has passed.
 - **The stretch isn't learned.** Take it from the sensor's data sheet, or measure it.
@@ -134,21 +135,23 @@ On one core of a shared Xeon, `feed_all` takes about 8 ns a duration with 4 prot
 Addresses and checks are gone through once, as a well-timed frame ends. That takes about 0.4 ns for each address and 4 ns for each check, and they add nothing to a protocol's changing state.
 
 ## What's proved
-These hold of both `feed` and `feed_all`, for any signal and any protocols that were accepted, with codes of up to 64 bits. The numbers are those of the rules in NOTES.md. A burst that holds a button is only reported as a hold once the delay has passed (10).
-- **The right button (1).** A burst with silence before and after it, that is within tolerance of a button's frame once the stretch is taken out, has a listed address, passes the checks and fits no other protocol, presses that button. If that's held already, it holds it or presses it again. It presses and holds no other.
+These hold of both `feed` and `feed_all`, for any signal and any protocols that were accepted, with codes of up to 64 bits. The numbers are those of the rules in NOTES.md. Where a rule says that a burst holds a button, the `:hold` event is still left out until any hold delay has passed.
+- **The right button (1).** A clean frame presses its button and no other. If the button is held already, the frame holds it or presses it again. A frame is clean if it has `burst_gap` of silence on both sides, is within tolerance once the stretch is taken out, has a listed address, passes the checks and fits no other protocol.
 - **Tolerance (2).** A button is only pressed, or pressed again, by a burst that has each duration within tolerance of that button's frame, with either toggle bit, and none missing or left over.
 - **Ambiguity (3).** A burst that fits two protocols is reported as ambiguous, and presses and holds nothing. The report names the first two protocols that it fits, which are different ones.
-- **Repeats (4).** A repeat signal never presses a button. It holds the button in its protocol's latest frame, exactly if that one is still held as the signal ends and nothing has come since that may have been another of its frames. That means a burst that has its frame's timing but wasn't read as that, or one that fits nothing and has as many durations as it has bits, which takes in any frame that was too badly timed to read.
+- **Repeats (4).** A repeat signal never presses a button. If it fits no other protocol, it holds the button in its protocol's latest frame, exactly if that button is still held as the signal ends and no frame has been lost since. Just two kinds of burst count as a lost frame, so a damaged frame can go unnoticed (see Limits):
+  - One that has the timing of the protocol's frame, but wasn't read as that.
+  - One that fits no protocol, and has at least as many durations as this one has bits.
 - **Order (4, 5).** Each button's events come in turn: a press, any holds or presses again, and one release, before it can be pressed again. `is_held` agrees with them.
-- **Time (5).** A release is reported by the very call in which the timeout passes, counted from the end of the burst that last pressed the button, held it or pressed it again, which is `burst_gap` after its last pulse. That burst may have ended in the same call.
+- **Time (5).** A release is reported by the very call in which the timeout passes. The timeout runs from the end of the burst that last pressed the button, held it or pressed it again. A burst ends `burst_gap` after its last pulse.
 - **No crash (6).** Feeding never panics, and always returns. Following a burst's durations through the protocols doesn't allocate.
 - **Cutting (7).** Feeding a duration in two pieces, adding a call with no time in it, or feeding a capture one duration at a time gives the same events, then and later.
-- **Bad frames (8).** A frame with an unlisted address or a failed check presses and holds no button of that protocol, whatever other protocols make of it. Nothing else does after it, until a good frame of that button's own.
+- **Bad frames (8).** A frame with an unlisted address or a failed check presses and holds no button of that protocol, whatever other protocols make of it. After it, each of those buttons needs a good frame of its own before anything presses or holds it, so repeat signals don't.
 - **Toggling (9).** A button is pressed again, once, exactly if its frame is read while it's still held, with a toggle bit that differs from its last frame's. A button's code is the frame's, with that bit as 0.
 - **Rejections.** A burst is only reported as rejected if it fits no protocol and has a frame's timing, with the first such protocol and the code as it was sent. Such a burst, with silence before and after it, is always reported. It presses and holds nothing, and every timeout runs on.
 - **Hold delay (10).** A burst that holds a button is reported as one hold, exactly if it ends at least the protocol's delay after the end of the burst that last pressed that button, or pressed it again. Nothing else brings a hold. So a signal that is shorter than the delay brings no hold of a button that was up before it. A hold that is left out still starts the timeout over.
 - **No delay (11).** With a delay of 0, no hold is left out.
-- **`wake_after`** is never 0, and never so long that you would sleep past an event, whether or not the light changed at the moment that you last fed it. It's the time until a release, or until a burst ends if the light is off from now on. That burst may be noise, and bring no event.
+- **`wake_after`** is never 0, and you won't sleep past an event if you also wake when the light next changes. That holds even if it changed just as you last fed it. The answer is the time until a release, or until a burst would end if the light were off from now on. That burst may be noise, and bring no event.
 
 ### Where the proofs stop
 The claims are on `feed` and `feed_all` in pulses.stet, and in proved.stet, which makes the real calls. They rest on definitions that no proof can check, so these are the files to read:
