@@ -21,3 +21,24 @@ Codes are in hexadecimal. G is the ticket's protocol with no delay: gap widths (
 4. **Two remotes that share a repeat signal can't hold a button** (a named limit). With two copies of G that differ in their address, a long push gave a press, an ambiguous burst for each repeat signal, and a release.
 5. **Frames that outlast the timeout get past the hold delay** (from a named limit). A 64-bit frame of 158 ms, sent three times under the default timeout, gave three presses, with or without a delay.
 6. **A very long timeout makes many different codes slow** (a named limit). With the largest timeout, 20,000 different codes took 2 s, and 80,000 took 37 s. No real remote sends that many.
+
+## 2027-01-07, a second look at the same code (14c08d6)
+**No bug found.** There are five more points for the owner, numbered on from those above.
+
+### What was tried
+This review looked where the one above didn't, from a separate program that adds the package.
+- **Refusals at real sizes.** 30,000 protocols of 1 to 64 bits, with lengths up to the largest, burst gaps at the edge, and repeat signals that only just meet or miss a frame. A search in Python agreed on all but seven. Those have one bit of transitions, and are refused for a stretch that swallows the half bit, although no frame has that half bit as a gap of its own. That does no harm.
+- **A gadget that sleeps by `wake_after`.** 1,500 scenes with up to 12 protocols, and with timeouts and delays that fall on a burst's end or a microsecond from it. In each, the receiver was copied midway, the original was disturbed, and the copy went on. All 110,000 events came in order and at the right microsecond, including 1,200 ties between releases.
+- **Other builds.** Both of those gave the same answers in optimized, development, JavaScript and WebAssembly builds, with codes on both sides of 2^53. `stet release` passes.
+- **Known answers.** Eight protocols side by side, with timings like NEC's, Samsung's, Sony's three, RC-5's, Panasonic's and JVC's. Every code of up to 16 bits and 20,000 of each longer one, with jitter over the whole tolerance and three stretches: each of 570,000 frames pressed its own button and no other.
+- **Time and memory.** From 10 to 100,000 protocols with the same timing, time grew about in proportion. Memory didn't grow from 90,000 bursts to 900,000. The benchmark is near the README's figures.
+- **Other ways to call it.** Protocols read from JSON with numbers out of range, a receiver made at build time, and buttons as keys of a Map.
+
+### For the owner to decide
+G and S are as above, and T is the ticket's protocol with transitions. Times are from the end of the first burst to the end of each other one.
+
+7. **A neighbour's remote can hold my button, although its address isn't listed.** Give G the address 1 in bits 4 to 7. The neighbour sends 22, which is rejected, and keeps pushing. I tap 12 at 40 ms. Each of the neighbour's ten repeat signals, 100 ms apart, then holds my 12, so one tap moves the volume eleven steps. Rule 8 allows it, since my good frame came between, and a repeat signal has no address to go by. Should the README's limits name it?
+8. **One flash beside a burst can lose the rest of a push.** A flash within the burst gap joins the burst, which then fits nothing. Send G's 12 and six repeat signals, 100 ms apart, with a flash of 50 microseconds 3 ms after the second repeat signal. That gives a press, one hold and a release at 250 ms, and the last four count for nothing. The same flash after the frame leaves no event at all. The README says that a burst has to fit whole, but NOTES.md says that a flicker doesn't end a hold. The timeout here follows the README's advice, and with one of 250 ms, just one hold was lost. Should it advise a timeout that outlasts one lost burst?
+9. **A hold delay can swallow a second tap.** Give G a delay of 300 ms, and send 12, repeat signals at 40 and 80 ms, and 12 again at 200 ms. That's one press and one release, where with no delay the second frame brings a hold. The ticket asks for this, but a remote that has a repeat signal only resends its frame for a new push. Should such a frame press its button again? Or should the README warn that taps within the timeout are one push unless there's a toggle bit? With S and a delay of 100 ms, two taps of three frames, starting 200 ms apart, moved the volume four steps.
+10. **A toggle bit misses a new push if one other button came between** (follows NOTES.md). Give T a timeout of 500 ms, and tap 1010, 1811 and 1010, 200 ms apart. The bit has flipped twice, so the third tap is a hold, and with a delay of 500 ms it's nothing. Under the default timeout, nobody taps that fast.
+11. **Frames that are closer than the burst gap bring no event.** S's 12, sent three times with 5,999 microseconds between, gave nothing, and with 6,000 it gave a press and two holds. `Receiver.new` can't know how soon a remote resends. The README says that `burst_gap` has to be above a protocol's gaps. Should it also say that it can't be above the silence between frames?
