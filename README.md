@@ -149,8 +149,7 @@ These hold of both `feed` and `feed_all`, for any signal and any protocols that 
 - **Bad frames (8).** A frame with an unlisted address or a failed check presses and holds no button of that protocol, whatever other protocols make of it. After it, each of those buttons needs a good frame of its own before anything presses or holds it, so repeat signals don't.
 - **Toggling (9).** A button is pressed again, once, exactly if its frame is read while it's still held, with a toggle bit that differs from its last frame's. A button's code is the frame's, with that bit as 0.
 - **Rejections.** A burst is only reported as rejected if it fits no protocol and has a frame's timing, with the first such protocol and the code as it was sent. Such a burst, with silence before and after it, is always reported. It presses and holds nothing, and every timeout runs on.
-- **Hold delay (10).** A burst that holds a button is reported as one hold, exactly if it ends at least the protocol's delay after the end of the burst that last pressed that button, or pressed it again. Nothing else brings a hold. So a signal that is shorter than the delay brings no hold of a button that was up before it. A hold that is left out still starts the timeout over.
-- **No delay (11).** With a delay of 0, no hold is left out.
+- **Hold delay (10).** A burst that holds a button is reported as one hold, exactly if it ends at least the protocol's delay after the end of the burst that last pressed that button, or pressed it again. Nothing else brings a hold. So a signal that is shorter than the delay brings no hold of a button that was up before it. A hold that is left out still starts the timeout over. With a delay of 0, none is left out.
 - **`wake_after`** is never 0, and you won't sleep past an event if you also wake when the light next changes. That holds even if it changed just as you last fed it. The answer is the time until a release, or until a burst would end if the light were off from now on. That burst may be noise, and bring no event.
 
 ### Where the proofs stop

@@ -283,7 +283,7 @@ pub fn watch(edit receiver: Receiver, level: Level, micros: u32, button: Button)
   events
 }
 
-// Rules 10 and 11: when any one call reports a hold. As above, the claims carry from call to call.
+// Rule 10: when any one call reports a hold. As above, the claims carry from call to call.
 pub fn push(edit receiver: Receiver, level: Level, micros: u32, button: Button) -> List<Event> {
   spec compiled = (old receiver).compiled()
   spec protocols = compiled.protocols
