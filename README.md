@@ -126,6 +126,12 @@ A burst is judged once `burst_gap` of silence has followed it, and has to fit fr
 - **A new receiver takes the time before its first pulse to have been silent.** If it starts in the middle of a frame, it can read the tail as a whole frame of a shorter protocol with no header.
 - **Transitions can't follow a header that ends with a long duration,** such as 2,400 before halves of 500, since it looks the same with the first half bit as without. Lower the tolerance, or end the header with a short duration.
 - **A protocol whose frames outlast its timeout is accepted.** A held button is then pressed and released over and over, as it is under the default timeout if a 64-bit frame of 140 ms is resent after 10 ms.
+- **Part of a frame can press a button of a shorter protocol at any time.** An address or a check often prevents it.
+- **A neighbour's repeat signal can hold your button,** since a repeat signal has no address.
+- **A flash within the burst gap spoils that burst,** and can lose the rest of a push. A timeout that outlasts one lost burst survives a spoiled repeat signal.
+- **Without a toggle bit, taps within the timeout are one push,** so a hold delay can swallow the second. A longer timeout makes that likelier.
+- **A toggle bit misses a new push** if it has flipped twice since that button's last frame, and the button is still held.
+- **`burst_gap` can't be above the silence between a remote's frames,** or none of them is read.
 
 ## Memory and speed
 A protocol's changing state is 16 bytes, and 16 more if it has a repeat signal. A held button takes 32. What never changes is a copy of the protocol, and a table of about 128 bytes a bit, or 256 for transitions. Feeding only allocates to grow your list of events, or to hold more buttons at once than it has before.
