@@ -10,10 +10,6 @@ fn judge(protocols: [Protocol], burst: [u32], stretch: i32 = 0) -> Verdict {
   matcher.verdict()
 }
 
-fn burst_of(protocol: Protocol, code: u64) -> List<u32> {
-  remote.measured(remote.frame(protocol, code))
-}
-
 fn frame_of(protocol: Size, code: u64) -> Verdict { :frame(Button { protocol, code }, false) }
 
 test "bits are read from the widths of pulses, in either order" {
@@ -83,29 +79,29 @@ test "a protocol drops out if any one duration is a microsecond outside its tole
 }
 
 test "a heavily stretched frame is only read if the stretch is taken out" {
-  burst = remote.measured(remote.frame(lamp, 77), 350)
+  burst = remote.burst(lamp, 77, 350)
   expect judge([lamp], burst, 350) == frame_of(0, 77)
   expect judge([lamp], burst) == :noise
 }
 
 test "a frame that is cut short or goes on is noise" {
-  burst = burst_of(samples.all[each(0..samples.all.size)], 0x5a3)
+  burst = remote.burst(samples.all[each(0..samples.all.size)], 0x5a3)
   for size in 1..burst.size by 2 { expect judge(samples.all, burst[..size]) == :noise }
   expect judge(samples.all, burst + burst[burst.size - 2..]) == :noise
 }
 
 test "a frame isn't taken for a shorter one that it starts with" {
   long_lamp = Protocol { ..lamp, bits: 15 }
-  expect judge([lamp, long_lamp], burst_of(long_lamp, 9)) == frame_of(1, 9)
-  expect judge([lamp, long_lamp], burst_of(lamp, 9)) == frame_of(0, 9)
+  expect judge([lamp, long_lamp], remote.burst(long_lamp, 9)) == frame_of(1, 9)
+  expect judge([lamp, long_lamp], remote.burst(lamp, 9)) == frame_of(0, 9)
 }
 
 test "a burst is ambiguous only if it fits two protocols to its end" {
   rival = Protocol { ..lamp, coding: :pulse_width(zero: 600, one: 1800, gap: 600) }
   protocols = [lamp, fan, rival]
-  expect judge(protocols, burst_of(lamp, 0)) == :ambiguous(Clash { first: 0, second: 2 })
-  expect judge(protocols, burst_of(lamp, 0x800)) == frame_of(0, 0x800)
-  expect judge(protocols, burst_of(rival, 0x800)) == frame_of(2, 0x800)
-  expect judge([fan, lamp, lamp, lamp], burst_of(lamp, 5))
+  expect judge(protocols, remote.burst(lamp, 0)) == :ambiguous(Clash { first: 0, second: 2 })
+  expect judge(protocols, remote.burst(lamp, 0x800)) == frame_of(0, 0x800)
+  expect judge(protocols, remote.burst(rival, 0x800)) == frame_of(2, 0x800)
+  expect judge([fan, lamp, lamp, lamp], remote.burst(lamp, 5))
     == :ambiguous(Clash { first: 1, second: 2 })
 }

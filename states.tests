@@ -1,9 +1,6 @@
-const slow_blink = Protocol { header: [4000, 2000], coding: :gap_width(500, 1500, 500), bits: 8 }
+import ./tests/helpers { flaw_of }
 
-fn flaw_of(protocol: Protocol, options: Options = Options {}) -> Flaw? {
-  _ = compile([protocol], options) catch bad { return bad.flaw }
-  none
-}
+const slow_blink = Protocol { header: [4000, 2000], coding: :gap_width(500, 1500, 500), bits: 8 }
 
 test "a step allows for the stretch, and for the tolerance of the length that was sent" {
   states = compile([slow_blink], Options { stretch: 100 }).states

@@ -46,3 +46,8 @@ pub fn measured(sent: [Int], stretch: Int = 0) -> List<u32> {
     at => u32(if at % 2 == 0 { sent[at] + stretch } else { sent[at] - stretch }),
   )
 }
+
+// Returns what a sensor measures of a code's frame.
+pub fn burst(protocol: Protocol, code: u64, stretch: Int = 0) -> List<u32> {
+  measured(frame(protocol, code), stretch)
+}

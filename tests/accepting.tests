@@ -1,10 +1,11 @@
 // Checks which protocols are accepted, against flaws that are found by listing all their frames.
 // The proofs would pass if every protocol were refused, and the scenes skip those that are.
-import pulses { Address, BitCount, Check, Flaw, Options, Protocol, Receiver }
+import pulses { Address, BitCount, Check, Flaw, Options, Protocol }
 import random { Rng }
 import ../testing/remote
 import ../testing/samples
 import ./against_plain { describe_code, draw_protocol }
+import ./helpers { flaw_of }
 import ./plain
 
 // What the sensor may measure for one length that was sent.
@@ -23,7 +24,7 @@ fn meet_at(at: Int, a: [Int], b: [Int], protocol: Protocol, options: Options) ->
   max(one.shortest, other.shortest) <= min(one.longest, other.longest)
 }
 
-fn flaws_of(protocol: Protocol, options: Options) -> List<Flaw> {
+fn timing_flaws_of(protocol: Protocol, options: Options) -> List<Flaw> {
   var flaws = List<Flaw>()
   has_halves = protocol.coding is :transition(_, _)
   if has_halves and protocol.header.is_empty() { return [:header_missing] }
@@ -122,11 +123,6 @@ fn has_good_code(protocol: Protocol) -> Bool {
   List.filled_by(1 << protocol.bits, code => u64(code)).any(code => plain.is_good(protocol, code))
 }
 
-fn refusal_of(protocol: Protocol) -> Flaw? {
-  _ = Receiver.new([protocol]) catch bad { return bad.flaw }
-  none
-}
-
 // Returns a protocol with an address and some checks, on runs of any length, that this code passes.
 fn protocol_around(edit rng: Rng, code: u64, bits: BitCount, check_count: Size) -> Protocol {
   var checks = List<Check>()
@@ -156,15 +152,11 @@ fn try_protocol(seed: u64, is_described: Bool) -> Flaw? {
   options = Options { stretch: i32(rng.below(11) - 5), burst_gap: u32(15 + rng.below(30)) }
   timed = draw_protocol(edit rng, 1)
   protocol = if is_described { describe_code(edit rng, timed) } else { timed }
-  timing_flaws = flaws_of(protocol, options)
+  timing_flaws = timing_flaws_of(protocol, options)
   flaws = if timing_flaws.is_empty() { code_flaws_of(protocol) } else { timing_flaws }
-  _ = Receiver.new([protocol], options) catch bad {
-    expect flaws.has(bad.flaw)
-    return bad.flaw
-  }
-
-  expect flaws == []
-  none
+  refusal = flaw_of(protocol, options)
+  expect if refusal is some(flaw) { flaws.has(flaw) } else { flaws == [] }
+  refusal
 }
 
 test "a protocol is refused exactly if it has a flaw, and for one that it has" (seed: u64) {
@@ -189,7 +181,7 @@ test "many checks on 8 bits are refused exactly if trying every code shows a fla
   other = protocol_around(edit rng, rng.next() >> 56, 8, rng.below(3))
   protocol.checks += other.checks
   if rng.chance(0.5) { protocol.address = other.address }
-  expect refusal_of(protocol) == code_flaws_of(protocol).first()
+  expect flaw_of(protocol) == code_flaws_of(protocol).first()
 }
 
 test "checks that some code passes are accepted, until one contradicts the sum of others" (
@@ -199,7 +191,7 @@ test "checks that some code passes are accepted, until one contradicts the sum o
   var rng = random.new(seed)
   code = rng.next() >> (64 - bits)
   var protocol = protocol_around(edit rng, code, bits, rng.below(100))
-  expect refusal_of(protocol) is none
+  expect flaw_of(protocol) is none
 
   var sum: u64 = 0
   for check in protocol.checks {
@@ -209,5 +201,5 @@ test "checks that some code passes are accepted, until one contradicts the sum o
   protocol.checks.push(
     if plain.passes(code, :odd_ones(sum)) { :even_ones(sum) } else { :odd_ones(sum) }
   )
-  expect refusal_of(protocol) == :checks_contradict
+  expect flaw_of(protocol) == :checks_contradict
 }

@@ -1,9 +1,7 @@
 // Examples of protocols that describe their codes.
-import pulses { Address, Button, Check, Clash, Event, Flaw, Protocol, Receiver, Rejection }
+import pulses { Address, Button, Check, Clash, Event, Protocol, Receiver, Rejection }
 import ../testing/remote
-
-const burst_gap: u32 = 6_000
-const timeout: u32 = 150_000
+import ./helpers { burst_gap, flaw_of, hear, stay, timeout }
 
 const gate = Protocol {
   header: [4000, 2000],
@@ -38,108 +36,96 @@ fn at_addresses(protocol: Protocol, values: List<u64>) -> Protocol {
 
 fn gate_with(check: Check) -> Protocol { Protocol { ..gate, checks: gate.checks + [check] } }
 
-fn frame(protocol: Protocol, code: u64) -> List<u32> {
-  remote.measured(remote.frame(protocol, code))
-}
-
 fn button(code: u64, protocol: Size = 0) -> Button { Button { protocol, code } }
 
 fn rejected(code: u64, protocol: Size = 0) -> Event { :rejected(Rejection { protocol, code }) }
 
-fn wait(edit receiver: Receiver, micros: u32) -> List<Event> {
-  var events = List<Event>()
-  receiver.feed(:off, micros, edit events)
-  events
-}
-
 // Sends a burst so that it ends this long from now.
 fn send(edit receiver: Receiver, burst: [u32], ends_after: u32 = 70_000) -> List<Event> {
-  var events = wait(edit receiver, ends_after - burst_gap - u32(burst.sum()))
-  receiver.feed_all(:on, burst + [burst_gap], edit events)
-  events
+  stay(edit receiver, :off, ends_after - burst_gap - u32(burst.sum()))
+    + hear(edit receiver, burst + [burst_gap])
 }
 
 // Sends some bursts and a long silence to a new receiver.
 fn play(protocols: [Protocol], bursts: [List<u32>]) -> List<Event> {
   var receiver = Receiver.new(protocols), events = List<Event>()
   for burst in bursts { events += send(edit receiver, burst) }
-  events + wait(edit receiver, u32.max_value())
-}
-
-fn flaw_of(protocol: Protocol) -> Flaw? {
-  _ = Receiver.new([heater, protocol]) catch bad {
-    expect bad.protocol == 1
-    return bad.flaw
-  }
-
-  none
+  events + stay(edit receiver, :off, u32.max_value())
 }
 
 test "each listed address presses its own buttons, which keep it in their codes" {
   (first, second) = (button(0x0410ef), button(0x0720df))
-  expect play([gate], [frame(gate, 0x0410ef), gate.repeat, frame(gate, 0x0720df)])
+  expect play([gate], [remote.burst(gate, 0x0410ef), gate.repeat, remote.burst(gate, 0x0720df)])
     == [:press(first), :hold(first), :press(second), :release(first), :release(second)]
 }
 
 test "a rejected frame changes no timeout, and the repeat signal after it holds nothing" {
   code = u64(each(0x0411ef, 0x0510ef))
   var receiver = Receiver.new([gate])
-  expect send(edit receiver, frame(gate, 0x0410ef)) == [:press(button(0x0410ef))]
-  expect send(edit receiver, frame(gate, code)) == [rejected(code)]
+  expect send(edit receiver, remote.burst(gate, 0x0410ef)) == [:press(button(0x0410ef))]
+  expect send(edit receiver, remote.burst(gate, code)) == [rejected(code)]
   expect send(edit receiver, gate.repeat) == []
-  expect wait(edit receiver, timeout - 140_001) == []
-  expect wait(edit receiver, 1) == [:release(button(0x0410ef))]
+  expect stay(edit receiver, :off, timeout - 140_001) == []
+  expect stay(edit receiver, :off, 1) == [:release(button(0x0410ef))]
 }
 
 test "a rejection comes as the burst ends, and names the first protocol with its timing" {
-  expect play([gate, heater], [frame(gate, 0x0610ef)]) == [rejected(0x0610ef)]
+  expect play([gate, heater], [remote.burst(gate, 0x0610ef)]) == [rejected(0x0610ef)]
 
   var receiver = Receiver.new([Protocol { ..heater, bits: 25 }, heater, gate])
-  var events = List<Event>()
-  receiver.feed_all(:on, frame(gate, 0x0610ef) + [burst_gap - 1], edit events)
-  expect events == [] and wait(edit receiver, 1) == [rejected(0x0610ef, 1)]
+  expect hear(edit receiver, remote.burst(gate, 0x0610ef) + [burst_gap - 1]) == []
+  expect stay(edit receiver, :off, 1) == [rejected(0x0610ef, 1)]
 }
 
 test "addresses tell two protocols apart, unless both list the one that was sent" {
-  expect play([gate, heater], [frame(gate, 0x051234)])
+  expect play([gate, heater], [remote.burst(gate, 0x051234)])
     == [:press(button(0x051234, 1)), :release(button(0x051234, 1))]
-  expect play([gate, at_addresses(heater, [0x04])], [frame(gate, 0x0410ef)])
+  expect play([gate, at_addresses(heater, [0x04])], [remote.burst(gate, 0x0410ef)])
     == [:ambiguous(Clash { first: 0, second: 1 })]
-  expect play([gate, heater, gate], [frame(gate, 0x0410ef)])
+  expect play([gate, heater, gate], [remote.burst(gate, 0x0410ef)])
     == [:ambiguous(Clash { first: 0, second: 2 })]
 }
 
 test "a check tells two protocols apart when a frame fails it" {
-  expect play([gate, at_addresses(heater, [0x04])], [frame(gate, 0x0411ef)])
+  expect play([gate, at_addresses(heater, [0x04])], [remote.burst(gate, 0x0411ef)])
     == [:press(button(0x0411ef, 1)), :release(button(0x0411ef, 1))]
 }
 
 test "any one flipped bit fails a check that covers it, and bit 0 is lowest in either order" {
   protocol = Protocol { ..wide, order: each(:low_first, :high_first) }
-  expect play([protocol], [frame(protocol, 0x12a2a)])
+  expect play([protocol], [remote.burst(protocol, 0x12a2a)])
     == [:press(button(0x12a2a)), :release(button(0x12a2a))]
   code = u64(0x12a2a) ^ (u64(1) << each(0..63))
-  expect play([protocol], [frame(protocol, code)]) == [rejected(code)]
+  expect play([protocol], [remote.burst(protocol, code)]) == [rejected(code)]
 }
 
 test "a frame with a wrong address stops its protocol's repeats, even if another reads it" {
   (first, second) = (button(0x0410ef), button(0x051234, 1))
-  expect play([gate, heater], [frame(gate, 0x0410ef), frame(gate, 0x051234), gate.repeat])
-    == [:press(first), :press(second), :release(first), :release(second)]
+  expect play(
+    [gate, heater],
+    [remote.burst(gate, 0x0410ef), remote.burst(gate, 0x051234), gate.repeat],
+  ) == [:press(first), :press(second), :release(first), :release(second)]
 }
 
 test "so does one that is another protocol's repeat signal, until the next good frame" {
   slow = Protocol { ..gate, timeout: 900_000 }
-  other = Protocol { ..heater, bits: 25, repeat: frame(gate, 0x051234).map(micros => micros) }
-  (good, bad, key) = (frame(gate, 0x0410ef), frame(gate, 0x051234), button(0x0410ef))
+  other = Protocol {
+    ..heater,
+    bits: 25,
+    repeat: remote.burst(gate, 0x051234).map(micros => micros),
+  }
+
+  (good, bad, key) = (remote.burst(gate, 0x0410ef), remote.burst(gate, 0x051234), button(0x0410ef))
   expect play([slow, other], [good, bad, gate.repeat, gate.repeat, good, gate.repeat])
     == [:press(key), :hold(key), :hold(key), :release(key)]
 }
 
 test "a rejected frame ends another protocol's hold, as any unknown remote does" {
   other = Protocol { ..heater, header: [2000, 2000] }
-  expect play([gate, other], [frame(gate, 0x0410ef), frame(other, 0x061234), gate.repeat])
-    == [:press(button(0x0410ef)), rejected(0x061234, 1), :release(button(0x0410ef))]
+  expect play(
+    [gate, other],
+    [remote.burst(gate, 0x0410ef), remote.burst(other, 0x061234), gate.repeat],
+  ) == [:press(button(0x0410ef)), rejected(0x061234, 1), :release(button(0x0410ef))]
 }
 
 test "an address may be all of a 64-bit code" {
@@ -150,7 +136,7 @@ test "an address may be all of a 64-bit code" {
     address: Address { at: 0, bits: 64, values: [ones] },
   }
 
-  expect play([whole], [frame(whole, ones), frame(whole, ones >> 1)])
+  expect play([whole], [remote.burst(whole, ones), remote.burst(whole, ones >> 1)])
     == [:press(button(ones)), rejected(ones >> 1), :release(button(ones))]
 }
 
@@ -166,40 +152,44 @@ test "each change of a held button's toggle bit presses it again, and starts its
 
   var receiver = Receiver.new([tuner])
   for (code, event) in steps {
-    expect send(edit receiver, frame(tuner, code)) == [event]
+    expect send(edit receiver, remote.burst(tuner, code)) == [event]
     expect receiver.is_held(key) and not receiver.is_held(button(0x1810))
   }
 
-  expect wait(edit receiver, timeout - 1) == [] and receiver.is_held(key)
-  expect wait(edit receiver, 1) == [:release(key)] and not receiver.is_held(key)
-  expect wait(edit receiver, u32.max_value()) == []
+  expect stay(edit receiver, :off, timeout - 1) == [] and receiver.is_held(key)
+  expect stay(edit receiver, :off, 1) == [:release(key)] and not receiver.is_held(key)
+  expect stay(edit receiver, :off, u32.max_value()) == []
 }
 
 test "once a button is released, its next frame is a press, whatever its toggle bit" {
   key = button(0x1010)
   is_late = each(false, true)
   var receiver = Receiver.new([tuner])
-  expect send(edit receiver, frame(tuner, 0x1010)) == [:press(key)]
-  expect send(edit receiver, frame(tuner, 0x1810), if is_late { 150_000 } else { 149_999 })
+  expect send(edit receiver, remote.burst(tuner, 0x1010)) == [:press(key)]
+  expect send(edit receiver, remote.burst(tuner, 0x1810), if is_late { 150_000 } else { 149_999 })
     == if is_late { [:release(key), :press(key)] } else { [:pressed_again(key)] }
-  expect wait(edit receiver, u32.max_value()) == [:release(key)]
+  expect stay(edit receiver, :off, u32.max_value()) == [:release(key)]
 }
 
 test "a toggle bit is compared with its own button's last frame, and not with another's" {
   (up, down) = (button(0x1010), button(0x1011))
-  expect play([tuner], [frame(tuner, 0x1010), frame(tuner, 0x1811), frame(tuner, 0x1810)])
-    == [:press(up), :press(down), :pressed_again(up), :release(down), :release(up)]
-  expect play([tuner], [frame(tuner, 0x1010), frame(tuner, 0x1811), frame(tuner, 0x1010)])
-    == [:press(up), :press(down), :hold(up), :release(down), :release(up)]
+  expect play(
+    [tuner],
+    [remote.burst(tuner, 0x1010), remote.burst(tuner, 0x1811), remote.burst(tuner, 0x1810)],
+  ) == [:press(up), :press(down), :pressed_again(up), :release(down), :release(up)]
+  expect play(
+    [tuner],
+    [remote.burst(tuner, 0x1010), remote.burst(tuner, 0x1811), remote.burst(tuner, 0x1010)],
+  ) == [:press(up), :press(down), :hold(up), :release(down), :release(up)]
 }
 
 test "neither a repeat signal nor a rejected frame changes a toggle bit" {
   protocol = Protocol { ..gate, bits: 25, toggle: 24, timeout: 900_000 }
   key = button(0x0410ef)
-  (set, clear) = (frame(protocol, 0x10410ef), frame(protocol, 0x0410ef))
+  (set, clear) = (remote.burst(protocol, 0x10410ef), remote.burst(protocol, 0x0410ef))
   expect play(
     [protocol],
-    [set, gate.repeat, set, frame(protocol, 0x0411ef), set, clear, gate.repeat],
+    [set, gate.repeat, set, remote.burst(protocol, 0x0411ef), set, clear, gate.repeat],
   )
     == [
       :press(key),
@@ -214,10 +204,10 @@ test "neither a repeat signal nor a rejected frame changes a toggle bit" {
 }
 
 test "the top bit of 64 may toggle, and a rejected code keeps it" {
-  expect play([wide], [frame(wide, 0x8000_0000_0001_2a2a)])
+  expect play([wide], [remote.burst(wide, 0x8000_0000_0001_2a2a)])
     == [:press(button(0x12a2a)), :release(button(0x12a2a))]
   code: u64 = each(0x8000_0000_0003_2a2a, 0x12a2b)
-  expect play([wide], [frame(wide, code)]) == [rejected(code)]
+  expect play([wide], [remote.burst(wide, code)]) == [rejected(code)]
 }
 
 test "a toggle bit has to be inside the code, and outside its address and checks" {
@@ -264,6 +254,6 @@ test "so are checks that rule out a listed address, even if another is left" {
 
 test "the older refusals go by timing alone" {
   // This repeat signal is timed as code 0, which has an unlisted address.
-  expect flaw_of(Protocol { ..gate, repeat: frame(gate, 0).map(micros => micros) })
+  expect flaw_of(Protocol { ..gate, repeat: remote.burst(gate, 0).map(micros => micros) })
     == :repeat_fits_frame
 }
