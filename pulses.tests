@@ -85,7 +85,7 @@ test "a repeat signal is for the latest button of its own protocol" {
   expect receiver.is_held(fan_up) and hear(edit receiver, fan_repeat) == [:hold(fan_down)]
 }
 
-test "a flicker between repeat signals doesn't end a hold" {
+test "a lone flash that is a burst of its own doesn't end a 32-bit protocol's hold" {
   var receiver = Receiver.new(samples.all)
   _ = tap(edit receiver, fan_up)
   expect hear(edit receiver, [40, burst_gap]) + hear(edit receiver, fan_repeat) == [:hold(fan_up)]

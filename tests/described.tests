@@ -1,13 +1,12 @@
 // Examples of protocols that describe their codes.
 import pulses { Address, Button, Check, Clash, Event, Protocol, Receiver, Rejection }
 import ../testing/remote
+import ../testing/samples { garage, tuner }
 import ./helpers { burst_gap, flaw_of, hear, stay, timeout }
 
 const gate = Protocol {
-  header: [4000, 2000],
-  coding: :gap_width(zero: 500, one: 1500, pulse: 500),
+  ..garage,
   bits: 24,
-  repeat: [4000, 1000, 500],
   address: Address { at: 16, bits: 8, values: [0x04, 0x07] },
   checks: [:inverted(at: 0, from: 8, bits: 8)],
 }
@@ -21,13 +20,6 @@ const wide = Protocol {
   order: :low_first,
   checks: [:copied(at: 0, from: 8, bits: 8), :odd_ones(0x7fff_ffff_ffff_0000)],
   toggle: 63,
-}
-
-const tuner = Protocol {
-  header: [889],
-  coding: :transition(half: 889, one: :off_to_on),
-  bits: 13,
-  toggle: 11,
 }
 
 fn at_addresses(protocol: Protocol, values: List<u64>) -> Protocol {
@@ -107,7 +99,7 @@ test "a frame with a wrong address stops its protocol's repeats, even if another
   ) == [:press(first), :press(second), :release(first), :release(second)]
 }
 
-test "so does one that is another protocol's repeat signal, until the next good frame" {
+test "a bad frame stops its protocol's repeats, even if it's another's repeat signal" {
   slow = Protocol { ..gate, timeout: 900_000 }
   other = Protocol {
     ..heater,
@@ -241,7 +233,7 @@ test "checks that no code could pass are refused" {
   expect flaw_of(gate_with(each(:copied(3, 3, 1), :even_ones(0)))) is none
 }
 
-test "so are checks that rule out a listed address, even if another is left" {
+test "checks that rule out a listed address are refused, even if another is left" {
   expect flaw_of(gate_with(:even_ones(0xff_0000))) == :address_fails_checks
   expect flaw_of(gate_with(:odd_ones(0xff_0000))) is none
   expect flaw_of(at_addresses(gate_with(:odd_ones(0xff_0000)), [0x04, 0x05]))
@@ -252,7 +244,7 @@ test "so are checks that rule out a listed address, even if another is left" {
   expect flaw_of(gate_with(:even_ones(0xff_fffe))) is none
 }
 
-test "the older refusals go by timing alone" {
+test "a repeat signal can't have a frame's timing, even that of a bad frame" {
   // This repeat signal is timed as code 0, which has an unlisted address.
   expect flaw_of(Protocol { ..gate, repeat: remote.burst(gate, 0).map(micros => micros) })
     == :repeat_fits_frame
