@@ -4,9 +4,9 @@ import pulses { Address, BitCount, Check, Flaw, Options, Protocol }
 import random { Rng }
 import ../testing/remote
 import ../testing/samples
-import ./against_plain { describe_code, draw_protocol }
 import ./helpers { flaw_of }
 import ./plain
+import ./random_protocols { describe_code, draw_protocol }
 
 // What the sensor may measure for one length that was sent.
 data Window { shortest: Int, longest: Int }
