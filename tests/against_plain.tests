@@ -47,60 +47,56 @@ fn play_in_captures(scene: Scene, seed: u64) {
   }
 }
 
-test "the receiver agrees with the plain decoder" (seed: u64) { _ = play(scene_for(seed)) }
+// Returns the events of this many scenes, one after another.
+fn play_many(count: Size, fewest_bits: BitCount, are_described: Bool) -> List<Event> {
+  List
+    .filled_by(count, seed => play(scene_for(u64(seed), fewest_bits, are_described)))
+    .flat_map(each => each)
+}
+
+// Plays a scene with each mix of features, both a duration at a time and in captures.
+fn play_each_mix(seed: u64, fewest_bits: BitCount) {
+  var scene = scene_for(seed, fewest_bits, are_described: each(false, true))
+  has_delays = each(false, true)
+  if has_delays { scene = with_delays(scene, seed) }
+  _ = play(scene)
+  play_in_captures(scene, seed)
+}
+
+// Short codes clash most often, and are cheap to try, so they get a test of their own.
+test "the receiver agrees with the plain decoder on short codes" (seed: u64) {
+  set_time_limit(120s)
+  play_each_mix(seed, 1)
+}
+
+test "the receiver agrees with the plain decoder on codes of any length" (
+  seeds: [u64; 2],
+  fewest_bits: BitCount,
+) {
+  set_time_limit(120s)
+  play_each_mix(seeds[each(0..2)], fewest_bits)
+}
 
 test "the scenes have plenty of each kind of event, and a release for each press" {
-  events = List.filled_by(200, seed => play(scene_for(u64(seed)))).flat_map(each => each)
+  set_time_limit(120s)
+  are_described = each(false, true)
+  events = play_many(if are_described { 400 } else { 200 }, 1, are_described)
   presses = events.count(event => event is :press(_))
   expect presses > 500 and events.count(event => event is :release(_)) == presses
   expect events.count(event => event is :hold(_)) > 200
   expect events.count(event => event is :ambiguous(_)) > 100
-}
-
-test "captures of any size give the same events as single durations" (seed: u64) {
-  play_in_captures(scene_for(seed), seed)
-}
-
-test "they agree on codes of any length" (seed: u64, fewest_bits: BitCount) {
-  set_time_limit(120s)
-  scene = scene_for(seed, fewest_bits)
-  _ = play(scene)
-  play_in_captures(scene, seed)
+  if are_described {
+    expect events.count(event => event is :rejected(_)) > 200
+    expect events.count(event => event is :pressed_again(_)) > 100
+  }
 }
 
 test "the scenes with the longest codes have each kind of event, and use all 64 bits" {
   set_time_limit(120s)
-  events = List.filled_by(20, seed => play(scene_for(u64(seed), 64))).flat_map(each => each)
+  events = play_many(20, fewest_bits: 64, are_described: false)
   expect events.count(event => event is :press(button) and button.code >> 63 == 1) > 20
   expect events.count(event => event is :hold(_)) > 10
   expect events.count(event => event is :ambiguous(_)) > 10
-}
-
-test "they agree on protocols that describe their codes" (seed: u64, fewest_bits: BitCount) {
-  set_time_limit(120s)
-  scene = scene_for(seed, each(1, fewest_bits), are_described: true)
-  _ = play(scene)
-  play_in_captures(scene, seed)
-}
-
-test "the scenes with described codes have plenty of each kind of event" {
-  set_time_limit(120s)
-  events = List
-    .filled_by(400, seed => play(scene_for(u64(seed), are_described: true)))
-    .flat_map(each => each)
-  presses = events.count(event => event is :press(_))
-  expect presses > 500 and events.count(event => event is :release(_)) == presses
-  expect events.count(event => event is :hold(_)) > 200
-  expect events.count(event => event is :ambiguous(_)) > 100
-  expect events.count(event => event is :rejected(_)) > 200
-  expect events.count(event => event is :pressed_again(_)) > 100
-}
-
-test "they agree on protocols with hold delays" (seed: u64, fewest_bits: BitCount) {
-  set_time_limit(120s)
-  scene = with_delays(scene_for(seed, each(1, fewest_bits), are_described: seed % 2 == 0), seed)
-  _ = play(scene)
-  play_in_captures(scene, seed)
 }
 
 test "delays take out just the holds that a caller with a clock would, and change nothing else" {
