@@ -13,7 +13,7 @@ data Burst { durations: List<Int>, ends_at: Int }
 data Reading { protocol: Size, code: u64? }
 
 // `sent` is the code of the button's last frame, with its toggle bit.
-data Down { button: Button, until: Int, sent: u64 }
+data Down { button: Button, until: Int, sent: u64, pressed_at: Int }
 
 fn bursts_in(signal: [Piece], burst_gap: Int) -> List<Burst> {
   var bursts = List<Burst>(), durations = List<Int>(), now = 0
@@ -118,73 +118,98 @@ fn without_toggle(protocol: Protocol, code: u64) -> u64 {
   code - ((code >> bit) % 2) * (u64(1) << bit)
 }
 
-fn release_until(now: Int, edit down: List<Down>, edit events: List<Timed>) {
-  for due in down.filter(each => each.until <= now).sorted_by(each => each.until) {
-    events.push(Timed { at: due.until, event: :release(due.button) })
+fn is_bad_frame(protocols: [Protocol], reading: Reading) -> Bool {
+  reading.code is some(code) and not is_good(protocols[reading.protocol], code)
+}
+
+// `latest` has the button that each protocol's repeat signals are for.
+type Decoder {
+  protocols: List<Protocol>,
+  now: Int = 0,
+  down: List<Down> = [],
+  latest: Map<Size, Button> = Map(),
+  events: List<Timed> = [],
+}
+
+fn Decoder.report(edit self, event: Event) { @events.push(Timed { at: @now, event }) }
+
+fn Decoder.wait_until(edit self, now: Int) {
+  for due in @down.filter(each => each.until <= now).sorted_by(each => each.until) {
+    @events.push(Timed { at: due.until, event: :release(due.button) })
   }
 
-  down.retain(each => each.until > now)
+  @down.retain(each => each.until > now)
+  @now = now
+}
+
+// Starts a button's timeout over, and gives it its protocol's repeat signals.
+fn Decoder.keep_down(edit self, button: Button, sent: u64, pressed_at: Int) {
+  @down.retain(each => each.button != button)
+  @down.push(Down { button, until: @now + @protocols[button.protocol].timeout, sent, pressed_at })
+  @latest[button.protocol] = button
+}
+
+fn Decoder.hold(edit self, held: Down) {
+  if @now >= held.pressed_at + @protocols[held.button.protocol].hold_delay {
+    @report(:hold(held.button))
+  }
+
+  @keep_down(held.button, held.sent, held.pressed_at)
+}
+
+fn Decoder.hear_frame(edit self, protocol: Size, sent: u64) {
+  button = Button { protocol, code: without_toggle(@protocols[protocol], sent) }
+  last = @down.first_where(each => each.button == button)
+  if last is some(held) and held.sent == sent {
+    @hold(held)
+  } else {
+    @report(if last is none { :press(button) } else { :pressed_again(button) })
+    @keep_down(button, sent, @now)
+  }
+}
+
+fn Decoder.hear_repeat(edit self, protocol: Size) {
+  button = @latest.get(protocol) else return
+  if @down.first_where(each => each.button == button) is some(held) { @hold(held) }
+}
+
+// A burst that fits nothing may be a lost frame of any protocol that it has enough durations for.
+fn Decoder.hear_misfit(edit self, duration_count: Size, readings: [Reading]) {
+  for index, protocol in @protocols {
+    if duration_count >= protocol.bits { _ = @latest.swap_remove(index) }
+  }
+
+  if readings.first() is some(first) and first.code is some(code) {
+    @report(:rejected(Rejection { protocol: first.protocol, code }))
+  }
+}
+
+fn Decoder.hear_burst(edit self, measured: [Int], stretch: Int) {
+  readings = readings_of(measured, @protocols, stretch)
+
+  // A frame's timing takes the repeat signals from the button before it, even if it isn't read.
+  for reading in readings {
+    if reading.code is not none { _ = @latest.swap_remove(reading.protocol) }
+  }
+
+  match readings.filter(reading => not is_bad_frame(@protocols, reading)) {
+    [] => @hear_misfit(measured.size, readings)
+    [only] if only.code is some(code) => @hear_frame(only.protocol, code)
+    [only] => @hear_repeat(only.protocol)
+    [first, second, ..] => {
+      expect first.protocol != second.protocol
+      @report(:ambiguous(Clash { first: first.protocol, second: second.protocol }))
+    }
+  }
 }
 
 pub fn decode(protocols: [Protocol], options: Options, signal: [Piece]) -> List<Timed> {
-  var events = List<Timed>(), down = List<Down>(), latest_code = Map<Size, u64>()
-  var pressed_at = Map<Button, Int>()
+  var decoder = Decoder { protocols }
   for burst in bursts_in(signal, options.burst_gap) {
-    now = burst.ends_at
-    release_until(now, edit down, edit events)
-    var readings = List<Reading>(), rejections = List<Rejection>()
-    for timed in readings_of(burst.durations, protocols, options.stretch) {
-      if timed.code is some(code) and not is_good(protocols[timed.protocol], code) {
-        rejections.push(Rejection { protocol: timed.protocol, code })
-        _ = latest_code.swap_remove(timed.protocol)
-      } else {
-        readings.push(timed)
-      }
-    }
-
-    match readings {
-      [] => {
-        latest_code.retain((index, _) => burst.durations.size < protocols[index].bits)
-        if rejections.first() is some(first) {
-          events.push(Timed { at: now, event: :rejected(first) })
-        }
-      }
-      [first, second, ..] => {
-        expect first.protocol != second.protocol
-        clash = Clash { first: first.protocol, second: second.protocol }
-        events.push(Timed { at: now, event: :ambiguous(clash) })
-        for fit in readings {
-          if fit.code is not none { _ = latest_code.swap_remove(fit.protocol) }
-        }
-      }
-      [reading] => {
-        code = reading.code else latest_code.get(reading.protocol) else continue
-        latest_code[reading.protocol] = code
-        button = Button {
-          protocol: reading.protocol,
-          code: without_toggle(protocols[reading.protocol], code),
-        }
-
-        last_sent = down.first_where(each => each.button == button)?.sent
-        if reading.code is none and last_sent is none { continue }
-        event: Event = if last_sent is none {
-          :press(button)
-        } else if reading.code is none or last_sent == code {
-          :hold(button)
-        } else {
-          :pressed_again(button)
-        }
-
-        if event is not :hold(_) { pressed_at[button] = now }
-        is_early =
-          event is :hold(_) and now < pressed_at[button] + protocols[reading.protocol].hold_delay
-        if not is_early { events.push(Timed { at: now, event }) }
-        down.retain(each => each.button != button)
-        down.push(Down { button, until: now + protocols[reading.protocol].timeout, sent: code })
-      }
-    }
+    decoder.wait_until(burst.ends_at)
+    decoder.hear_burst(burst.durations, options.stretch)
   }
 
-  release_until(signal.sum(piece => Int(piece.micros)), edit down, edit events)
-  events
+  decoder.wait_until(signal.sum(piece => Int(piece.micros)))
+  decoder.events
 }
