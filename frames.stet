@@ -29,7 +29,7 @@ pub spec fn is_burst(options: Options, level: Level, durations: [u32]) -> Bool {
 }
 
 // Whether there is one duration for each length that was sent, and each is within tolerance.
-pub spec fn fits(
+pub spec fn is_timed_as(
   protocol: Protocol,
   options: Options,
   level: Level,
@@ -38,7 +38,7 @@ pub spec fn fits(
 ) -> Bool {
   if sent.is_empty() or durations.is_empty() { return sent.size == durations.size }
   is_within(protocol, options, level, sent[0], durations[0])
-    and fits(protocol, options, level.other(), sent[1..], durations[1..])
+    and is_timed_as(protocol, options, level.other(), sent[1..], durations[1..])
 }
 
 // Whether the bit that is sent at this position is a 1.
@@ -116,11 +116,12 @@ pub spec fn has_frame_timing(
   code: u64,
   burst: [u32],
 ) -> Bool {
-  is_code(protocol, code) and fits(protocol, options, :on, frame(protocol, code), burst)
+  is_code(protocol, code) and is_timed_as(protocol, options, :on, frame(protocol, code), burst)
 }
 
+// A repeat signal has no code, so its timing is all that it needs to fit.
 pub spec fn fits_repeat(protocol: Protocol, options: Options, burst: [u32]) -> Bool {
-  not protocol.repeat.is_empty() and fits(protocol, options, :on, protocol.repeat, burst)
+  not protocol.repeat.is_empty() and is_timed_as(protocol, options, :on, protocol.repeat, burst)
 }
 
 // Whether a burst is timed as one of the protocol's frames, good or not.
@@ -170,6 +171,7 @@ pub spec fn button_code(protocol: Protocol, code: u64) -> u64 {
   if protocol.toggle is some(bit) and has_bit(code, bit) { code ^ (u64(1) << bit) } else { code }
 }
 
+// A frame only fits if its code is good, as well as its timing.
 pub spec fn fits_frame(protocol: Protocol, options: Options, code: u64, burst: [u32]) -> Bool {
   has_frame_timing(protocol, options, code, burst) and is_good_code(protocol, code)
 }

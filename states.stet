@@ -4,8 +4,8 @@ part proofs/states, proofs/codes, proofs/widths, proofs/transitions, proofs/tabl
 
 import ./codes { names_own_bits }
 import ./frames {
-  Reading, are_readings, fits, fits_repeat, has_frame_timing, has_timing, is_burst, is_code,
-  is_inside_burst, is_reading, is_within, level_of, sends_one,
+  Reading, are_readings, fits_repeat, has_frame_timing, has_timing, is_burst, is_code,
+  is_inside_burst, is_reading, is_timed_as, is_within, level_of, sends_one,
 }
 import ./protocol { BadProtocol, Direction, Flaw, Level, Options, Protocol }
 
@@ -201,13 +201,13 @@ fn add_protocol(edit states: List<State>, edit starts: List<Size>, source: Sourc
 
   // Otherwise holding one button could press another.
   signal = states[repeat_start..].map(state => state.steps[0])
-  if can_fit(states, frame_start, signal) { fail :repeat_fits_frame }
+  if can_be_timed_as_frame(states, frame_start, signal) { fail :repeat_fits_frame }
   proof source.repeat_is_distinct(states, frame_start, repeat_start, signal)
   states.push(State { ..only(no_step), ending: :repeat(source.index) })
 }
 
 // Whether some burst that takes these steps also leads from `start` to an ending.
-fn can_fit(states: [State], start: Size, signal: [Step]) -> Bool {
+fn can_be_timed_as_frame(states: [State], start: Size, signal: [Step]) -> Bool {
   claim every burst: List<u32> {
     if all_take(signal, burst) and can_end(states, start, burst) { result }
   }

@@ -66,7 +66,7 @@ proof fn halves_are_long(
   }
 }
 
-pub proof fn fit_has_same_size(
+pub proof fn timing_has_same_size(
   protocol: Protocol,
   options: Options,
   level: Level,
@@ -74,9 +74,9 @@ pub proof fn fit_has_same_size(
   durations: [u32],
 ) {
   decreases sent.size
-  claim if fits(protocol, options, level, sent, durations) { sent.size == durations.size }
+  claim if is_timed_as(protocol, options, level, sent, durations) { sent.size == durations.size }
 
   if sent.size > 0 and durations.size > 0 {
-    fit_has_same_size(protocol, options, level.other(), sent[1..], durations[1..])
+    timing_has_same_size(protocol, options, level.other(), sent[1..], durations[1..])
   }
 }

@@ -65,7 +65,7 @@ proof fn frame_lanes_are_read(all: [State], lanes: [Lane], protocol: Size) {
   if lanes.size > 0 { frame_lanes_are_read(all, lanes[..lanes.size - 1], protocol) }
 }
 
-// A lane is left at the end of a protocol's frame exactly if the burst fits that frame.
+// A lane is left at the end of a protocol's frame exactly if the burst has that frame's timing.
 proof fn frame_lane_is_left(compiled: Table, burst: [u32], protocol: Size) {
   spec lanes = survivors(compiled.states, first_lanes(compiled.starts), burst)
 

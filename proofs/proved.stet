@@ -66,5 +66,5 @@ proof fn bad_frame_is_unread(compiled: Table, burst: [u32], protocol: Size, code
   sender = compiled.protocols[protocol]
   matcher.verdict_is_right(compiled, burst)
   frames.frames_are_long(sender)
-  frames.fit_has_same_size(sender, compiled.options, :on, frames.frame(sender, code), burst)
+  frames.timing_has_same_size(sender, compiled.options, :on, frames.frame(sender, code), burst)
 }

@@ -66,11 +66,11 @@ spec fn Goal.is_reached(self, at: Int, code: u64, durations: [u32]) -> Bool {
 // open.
 spec data Rest { is_open: Bool, level: Level, sent: List<Int> }
 
-// The goal is reached exactly if it's open, and the durations fit what is left to send.
+// The goal is reached exactly if it's open, and the durations are timed as what is left to send.
 spec fn Goal.expects(self, at: Int, code: u64, rest: Rest, durations: [u32]) -> Bool {
   is_reached = @is_reached(at, code, durations)
-  is_fit = fits(@source.protocol, @source.options, rest.level, rest.sent, durations)
-  is_reached == (rest.is_open and is_fit)
+  is_timed = is_timed_as(@source.protocol, @source.options, rest.level, rest.sent, durations)
+  is_reached == (rest.is_open and is_timed)
     and if is_reached { is_burst(@source.options, rest.level, durations) }
 }
 

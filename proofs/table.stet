@@ -193,8 +193,14 @@ proof fn one_more_reached(
   }
 }
 
-proof fn fits_each(protocol: Protocol, options: Options, from: Int, sent: [Int], durations: [u32]) {
-  require fits(protocol, options, level_of(from), sent, durations)
+proof fn each_is_within(
+  protocol: Protocol,
+  options: Options,
+  from: Int,
+  sent: [Int],
+  durations: [u32],
+) {
+  require is_timed_as(protocol, options, level_of(from), sent, durations)
   decreases sent.size
   claim sent.size == durations.size
   claim every at in 0..sent.size {
@@ -202,7 +208,7 @@ proof fn fits_each(protocol: Protocol, options: Options, from: Int, sent: [Int],
   }
 
   if sent.size > 0 {
-    fits_each(protocol, options, from + 1, sent[1..], durations[1..])
+    each_is_within(protocol, options, from + 1, sent[1..], durations[1..])
   }
 }
 
@@ -275,7 +281,7 @@ proof fn Source.repeat_is_distinct(
       every code: u64 { not has_frame_timing(@protocol, @options, code, burst) }
     }
   } by {
-    fits_each(@protocol, @options, 0, @protocol.repeat, burst)
+    each_is_within(@protocol, @options, 0, @protocol.repeat, burst)
     prove every at in 0..signal.size { signal[at].takes(burst[at]) } by {
       prove @is_fixed(states, repeat_start + at, level_of(at), @protocol.repeat[at])
     }
@@ -304,7 +310,7 @@ proof fn Source.reads_protocol(self, states: [State], starts: [Size], burst: [u3
   if starts.size == 2 {
     @reads_repeat(states, starts[1], burst)
     if fits_repeat(@protocol, @options, burst) {
-      fits_each(@protocol, @options, 0, @protocol.repeat, burst)
+      each_is_within(@protocol, @options, 0, @protocol.repeat, burst)
     }
   }
 }

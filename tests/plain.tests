@@ -32,7 +32,7 @@ fn bursts_in(signal: [Piece], burst_gap: Int) -> List<Burst> {
   bursts
 }
 
-fn fits(measured: [Int], sent: [Int], tolerance: Int, stretch: Int) -> Bool {
+fn is_timed_as(measured: [Int], sent: [Int], tolerance: Int, stretch: Int) -> Bool {
   if measured.size != sent.size { return false }
   for at, length in sent {
     corrected = if at % 2 == 0 { measured[at] - stretch } else { measured[at] + stretch }
@@ -58,7 +58,12 @@ fn candidates(measured: [Int], protocol: Protocol, stretch: Int) -> List<u64> {
     guesses.retain(code => {
       // The next bit may lengthen the last pulse, so that one isn't compared yet.
       sent = remote.frame(shorter, code)
-      fits(measured.first_items(sent.size - 1), sent[..sent.size - 1], protocol.tolerance, stretch)
+      is_timed_as(
+        measured.first_items(sent.size - 1),
+        sent[..sent.size - 1],
+        protocol.tolerance,
+        stretch,
+      )
     })
   }
 
@@ -69,12 +74,17 @@ fn readings_of(measured: [Int], protocols: [Protocol], stretch: Int) -> List<Rea
   var readings = List<Reading>()
   for index, protocol in protocols {
     for code in candidates(measured, protocol, stretch) {
-      if fits(measured, remote.frame(protocol, code), protocol.tolerance, stretch) {
+      if is_timed_as(measured, remote.frame(protocol, code), protocol.tolerance, stretch) {
         readings.push(Reading { protocol: index, code })
       }
     }
 
-    if fits(measured, protocol.repeat.map(length => Int(length)), protocol.tolerance, stretch) {
+    if is_timed_as(
+      measured,
+      protocol.repeat.map(length => Int(length)),
+      protocol.tolerance,
+      stretch,
+    ) {
       readings.push(Reading { protocol: index, code: none })
     }
   }
