@@ -1,6 +1,6 @@
 // Compiles protocols into one table of states. Codings, bit order, tolerance and stretch are all
 // settled here, so that decoding takes the same few instructions for every protocol.
-part proofs/states, proofs/codes, proofs/widths, proofs/transitions, proofs/table
+part proofs/states, proofs/bits, proofs/widths, proofs/transitions, proofs/table
 
 import ./codes { names_own_bits }
 import ./frames {
