@@ -1,5 +1,5 @@
 // Applies what a protocol says about its code, once a frame's timing has given the bits.
-part proofs/runs
+part proofs/codes
 
 import ./equations
 import ./frames { button_code, has_address, is_good_code, is_toggled }
