@@ -1,7 +1,7 @@
 // Keeps track of which buttons are held, and turns frames and passing time into events.
 import ./matcher { Button, Clash, Matcher, Rejection, Verdict, hides_frame, verdict_on }
 import ./model { Down, Report, event_for }
-import ./protocol { Length }
+import ./protocol { Length, Protocol }
 
 pub type Event =
   // A frame came for a button that wasn't held.
@@ -249,14 +249,17 @@ pub fn Buttons.pass(edit self, micros: u32, edit events: List<Event>) {
 
 pub fn Buttons.hear_frame(
   edit self,
+  protocols: [Protocol],
   button: Button,
   toggle: Bool,
-  timeout: Length,
-  hold_delay: u32,
   edit events: List<Event>,
 ) {
+  spec timeout = protocols[button.protocol].timeout
+  spec hold_delay = protocols[button.protocol].hold_delay
   spec event = event_for(button, (old self).toggle_of(button), toggle)
   spec is_left_out = event is :hold(_) and (old self).is_early(button, (old self).now(), hold_delay)
+
+  proved require button.protocol < protocols.size
 
   claim accounts_for(old events, events, old self, self)
   claim events == if is_left_out { old events } else { old events + [event] }
@@ -289,12 +292,13 @@ pub fn Buttons.hear_frame(
   claim @report(events)
     == (old self).report(old events).hear_frame(button, toggle, @now(), timeout, hold_delay)
 
+  sender = protocols[button.protocol]
   var since_press: u32 = 0, pressed_at = @clock
   if @held.find_where(held => held.button == button) is some(at) {
     last = @held.remove(at)
     if last.toggle == toggle {
       (since_press, pressed_at) = (last.since_press(), last.pressed_at)
-      if since_press >= hold_delay { events.push(:hold(button)) }
+      if since_press >= sender.hold_delay { events.push(:hold(button)) }
     } else {
       events.push(:pressed_again(button))
     }
@@ -320,11 +324,11 @@ pub fn Buttons.hear_frame(
     takes_repeats: each.takes_repeats and each.button.protocol != button.protocol,
   })
 
-  place = @held.find_where(held => held.time_left > timeout) else @held.size
-  lasts = Int(since_press) + timeout
+  place = @held.find_where(held => held.time_left > sender.timeout) else @held.size
+  lasts = Int(since_press) + sender.timeout
   @held.insert(place, Held {
     button,
-    time_left: timeout,
+    time_left: sender.timeout,
     takes_repeats: true,
     toggle,
     lasts,
@@ -334,11 +338,15 @@ pub fn Buttons.hear_frame(
 
 pub fn Buttons.hear_repeat(
   edit self,
+  protocols: [Protocol],
   protocol: Size,
-  timeout: Length,
-  hold_delay: u32,
   edit events: List<Event>,
 ) {
+  spec timeout = protocols[protocol].timeout
+  spec hold_delay = protocols[protocol].hold_delay
+
+  proved require protocol < protocols.size
+
   claim accounts_for(old events, events, old self, self)
   claim every button: Button { @is_held(button) == (old self).is_held(button) }
   claim every button: Button {
@@ -370,7 +378,7 @@ pub fn Buttons.hear_repeat(
     == (old self).report(old events).hear_repeat(protocol, @now(), timeout, hold_delay)
 
   at = @held.find_where(held => held.takes_repeats and held.button.protocol == protocol) else return
-  @hear_frame(@held[at].button, @held[at].toggle, timeout, hold_delay, edit events)
+  @hear_frame(protocols, @held[at].button, @held[at].toggle, edit events)
 }
 
 // Takes the frames that a burst may have been, but wasn't read as. The repeat signals that follow

@@ -1,10 +1,17 @@
+import ./testing/samples
+
 const up = Button { protocol: 0, code: 1 }
 const down = Button { protocol: 0, code: 2 }
 const other_remote = Button { protocol: 1, code: 1 }
 
+fn with_timeouts(timeouts: [Length]) -> List<Protocol> {
+  timeouts.map(timeout => Protocol { ..samples.lamp, timeout })
+}
+
 test "a press is released once, at the microsecond that its timeout passes" {
+  protocols = with_timeouts([100])
   var buttons = Buttons.new(), events = List<Event>()
-  buttons.hear_frame(up, false, 100, 0, edit events)
+  buttons.hear_frame(protocols, up, toggle: false, edit events)
   buttons.pass(99, edit events)
   expect events == [:press(up)] and buttons.time_left(up) == 1
   buttons.pass(1, edit events)
@@ -14,9 +21,10 @@ test "a press is released once, at the microsecond that its timeout passes" {
 }
 
 test "a frame holds its button in time, and presses it anew when it's late" {
+  protocols = with_timeouts([100])
   var buttons = Buttons.new(), events = List<Event>()
   for wait in [u32(99), 99, 100, 0] {
-    buttons.hear_frame(up, false, 100, 0, edit events)
+    buttons.hear_frame(protocols, up, toggle: false, edit events)
     buttons.pass(wait, edit events)
   }
 
@@ -24,11 +32,12 @@ test "a frame holds its button in time, and presses it anew when it's late" {
 }
 
 test "each button has its own timeout, and they're released in the order that those pass" {
+  protocols = with_timeouts([100, 50])
   var buttons = Buttons.new(), events = List<Event>()
-  buttons.hear_frame(up, false, 100, 0, edit events)
+  buttons.hear_frame(protocols, up, toggle: false, edit events)
   buttons.pass(10, edit events)
-  buttons.hear_frame(down, false, 100, 0, edit events)
-  buttons.hear_frame(other_remote, false, 50, 0, edit events)
+  buttons.hear_frame(protocols, down, toggle: false, edit events)
+  buttons.hear_frame(protocols, other_remote, toggle: false, edit events)
   expect events == [:press(up), :press(down), :press(other_remote)]
   expect buttons.next_release() == 50
   buttons.pass(1000, edit events)
@@ -36,10 +45,11 @@ test "each button has its own timeout, and they're released in the order that th
 }
 
 test "of two buttons that are due together, the one that was heard first goes first" {
+  protocols = with_timeouts([50, 100])
   var buttons = Buttons.new(), events = List<Event>()
-  buttons.hear_frame(other_remote, false, 100, 0, edit events)
+  buttons.hear_frame(protocols, other_remote, toggle: false, edit events)
   buttons.pass(50, edit events)
-  buttons.hear_frame(up, false, 50, 0, edit events)
+  buttons.hear_frame(protocols, up, toggle: false, edit events)
   buttons.pass(50, edit events)
   expect events[2..] == [:release(other_remote), :release(up)]
 }

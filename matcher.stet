@@ -142,8 +142,6 @@ spec fn survivors(all: [State], lanes: [Lane], durations: [u32]) -> [Lane] {
     + if walk(all, last, durations) is some(lane) { [lane] } else { [] }
 }
 
-pub spec fn Matcher.protocol_count(self) -> Int { @table.protocol_count }
-
 pub fn Matcher.new(protocols: [Protocol], options: Options) -> Matcher fails BadProtocol {
   claim if succeeds {
     result.table.protocols == protocols and result.table.options == options

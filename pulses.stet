@@ -38,14 +38,11 @@ pub type Event = buttons.Event
 pub type Receiver {
   matcher: Matcher,
   buttons: Buttons,
-  timeouts: List<Length>,
   burst_gap: Length,
   // The light has been at `level` for `elapsed`, which stops at the largest u32.
   level: Level = :off,
   elapsed: u32 = u32.max_value(),
 }
-  claim @timeouts.size == @matcher.protocol_count()
-  claim every at, each in @matcher.table.protocols { @timeouts.get(at) == each.timeout }
   claim @burst_gap == @matcher.table.options.burst_gap
 
 internal spec fn Receiver.compiled(self) -> Table { @matcher.table }
@@ -97,7 +94,6 @@ pub fn Receiver.new(protocols: [Protocol], options: Options = Options {}) -> Rec
   Receiver {
     matcher: Matcher.new(protocols, options),
     buttons: Buttons.new(),
-    timeouts: protocols.map(each => each.timeout),
     burst_gap: options.burst_gap,
   }
 }
@@ -440,20 +436,15 @@ fn Receiver.end_burst(edit self, edit events: List<Event>) {
     }
   }
 
+  protocols = @matcher.table.protocols
   verdict = @matcher.verdict()
   proof matcher.repeat_hides_no_own_frame(@compiled(), burst.durations)
   @buttons.hear_unread(@matcher, verdict)
   match verdict {
     :noise => {}
     :rejected(rejection) => events.push(:rejected(rejection))
-    :frame(button, toggle) => {
-      hold_delay = @matcher.table.protocols[button.protocol].hold_delay
-      @buttons.hear_frame(button, toggle, @timeouts[button.protocol], hold_delay, edit events)
-    }
-    :repeat(protocol) => {
-      hold_delay = @matcher.table.protocols[protocol].hold_delay
-      @buttons.hear_repeat(protocol, @timeouts[protocol], hold_delay, edit events)
-    }
+    :frame(button, toggle) => @buttons.hear_frame(protocols, button, toggle, edit events)
+    :repeat(protocol) => @buttons.hear_repeat(protocols, protocol, edit events)
     :ambiguous(clash) => events.push(:ambiguous(clash))
   }
 }

@@ -73,14 +73,13 @@ pub spec fn readings_from(states: [State], starts: [Size], burst: [u32]) -> [Rea
 pub type Table {
   pub readonly states: List<State>,
   pub readonly starts: List<Size>,
-  pub readonly protocol_count: Size,
   // What it was compiled from. The states only know of timing, and not which codes are good.
   pub readonly protocols: List<Protocol>,
   pub readonly options: ProofOnly<Options>,
 }
   where starts.all(start => start < states.size)
-    and states.all(state => state.stays_within(states.size, protocol_count))
-  claim @protocols.size == @protocol_count and is_compiled(@states, @starts, @protocols, @options)
+    and states.all(state => state.stays_within(states.size, protocols.size))
+  claim is_compiled(@states, @starts, @protocols, @options)
   claim every protocol in @protocols { names_own_bits(protocol) }
 
 // The table reads every burst just as the protocols' rules do, and what it reads is a whole burst.
@@ -129,7 +128,7 @@ pub fn compile(protocols: [Protocol], options: Options) -> Table fails BadProtoc
     }
   }
 
-  Table { states, starts, protocol_count: protocols.size, protocols, options: proof_only(options) }
+  Table { states, starts, protocols, options: proof_only(options) }
 }
 
 // The protocol that is being compiled.
