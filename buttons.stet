@@ -1,4 +1,6 @@
 // Keeps track of which buttons are held, and turns frames and passing time into events.
+part proofs/buttons
+
 import ./matcher { Button, Clash, Matcher, Rejection, Verdict, hides_frame, verdict_on }
 import ./model { Down, Report, event_for }
 import ./protocol { Length, Protocol }
@@ -57,145 +59,6 @@ pub type Buttons { held: List<Held>, clock: ProofOnly<Elapsed> }
       and min(held.lasts - held.time_left, u32.max_value())
         == min(@clock.micros - held.pressed_at.micros, u32.max_value())
   }
-
-// Whether a button is held, and its protocol's next repeat signal would be for it.
-pub spec fn Buttons.takes_repeats(self, button: Button) -> Bool {
-  @held.any(held => held.button == button and held.takes_repeats)
-}
-
-// The toggle bit of the last frame that was read for a button, or none if it isn't held.
-pub spec fn Buttons.toggle_of(self, button: Button) -> Bool? {
-  @held.first_where(held => held.button == button)?.toggle
-}
-
-// Whether a button's timeout won't yet have passed at this moment.
-pub spec fn Buttons.is_held_at(self, button: Button, moment: Int) -> Bool {
-  @time_left(button) is some(left) and @now() + left > moment
-}
-
-// The moment at which a button was last pressed, or pressed again, or none if it isn't held.
-pub spec fn Buttons.pressed_at(self, button: Button) -> Int? {
-  claim if result is some(moment) { moment <= @now() }
-
-  held = try @held.first_where(held => held.button == button)
-  held.pressed_at.micros
-}
-
-// Whether a button is held, and a hold at this moment would come before the delay has passed.
-pub spec fn Buttons.is_early(self, button: Button, moment: Int, hold_delay: Int) -> Bool {
-  @pressed_at(button) is some(pressed) and moment - pressed < hold_delay
-}
-
-pub spec fn Buttons.now(self) -> Int { @clock.micros }
-
-// These buttons and events, as the model sees them.
-pub spec fn Buttons.report(self, events: [Event]) -> Report {
-  Report { down: as_down(@held, @now()), events }
-}
-
-spec fn as_down(all: [Held], now: Int) -> [Down] {
-  all.map(held => Down {
-    button: held.button,
-    due: now + held.time_left,
-    takes_repeats: held.takes_repeats,
-    toggle: held.toggle,
-    pressed_at: held.pressed_at.micros,
-  })
-}
-
-// Says whether a button is down after these events. It's none if one of them comes out of turn: a
-// press while the button is down, or any other of its events while it's up.
-pub spec fn is_down_after(events: [Event], button: Button, was_down: Bool) -> Bool? {
-  last = events.last() else return was_down
-  is_down = try is_down_after(events[..events.size - 1], button, was_down)
-  if last == :press(button) {
-    return if is_down { none } else { true }
-  }
-
-  if last == :hold(button) or last == :pressed_again(button) {
-    return if is_down { true } else { none }
-  }
-
-  if last == :release(button) {
-    return if is_down { false } else { none }
-  }
-
-  is_down
-}
-
-// Events were only added, and they tell of each change in which buttons are held, in turn.
-pub spec fn accounts_for(
-  earlier: [Event],
-  events: [Event],
-  before: Buttons,
-  after: Buttons,
-) -> Bool {
-  earlier.is_prefix_of(events) and every button: Button {
-    is_down_after(events[earlier.size..], button, before.is_held(button)) == after.is_held(button)
-  }
-}
-
-pub proof fn turns_add_up(first: [Event], second: [Event], button: Button, was_down: Bool) {
-  claim if is_down_after(first, button, was_down) is some(is_down) {
-    is_down_after(first + second, button, was_down) == is_down_after(second, button, is_down)
-  }
-}
-
-// A button that is up can't be held until it has been pressed.
-pub proof fn stays_up(events: [Event], button: Button) {
-  claim if is_down_after(events, button, false) is some(is_down)
-      and not events.has(:press(button)) {
-    not is_down and not renews(events, button)
-  }
-}
-
-// A button that ends up down wasn't released, unless it was pressed too.
-pub proof fn stays_down(events: [Event], button: Button, was_down: Bool) {
-  claim if is_down_after(events, button, was_down) == true and not events.has(:press(button)) {
-    not events.has(:release(button))
-  }
-}
-
-pub proof fn accounts_add_up(
-  earlier: [Event],
-  between: [Event],
-  events: [Event],
-  before: Buttons,
-  middle: Buttons,
-  after: Buttons,
-) {
-  about accounts_for(earlier, between, before, middle), accounts_for(between, events, middle, after)
-
-  require accounts_for(earlier, between, before, middle),
-    accounts_for(between, events, middle, after)
-
-  claim accounts_for(earlier, events, before, after)
-
-  prove every button: Button {
-    is_down_after(events[earlier.size..], button, before.is_held(button)) == after.is_held(button)
-  } by {
-    turns_add_up(between[earlier.size..], events[between.size..], button, before.is_held(button))
-  }
-}
-
-// Whether these events start a button's hold delay over.
-pub spec fn pushes(events: [Event], button: Button) -> Bool {
-  events.has(:press(button)) or events.has(:pressed_again(button))
-}
-
-// Whether these events start a button's timeout over. So does a hold that is left out of them.
-pub spec fn renews(events: [Event], button: Button) -> Bool {
-  events.has(:press(button)) or events.has(:hold(button)) or events.has(:pressed_again(button))
-}
-
-// A button's timeout ran for exactly this long, and it's still held only if some of that is left.
-pub spec fn counted_down(before: Buttons, after: Buttons, button: Button, micros: Int) -> Bool {
-  if before.time_left(button) is some(left) and left > micros {
-    after.time_left(button) is some(now) and now == left - micros
-  } else {
-    not after.is_held(button)
-  }
-}
 
 pub fn Buttons.new() -> Buttons {
   claim every button: Button { not result.is_held(button) }
@@ -402,5 +265,103 @@ pub fn Buttons.hear_unread(edit self, matcher: Matcher, verdict: Verdict) {
     if held.takes_repeats and matcher.hides_frame_of(held.button.protocol, verdict) {
       held.takes_repeats = false
     }
+  }
+}
+
+// The rest of this file gives claims their words. None of it runs.
+
+// Whether a button is held, and its protocol's next repeat signal would be for it.
+pub spec fn Buttons.takes_repeats(self, button: Button) -> Bool {
+  @held.any(held => held.button == button and held.takes_repeats)
+}
+
+// The toggle bit of the last frame that was read for a button, or none if it isn't held.
+pub spec fn Buttons.toggle_of(self, button: Button) -> Bool? {
+  @held.first_where(held => held.button == button)?.toggle
+}
+
+// Whether a button's timeout won't yet have passed at this moment.
+pub spec fn Buttons.is_held_at(self, button: Button, moment: Int) -> Bool {
+  @time_left(button) is some(left) and @now() + left > moment
+}
+
+// The moment at which a button was last pressed, or pressed again, or none if it isn't held.
+pub spec fn Buttons.pressed_at(self, button: Button) -> Int? {
+  claim if result is some(moment) { moment <= @now() }
+
+  held = try @held.first_where(held => held.button == button)
+  held.pressed_at.micros
+}
+
+// Whether a button is held, and a hold at this moment would come before the delay has passed.
+pub spec fn Buttons.is_early(self, button: Button, moment: Int, hold_delay: Int) -> Bool {
+  @pressed_at(button) is some(pressed) and moment - pressed < hold_delay
+}
+
+pub spec fn Buttons.now(self) -> Int { @clock.micros }
+
+// These buttons and events, as the model sees them.
+pub spec fn Buttons.report(self, events: [Event]) -> Report {
+  Report { down: as_down(@held, @now()), events }
+}
+
+spec fn as_down(all: [Held], now: Int) -> [Down] {
+  all.map(held => Down {
+    button: held.button,
+    due: now + held.time_left,
+    takes_repeats: held.takes_repeats,
+    toggle: held.toggle,
+    pressed_at: held.pressed_at.micros,
+  })
+}
+
+// Says whether a button is down after these events. It's none if one of them comes out of turn: a
+// press while the button is down, or any other of its events while it's up.
+pub spec fn is_down_after(events: [Event], button: Button, was_down: Bool) -> Bool? {
+  last = events.last() else return was_down
+  is_down = try is_down_after(events[..events.size - 1], button, was_down)
+  if last == :press(button) {
+    return if is_down { none } else { true }
+  }
+
+  if last == :hold(button) or last == :pressed_again(button) {
+    return if is_down { true } else { none }
+  }
+
+  if last == :release(button) {
+    return if is_down { false } else { none }
+  }
+
+  is_down
+}
+
+// Events were only added, and they tell of each change in which buttons are held, in turn.
+pub spec fn accounts_for(
+  earlier: [Event],
+  events: [Event],
+  before: Buttons,
+  after: Buttons,
+) -> Bool {
+  earlier.is_prefix_of(events) and every button: Button {
+    is_down_after(events[earlier.size..], button, before.is_held(button)) == after.is_held(button)
+  }
+}
+
+// Whether these events start a button's hold delay over.
+pub spec fn pushes(events: [Event], button: Button) -> Bool {
+  events.has(:press(button)) or events.has(:pressed_again(button))
+}
+
+// Whether these events start a button's timeout over. So does a hold that is left out of them.
+pub spec fn renews(events: [Event], button: Button) -> Bool {
+  events.has(:press(button)) or events.has(:hold(button)) or events.has(:pressed_again(button))
+}
+
+// A button's timeout ran for exactly this long, and it's still held only if some of that is left.
+pub spec fn counted_down(before: Buttons, after: Buttons, button: Button, micros: Int) -> Bool {
+  if before.time_left(button) is some(left) and left > micros {
+    after.time_left(button) is some(now) and now == left - micros
+  } else {
+    not after.is_held(button)
   }
 }
