@@ -19,32 +19,38 @@ pub type Event =
   // A burst had the timing of a frame, but its code was wrong, and it fitted no other protocol.
   | rejected(Rejection)
 
-// Time is counted down, so there is no clock that could overflow.
-// A repeat signal has no code, so it's taken to be for the button in its protocol's latest frame.
-// `toggle` is the toggle bit of the button's last frame.
-// `lasts` is the time from its last press to its release, so passing time needn't change it.
+// A button that is held. Its times are counted down, so there is no clock that could overflow.
 type Held {
   button: Button,
+  // The time from now until its release.
   time_left: Length,
+  // What was left of its hold delay when it was last heard. Only a hold needs this, so it isn't
+  // counted down until then, which keeps `pass` quick.
+  delay_left: u32,
+  // A repeat signal has no code, so it's taken to be for the button in its protocol's latest frame.
   takes_repeats: Bool,
+  // The toggle bit of its last frame.
   toggle: Bool,
-  lasts: Int,
+  // When it was last pressed, or pressed again, by the clock in Buttons. The claims on hold delays
+  // count from here, and a build doesn't keep it.
   pressed_at: ProofOnly<Elapsed>,
 }
 
-// This stops at the largest u32, by when any hold delay has passed.
-fn Held.since_press(self) -> u32 { u32(min(@lasts - @time_left, u32.max_value())) }
-
 spec data Elapsed { micros: Int }
 
-// The buttons are in the order in which they're due to be released.
-// Only proofs can see `clock`, the time that has passed since the start.
-pub type Buttons { held: List<Held>, clock: ProofOnly<Elapsed> }
+// Only proofs can see `clock`, the time that has passed since the start, and `protocols`.
+pub type Buttons {
+  held: List<Held>,
+  clock: ProofOnly<Elapsed>,
+  pub readonly protocols: ProofOnly<List<Protocol>>,
+}
+  // Each button is there once, in the order in which they're due to be released.
   claim every i in 0..@held.size {
     every j in 0..i {
       @held[j].time_left <= @held[i].time_left and @held[j].button != @held[i].button
     }
   }
+  // At most one button of each protocol takes its repeat signals.
   claim every one in @held {
     every other in @held {
       if one.takes_repeats
@@ -54,16 +60,12 @@ pub type Buttons { held: List<Held>, clock: ProofOnly<Elapsed> }
       }
     }
   }
-  claim every held in @held {
-    held.time_left <= held.lasts
-      and min(held.lasts - held.time_left, u32.max_value())
-        == min(@clock.micros - held.pressed_at.micros, u32.max_value())
-  }
+  claim every held in @held { held.counts_delay(@protocols, @clock.micros) }
 
-pub fn Buttons.new() -> Buttons {
+pub fn Buttons.new(protocols: [Protocol]) -> Buttons {
   claim every button: Button { not result.is_held(button) }
 
-  Buttons { held: [], clock: proof_only(Elapsed { micros: 0 }) }
+  Buttons { held: [], clock: proof_only(Elapsed { micros: 0 }), protocols: proof_only(protocols) }
 }
 
 pub fn Buttons.is_held(self, button: Button) -> Bool { @held.any(held => held.button == button) }
@@ -110,6 +112,7 @@ pub fn Buttons.pass(edit self, micros: u32, edit events: List<Event>) {
   @clock = proof_only(Elapsed { micros: now })
 }
 
+// Presses a button, holds it or presses it again, and starts its timeout over.
 pub fn Buttons.hear_frame(
   edit self,
   protocols: [Protocol],
@@ -122,7 +125,7 @@ pub fn Buttons.hear_frame(
   spec event = event_for(button, (old self).toggle_of(button), toggle)
   spec is_left_out = event is :hold(_) and (old self).is_early(button, (old self).now(), hold_delay)
 
-  proved require button.protocol < protocols.size
+  proved require protocols == @protocols, button.protocol < protocols.size
 
   claim accounts_for(old events, events, old self, self)
   claim events == if is_left_out { old events } else { old events + [event] }
@@ -156,49 +159,54 @@ pub fn Buttons.hear_frame(
     == (old self).report(old events).hear_frame(button, toggle, @now(), timeout, hold_delay)
 
   sender = protocols[button.protocol]
-  var since_press: u32 = 0, pressed_at = @clock
-  if @held.find_where(held => held.button == button) is some(at) {
-    last = @held.remove(at)
-    if last.toggle == toggle {
-      (since_press, pressed_at) = (last.since_press(), last.pressed_at)
-      if since_press >= sender.hold_delay { events.push(:hold(button)) }
-    } else {
-      events.push(:pressed_again(button))
-    }
+  last = take_out(edit @held, button)
+  heard = if last is some(held) and held.toggle == toggle {
+    held.hold(sender, edit events)
   } else {
-    events.push(:press(button))
+    events.push(if last is none { :press(button) } else { :pressed_again(button) })
+    Held.pressed(sender, button, toggle, @clock)
   }
 
-  spec others = as_down(@held, @now())
-  spec before = as_down(old @held, @now())
-  prove others
-    == if before.find_where(each => each.button == button) is some(found) {
-      before.without(found)
-    } else {
-      before
-    }
-
-  for edit held in @held {
-    if held.button.protocol == button.protocol { held.takes_repeats = false }
-  }
-
-  prove as_down(@held, @now()) == others.map(each => Down {
-    ..each,
-    takes_repeats: each.takes_repeats and each.button.protocol != button.protocol,
-  })
-
-  place = @held.find_where(held => held.time_left > sender.timeout) else @held.size
-  lasts = Int(since_press) + sender.timeout
-  @held.insert(place, Held {
-    button,
-    time_left: sender.timeout,
-    takes_repeats: true,
-    toggle,
-    lasts,
-    pressed_at,
-  })
+  stop_repeats(edit @held, button.protocol)
+  insert_in_order(edit @held, heard)
 }
 
+// Returns a button with all of its timeout and its hold delay ahead of it.
+fn Held.pressed(sender: Protocol, button: Button, toggle: Bool, now: ProofOnly<Elapsed>) -> Held {
+  Held {
+    button,
+    time_left: sender.timeout,
+    delay_left: sender.hold_delay,
+    takes_repeats: true,
+    toggle,
+    pressed_at: now,
+  }
+}
+
+// Reports a hold if the delay has passed. Either way, returns the button with a new timeout.
+fn Held.hold(self, sender: Protocol, edit events: List<Event>) -> Held {
+  since_heard = sender.timeout - @time_left
+  delay_left = @delay_left.saturating_sub(since_heard)
+  if delay_left == 0 { events.push(:hold(@button)) }
+  Held { ..self, time_left: sender.timeout, delay_left, takes_repeats: true }
+}
+
+fn take_out(edit all: List<Held>, button: Button) -> Held? {
+  all.remove(try all.find_where(held => held.button == button))
+}
+
+fn stop_repeats(edit all: List<Held>, protocol: Size) {
+  for edit held in all {
+    if held.button.protocol == protocol { held.takes_repeats = false }
+  }
+}
+
+// Puts a button after those that are due no later.
+fn insert_in_order(edit all: List<Held>, heard: Held) {
+  all.insert(all.find_where(held => held.time_left > heard.time_left) else all.size, heard)
+}
+
+// Holds the button that takes this protocol's repeat signals, if there is one.
 pub fn Buttons.hear_repeat(
   edit self,
   protocols: [Protocol],
@@ -208,7 +216,7 @@ pub fn Buttons.hear_repeat(
   spec timeout = protocols[protocol].timeout
   spec hold_delay = protocols[protocol].hold_delay
 
-  proved require protocol < protocols.size
+  proved require protocols == @protocols, protocol < protocols.size
 
   claim accounts_for(old events, events, old self, self)
   claim every button: Button { @is_held(button) == (old self).is_held(button) }
@@ -269,6 +277,14 @@ pub fn Buttons.hear_unread(edit self, matcher: Matcher, verdict: Verdict) {
 }
 
 // The rest of this file gives claims their words. None of it runs.
+
+// `delay_left` is the time from when the button was last heard to the end of its hold delay.
+spec fn Held.counts_delay(self, protocols: [Protocol], now: Int) -> Bool {
+  sender = protocols.get(@button.protocol) else return false
+  heard_at = now - (sender.timeout - @time_left)
+  @pressed_at.micros <= heard_at <= now
+    and @delay_left == max(@pressed_at.micros + sender.hold_delay - heard_at, 0)
+}
 
 // Whether a button is held, and its protocol's next repeat signal would be for it.
 pub spec fn Buttons.takes_repeats(self, button: Button) -> Bool {

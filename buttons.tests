@@ -10,7 +10,7 @@ fn with_timeouts(timeouts: [Length]) -> List<Protocol> {
 
 test "a press is released once, at the microsecond that its timeout passes" {
   protocols = with_timeouts([100])
-  var buttons = Buttons.new(), events = List<Event>()
+  var buttons = Buttons.new(protocols), events = List<Event>()
   buttons.hear_frame(protocols, up, toggle: false, edit events)
   buttons.pass(99, edit events)
   expect events == [:press(up)] and buttons.time_left(up) == 1
@@ -22,7 +22,7 @@ test "a press is released once, at the microsecond that its timeout passes" {
 
 test "a frame holds its button in time, and presses it anew when it's late" {
   protocols = with_timeouts([100])
-  var buttons = Buttons.new(), events = List<Event>()
+  var buttons = Buttons.new(protocols), events = List<Event>()
   for wait in [u32(99), 99, 100, 0] {
     buttons.hear_frame(protocols, up, toggle: false, edit events)
     buttons.pass(wait, edit events)
@@ -33,7 +33,7 @@ test "a frame holds its button in time, and presses it anew when it's late" {
 
 test "each button has its own timeout, and they're released in the order that those pass" {
   protocols = with_timeouts([100, 50])
-  var buttons = Buttons.new(), events = List<Event>()
+  var buttons = Buttons.new(protocols), events = List<Event>()
   buttons.hear_frame(protocols, up, toggle: false, edit events)
   buttons.pass(10, edit events)
   buttons.hear_frame(protocols, down, toggle: false, edit events)
@@ -46,7 +46,7 @@ test "each button has its own timeout, and they're released in the order that th
 
 test "of two buttons that are due together, the one that was heard first goes first" {
   protocols = with_timeouts([50, 100])
-  var buttons = Buttons.new(), events = List<Event>()
+  var buttons = Buttons.new(protocols), events = List<Event>()
   buttons.hear_frame(protocols, other_remote, toggle: false, edit events)
   buttons.pass(50, edit events)
   buttons.hear_frame(protocols, up, toggle: false, edit events)

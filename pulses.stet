@@ -43,6 +43,7 @@ pub type Receiver {
   level: Level = :off,
   elapsed: u32 = u32.max_value(),
 }
+  claim @buttons.protocols == @matcher.table.protocols
   claim @burst_gap == @matcher.table.options.burst_gap
 
 internal spec fn Receiver.compiled(self) -> Table { @matcher.table }
@@ -93,7 +94,7 @@ pub fn Receiver.new(protocols: [Protocol], options: Options = Options {}) -> Rec
 
   Receiver {
     matcher: Matcher.new(protocols, options),
-    buttons: Buttons.new(),
+    buttons: Buttons.new(protocols),
     burst_gap: options.burst_gap,
   }
 }
