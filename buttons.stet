@@ -159,12 +159,14 @@ pub fn Buttons.hear_frame(
     == (old self).report(old events).hear_frame(button, toggle, @now(), timeout, hold_delay)
 
   sender = protocols[button.protocol]
-  last = take_out(edit @held, button)
-  heard = if last is some(held) and held.toggle == toggle {
-    held.hold(sender, edit events)
-  } else {
-    events.push(if last is none { :press(button) } else { :pressed_again(button) })
-    Held.pressed(sender, button, toggle, @clock)
+  var heard = Held.pressed(sender, button, toggle, @clock)
+  match take_out(edit @held, button) {
+    none => events.push(:press(button))
+    some(last) if last.toggle != toggle => events.push(:pressed_again(button))
+    some(last) => {
+      heard.carry_on_delay(last, sender)
+      if heard.delay_left == 0 { events.push(:hold(button)) }
+    }
   }
 
   stop_repeats(edit @held, button.protocol)
@@ -183,12 +185,11 @@ fn Held.pressed(sender: Protocol, button: Button, toggle: Bool, now: ProofOnly<E
   }
 }
 
-// Reports a hold if the delay has passed. Either way, returns the button with a new timeout.
-fn Held.hold(self, sender: Protocol, edit events: List<Event>) -> Held {
-  since_heard = sender.timeout - @time_left
-  delay_left = @delay_left.saturating_sub(since_heard)
-  if delay_left == 0 { events.push(:hold(@button)) }
-  Held { ..self, time_left: sender.timeout, delay_left, takes_repeats: true }
+// A hold doesn't start the delay over. It runs on from when the button was last heard.
+fn Held.carry_on_delay(edit self, last: Held, sender: Protocol) {
+  since_heard = sender.timeout - last.time_left
+  @delay_left = last.delay_left.saturating_sub(since_heard)
+  @pressed_at = last.pressed_at
 }
 
 fn take_out(edit all: List<Held>, button: Button) -> Held? {
