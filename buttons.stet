@@ -123,7 +123,7 @@ pub fn Buttons.hear_frame(
   spec timeout = protocols[button.protocol].timeout
   spec hold_delay = protocols[button.protocol].hold_delay
   spec event = event_for(button, (old self).toggle_of(button), toggle)
-  spec is_left_out = event is :hold(_) and (old self).is_early(button, (old self).now(), hold_delay)
+  spec is_left_out = event is :hold(_) and (old self).is_early(button, (old self).now(), protocols)
 
   proved require protocols == @protocols, button.protocol < protocols.size
 
@@ -239,7 +239,7 @@ pub fn Buttons.hear_repeat(
       and events[(old events).size..].has(:hold(button))
         == (button.protocol == protocol
           and (old self).takes_repeats(button)
-          and not (old self).is_early(button, @now(), hold_delay))
+          and not (old self).is_early(button, @now(), protocols))
   }
 
   claim every button: Button { @toggle_of(button) == (old self).toggle_of(button) }
@@ -310,9 +310,11 @@ pub spec fn Buttons.pressed_at(self, button: Button) -> Int? {
   held.pressed_at.micros
 }
 
-// Whether a button is held, and a hold at this moment would come before the delay has passed.
-pub spec fn Buttons.is_early(self, button: Button, moment: Int, hold_delay: Int) -> Bool {
-  @pressed_at(button) is some(pressed) and moment - pressed < hold_delay
+// Whether a button is held, and a hold at this moment would come before its delay has passed.
+pub spec fn Buttons.is_early(self, button: Button, moment: Int, protocols: [Protocol]) -> Bool {
+  @pressed_at(button) is some(pressed)
+    and protocols.get(button.protocol) is some(sender)
+    and moment - pressed < sender.hold_delay
 }
 
 pub spec fn Buttons.now(self) -> Int { @clock.micros }

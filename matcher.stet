@@ -215,16 +215,9 @@ inline fn follow(all: [State], start: Lane, durations: [u32]) -> Lane? {
   lane
 }
 
-// The number of frames and repeat signals that the burst fits.
-pub spec fn Matcher.fit_count(self) -> Int {
-  readings_of(@table.states, @lanes[..@running]).count(reading => is_fit(@table.protocols, reading))
-}
-
 // Says what the burst was, if its last pulse was the last duration to be taken. No burst fits both
 // a protocol's frame and its repeat signal, so two lanes that fit are of two protocols.
 pub fn Matcher.verdict(self) -> Verdict {
-  claim result.fits_nothing() == (@fit_count() == 0)
-  claim (result is :ambiguous(_)) == (@fit_count() >= 2)
   claim result == verdict_on(@table, @burst)
 
   proof survivors_are_read(@table.states, @table.starts, @burst)

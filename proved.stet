@@ -12,6 +12,10 @@ import ./matcher { Verdict, is_rejection }
 import ./pulses { Button, Event, Level, Options, Protocol, Receiver, Rejection, Snapshot }
 import ./states { Table }
 
+spec fn fits_none(protocols: [Protocol], options: Options, burst: [u32]) -> Bool {
+  every protocol in protocols { not fits_protocol(protocol, options, burst) }
+}
+
 // The burst fits no protocol but the one at this position.
 spec fn fits_no_other(protocols: [Protocol], options: Options, burst: [u32], only: Int) -> Bool {
   every at, protocol in protocols { at == only or not fits_protocol(protocol, options, burst) }
@@ -62,7 +66,7 @@ pub fn send(edit receiver: Receiver, burst: [u32], silence: u32) -> List<Event> 
   // reported.
   claim every button: Button {
     if is_apart and is_frame_of(protocols, options, burst, button) {
-      is_early = before.is_early(button, ends_at, protocols[button.protocol].hold_delay)
+      is_early = before.is_early(button, ends_at, protocols)
       (result.has(:press(button))
           or (old receiver).is_held(button) and renews(result, button)
           or is_early and before.is_held_at(button, ends_at))
@@ -141,7 +145,7 @@ pub fn send(edit receiver: Receiver, burst: [u32], silence: u32) -> List<Event> 
       rules.each_has_a_burst(compiled, bursts, heard)
       prove every event in during { event is :release(_) }
       if verdict is :frame(button, _) {
-        is_early = before.is_early(button, ends_at, protocols[button.protocol].hold_delay)
+        is_early = before.is_early(button, ends_at, protocols)
         prove renews(heard, button) or is_early and before.is_held_at(button, ends_at)
         prove buttons.is_down_after(events[0..], button, (old receiver).is_held(button)) is not none
         prove events[0..] == events
@@ -352,9 +356,52 @@ pub fn push(edit receiver: Receiver, level: Level, micros: u32, button: Button) 
       prove (verdict == :repeat(button.protocol))
         == is_repeat_for(protocols, options, burst.durations, button)
     }
+
+    prove events.count(event => event == :hold(button)) <= 1
   }
 
   events
+}
+
+// Rule 4: which bursts take a protocol's repeat signals away from a button that is still held.
+pub fn only_lost_frames_stop_repeats(
+  edit receiver: Receiver,
+  level: Level,
+  micros: u32,
+  button: Button,
+) {
+  spec compiled = (old receiver).compiled()
+  spec protocols = compiled.protocols
+  spec options = compiled.options
+  spec ended = (old receiver).signal().ended_by(level, [micros]).first()
+  spec before = (old receiver).held_buttons()
+
+  // Once a frame has gone by unread, however badly it was timed, the repeat signals that follow
+  // aren't for any earlier button.
+  claim if ended is some(burst)
+      and fits_none(protocols, options, burst.durations)
+      and protocols.get(button.protocol) is some(sender)
+      and any code: u64 { 0 < frames.frame(sender, code).size <= burst.durations.size } {
+    not receiver.held_buttons().takes_repeats(button)
+  }
+
+  // A burst that fits any protocol only takes them away by being timed as a frame of that button's
+  // own protocol.
+  claim if ended is some(burst)
+      and not fits_none(protocols, options, burst.durations)
+      and protocols.get(button.protocol) is some(sender)
+      and before.takes_repeats(button)
+      and receiver.is_held(button)
+      and not receiver.held_buttons().takes_repeats(button) {
+    frames.has_any_frame_timing(sender, options, burst.durations)
+  }
+
+  var events = List<Event>()
+  receiver.feed(level, micros, edit events)
+  proof {
+    if protocols.get(button.protocol) is some(sender) { frames.frames_are_long(sender) }
+    if ended is some(burst) { misfit_is_found(compiled, burst.durations) }
+  }
 }
 
 pub data Listener { receiver: Receiver, events: List<Event> }

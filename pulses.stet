@@ -7,13 +7,13 @@ pub module
 
 part proofs/pulses
 
-import ./buttons { Buttons, accounts_for, counted_down, pushes, renews }
-import ./frames { frame, has_any_frame_timing }
-import ./matcher { Matcher, verdict_on }
-import ./model { Burst, Report, Signal, event_for, hold_delay_of, level_after, timeout_of }
+import ./buttons { Buttons, accounts_for }
+import ./matcher { Matcher }
+import ./model { Burst, Report, Signal, level_after }
 import ./protocol
 import ./rules {
-  Span, bursts_explain, is_for, is_latest, keeps_delays, keeps_time, restarts_timeouts,
+  Span, bursts_explain, counts_delay_from_press, counts_timeout_from_burst, gives_repeats_to_latest,
+  is_burst_end, keeps_delays, keeps_last_toggle, keeps_time, reports_what_is_heard,
 }
 import ./states { Table }
 
@@ -104,132 +104,26 @@ pub fn Receiver.new(protocols: [Protocol], options: Options = Options {}) -> Rec
 // silence too, or the last burst will never end and its button will never be released.
 pub fn Receiver.feed(edit self, level: Level, micros: u32, edit events: List<Event>) {
   spec bursts = (old self).signal().ended_by(level, [micros])
-  spec verdict = if bursts.first() is some(burst) {
-    verdict_on((old self).compiled(), burst.durations)
-  } else {
-    :noise
-  }
-
+  spec ended = bursts.first()
   spec start = (old events).size
 
   claim never panics
   claim terminates
   claim @snapshot(events).follows((old self).snapshot(old events), level, [micros])
-
-  // A burst that is ambiguous or rejected presses nothing, and nor does a repeat signal.
-  claim bursts_explain(@compiled(), bursts, events[start..])
-
-  // Only a button that is held gets a hold or a release, and only one that isn't gets a press.
-  claim accounts_for(old events, events, old @buttons, @buttons)
-
-  // A button is released when its timeout has passed since it was last heard, and not before.
   claim @signal().now == (old self).signal().now + micros
-  claim keeps_time(@compiled(), bursts, events[start..], old @buttons, @buttons)
-  claim keeps_delays(@compiled(), events[start..], old @buttons, @buttons)
 
-  // Its frame or repeat signal starts that over, whether or not a hold is reported, and nothing
-  // else does.
-  claim every button: Button {
-    if bursts.first() is some(burst)
-        and is_for(verdict, old @buttons, button)
-        and (verdict is :frame(_, _) or (old @buttons).is_held_at(button, burst.ends_at)) {
-      left = burst.ends_at + timeout_of(@compiled(), button.protocol) - @signal().now
-      if left > 0 {
-        @buttons.time_left(button) is some(time) and time == left
-      } else {
-        not @is_held(button)
-      }
-    } else {
-      counted_down(old @buttons, @buttons, button, micros)
-    }
-  }
+  // These hold of any stretch of time. The numbers are those of the rules in NOTES.md.
+  claim bursts_explain(@compiled(), bursts, events[start..])                      // 2 to 4
+  claim accounts_for(old events, events, old @buttons, @buttons)                  // 4 and 5
+  claim keeps_time(@compiled(), bursts, events[start..], old @buttons, @buttons)  // 5
+  claim keeps_delays(@compiled(), events[start..], old @buttons, @buttons)        // 10
 
-  // A frame holds its button if that's still held as the burst ends, and otherwise presses it. A
-  // repeat signal holds just its protocol's latest button, and only if that's still held then.
-  // If a frame's toggle bit has changed, its button is pressed again, once, in place of the hold.
-  // A hold is left out exactly if its burst ends before the button's hold delay has passed.
-  claim every button: Button {
-    is_in_time = bursts.first() is some(burst) and (old @buttons).is_held_at(button, burst.ends_at)
-    is_early = bursts.first() is some(burst)
-      and (old @buttons).is_early(
-        button,
-        burst.ends_at,
-        hold_delay_of(@compiled(), button.protocol),
-      )
-    is_heard = is_for(verdict, old @buttons, button)
-    has_toggled = verdict is :frame(heard, toggle)
-      and heard == button
-      and (old @buttons).toggle_of(button) != toggle
-    events[start..].has(:hold(button))
-        == (is_heard and is_in_time and not has_toggled and not is_early)
-      and events[start..].count(event => event == :pressed_again(button))
-        == Int(is_in_time and has_toggled)
-      and events[start..].has(:press(button)) == (verdict.is_frame_of(button) and not is_in_time)
-  }
-
-  // That delay runs from the end of the burst that last pressed the button, or pressed it again.
-  claim every button: Button {
-    if @buttons.pressed_at(button) is some(moment) {
-      if pushes(events[start..], button) {
-        bursts.first() is some(burst) and moment == burst.ends_at
-      } else {
-        (old @buttons).pressed_at(button) == moment
-      }
-    }
-  }
-
-  // The toggle bit that a frame is compared with is that of the last frame read for its button.
-  claim every button: Button {
-    if @is_held(button) {
-      @buttons.toggle_of(button)
-        == if verdict is :frame(heard, toggle) and heard == button {
-          toggle
-        } else {
-          (old @buttons).toggle_of(button)
-        }
-    }
-  }
-
-  claim every button: Button {
-    was_latest = (old @buttons).takes_repeats(button)
-    is_still_latest = if bursts.first() is some(burst) {
-      is_latest(@compiled(), burst.durations, button, was_latest)
-    } else {
-      was_latest
-    }
-
-    @buttons.takes_repeats(button) == (@is_held(button) and is_still_latest)
-  }
-
-  // Once a frame has gone by unread, however badly it was timed, the repeat signals that follow
-  // aren't for any earlier button.
-  claim every button: Button {
-    if verdict.fits_nothing()
-        and bursts.first() is some(burst)
-        and @compiled().protocols.get(button.protocol) is some(sender)
-        and any code: u64 { 0 < frame(sender, code).size <= burst.durations.size } {
-      not @buttons.takes_repeats(button)
-    }
-  } by {
-    if @compiled().protocols.get(button.protocol) is some(sender) { frames.frames_are_long(sender) }
-  }
-
-  // A burst that fits any protocol only takes a held button's repeat signals away from it by being
-  // timed as a frame of that button's own protocol.
-  claim every button: Button {
-    if not verdict.fits_nothing()
-        and bursts.first() is some(burst)
-        and @compiled().protocols.get(button.protocol) is some(sender)
-        and (old @buttons).takes_repeats(button)
-        and @is_held(button)
-        and not @buttons.takes_repeats(button) {
-      has_any_frame_timing(sender, @compiled().options, burst.durations)
-    }
-  } by {
-    if bursts.first() is some(burst) {
-      rules.only_own_frame_takes_over(@compiled(), burst.durations, button)
-    }
-  }
+  // At most one burst ends in a call, so these can say exactly what it does.
+  claim reports_what_is_heard(@compiled(), ended, events[start..], old @buttons)  // 1, 4, 9 and 10
+  claim gives_repeats_to_latest(@compiled(), ended, old @buttons, @buttons)       // 4 and 8
+  claim counts_timeout_from_burst(@compiled(), ended, old @buttons, @buttons)     // 5
+  claim keeps_last_toggle(@compiled(), ended, old @buttons, @buttons)             // 9
+  claim counts_delay_from_press(ended, events[start..], old @buttons, @buttons)   // 10
 
   proof @signal().takes_one(level, micros)
   if micros == 0 { return }
@@ -243,33 +137,9 @@ pub fn Receiver.feed(edit self, level: Level, micros: u32, edit events: List<Eve
     @buttons.pass(wait, edit events)
     spec early = waited(old @buttons, @buttons, events[start..])
     @end_burst(edit events)
-    spec heard = Span {
-      before: early.after,
-      after: @buttons,
-      bursts,
-      added: events[start + early.added.size..],
-    }
-
-    spec so_far = early.join(heard)
+    spec heard = early.then(@buttons, bursts, events[start..])
     @buttons.pass(micros - wait, edit events)
-    proof {
-      late = waited(heard.after, @buttons, events[start + so_far.added.size..])
-      early.only_waits(@compiled())
-      heard.hears_one(@compiled())
-      late.only_waits(@compiled())
-      early.adds_up(heard, @compiled())
-      so_far.adds_up(late, @compiled())
-      prove events[start..] == so_far.join(late).added
-
-      // Only releases come before and after the burst's own event. These steps keep the proof
-      // quick.
-      prove bursts.size == 1 and bursts[0].ends_at == heard.before.now()
-      prove verdict == @matcher.verdict()
-      rules.releases_hide_nothing(early.added, heard.added, late.added, events[start..])
-      prove every button: Button {
-        heard.before.is_held(button) == (old @buttons).is_held_at(button, bursts[0].ends_at)
-      }
-    }
+    proof rules.burst_between_waits(@compiled(), early, heard, @buttons, events[start..])
   } else {
     @buttons.pass(micros, edit events)
     proof waited(old @buttons, @buttons, events[start..]).only_waits(@compiled())
@@ -374,68 +244,13 @@ fn Receiver.until_burst_ends(self) -> u32? {
   if @level is :off and @elapsed < @burst_gap { @burst_gap - @elapsed } else { none }
 }
 
+// Judges the burst that has just ended, and reports it. No time passes.
 fn Receiver.end_burst(edit self, edit events: List<Event>) {
-  spec start = (old events).size
-  spec fits = (old @matcher).fit_count()
   spec burst = Burst { durations: old @matcher.burst, ends_at: (old @buttons).now() }
 
   claim accounts_for(old events, events, old @buttons, @buttons)
-  claim @buttons.now() == (old @buttons).now()
   claim @buttons.report(events) == (old @buttons).report(old events).hear(@compiled(), burst)
-  claim bursts_explain(@compiled(), [burst], events[start..])
-  claim if fits == 0 { events[start..] is [] | [:rejected(_)] }
-  claim if (old @matcher).verdict() is :noise { events[start..] == [] }
-  claim if fits >= 2 { events[start..] is [:ambiguous(_)] }
-  claim if (old @matcher).verdict() is :frame(button, toggle) {
-    event = event_for(button, (old @buttons).toggle_of(button), toggle)
-    is_early =
-      (old @buttons).is_early(button, burst.ends_at, hold_delay_of(@compiled(), button.protocol))
-    if event is :hold(_) and is_early { events[start..] == [] } else { events[start..] == [event] }
-  }
-
-  claim keeps_delays(@compiled(), events[start..], old @buttons, @buttons)
-  claim every button: Button {
-    if pushes(events[start..], button) {
-      @buttons.pressed_at(button) is some(moment) and moment == burst.ends_at
-    } else {
-      @buttons.pressed_at(button) == (old @buttons).pressed_at(button)
-    }
-  }
-
-  claim every button: Button {
-    @buttons.toggle_of(button)
-      == if (old @matcher).verdict() is :frame(heard, toggle) and heard == button {
-        toggle
-      } else {
-        (old @buttons).toggle_of(button)
-      }
-  }
-
-  claim restarts_timeouts(@compiled(), burst.durations, events[start..], old @buttons, @buttons)
-
-  // Only a burst that is one protocol's frame, and nothing else, can press a button.
-  claim every event in events[start..] {
-    if event is :press(button) | :pressed_again(button) {
-      fits == 1 and (old @matcher).verdict().is_frame_of(button)
-    }
-  }
-
-  claim every event in events[start..] {
-    if event is :hold(button) | :pressed_again(button) { (old self).is_held(button) }
-  }
-
-  claim every button: Button {
-    @buttons.takes_repeats(button)
-      == is_latest(@compiled(), burst.durations, button, (old @buttons).takes_repeats(button))
-  }
-
-  claim every button: Button {
-    if (old @matcher).verdict() == :repeat(button.protocol) {
-      is_early =
-        (old @buttons).is_early(button, burst.ends_at, hold_delay_of(@compiled(), button.protocol))
-      events[start..].has(:hold(button)) == ((old @buttons).takes_repeats(button) and not is_early)
-    }
-  }
+  claim is_burst_end(@compiled(), burst, events[(old events).size..], old @buttons, @buttons)
 
   protocols = @matcher.table.protocols
   verdict = @matcher.verdict()
@@ -448,4 +263,13 @@ fn Receiver.end_burst(edit self, edit events: List<Event>) {
     :repeat(protocol) => @buttons.hear_repeat(protocols, protocol, edit events)
     :ambiguous(clash) => events.push(:ambiguous(clash))
   }
+
+  // These steps keep the proof quick.
+  proof rules.one_event_is_explained(@compiled(), burst, events[(old events).size..])
+  prove keeps_delays(@compiled(), events[(old events).size..], old @buttons, @buttons)
+  prove reports_what_is_heard(@compiled(), burst, events[(old events).size..], old @buttons)
+  prove gives_repeats_to_latest(@compiled(), burst, old @buttons, @buttons)
+  prove counts_timeout_from_burst(@compiled(), burst, old @buttons, @buttons)
+  prove keeps_last_toggle(@compiled(), burst, old @buttons, @buttons)
+  prove counts_delay_from_press(burst, events[(old events).size..], old @buttons, @buttons)
 }

@@ -68,3 +68,15 @@ proof fn bad_frame_is_unread(compiled: Table, burst: [u32], protocol: Size, code
   frames.frames_are_long(sender)
   frames.timing_has_same_size(sender, compiled.options, :on, frames.frame(sender, code), burst)
 }
+
+proof fn misfit_is_found(compiled: Table, burst: [u32]) {
+  spec verdict = matcher.verdict_on(compiled, burst)
+
+  claim matcher.is_verdict(compiled.protocols, compiled.options, burst, verdict)
+  claim verdict.fits_nothing() == fits_none(compiled.protocols, compiled.options, burst)
+
+  matcher.verdict_is_right(compiled, burst)
+  if verdict is :ambiguous(clash) {
+    prove fits_protocol(compiled.protocols[clash.first], compiled.options, burst)
+  }
+}

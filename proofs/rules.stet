@@ -24,48 +24,95 @@ pub spec fn Span.join(self, next: Span) -> Span {
   }
 }
 
-pub proof fn Span.only_waits(self, compiled: Table) {
-  require @bursts == [],
-    @before.now() <= @after.now(),
-    every event in @added { event is :release(_) }
-  require every button: Button {
-    counted_down(@before, @after, button, @after.now() - @before.now())
-  }
+// The span that follows this one, if `added` has the events of both.
+pub spec fn Span.then(self, after: Buttons, bursts: [Burst], added: [Event]) -> Span {
+  require @added.size <= added.size
 
-  require every button: Button {
-    if @after.is_held(button) { @after.pressed_at(button) == @before.pressed_at(button) }
-  }
-
-  claim @keeps_rules(compiled)
+  Span { before: @after, after, bursts, added: added[@added.size..] }
 }
 
-// A burst starts over the timeout of just the button that it's for. That's reported unless it's
-// early.
-pub spec fn restarts_timeouts(
+// The rules for a time in which at most one burst ends.
+pub spec fn Span.keeps_exact_rules(self, compiled: Table) -> Bool {
+  ended = @bursts.first()
+  reports_what_is_heard(compiled, ended, @added, @before)
+    and gives_repeats_to_latest(compiled, ended, @before, @after)
+    and counts_timeout_from_burst(compiled, ended, @before, @after)
+    and keeps_last_toggle(compiled, ended, @before, @after)
+    and counts_delay_from_press(ended, @added, @before, @after)
+}
+
+// Time passes, and all that it does is release buttons.
+pub spec fn Span.is_wait(self) -> Bool {
+  @bursts == []
+    and @before.now() <= @after.now()
+    and (every event in @added { event is :release(_) })
+    and every button: Button {
+      counted_down(@before, @after, button, @after.now() - @before.now())
+        and @after.takes_repeats(button)
+          == (@before.takes_repeats(button) and @after.is_held(button))
+        and if @after.is_held(button) {
+          @after.pressed_at(button) == @before.pressed_at(button)
+            and @after.toggle_of(button) == @before.toggle_of(button)
+        }
+    }
+}
+
+// No time passes, and the rules hold of the moment at which this burst ends.
+pub spec fn is_burst_end(
   compiled: Table,
-  burst: [u32],
+  burst: Burst,
   added: [Event],
   before: Buttons,
   after: Buttons,
 ) -> Bool {
-  every button: Button {
-    if is_for(verdict_on(compiled, burst), before, button) {
-      is_early = before.is_early(button, before.now(), hold_delay_of(compiled, button.protocol))
-      after.time_left(button) is some(time)
-        and time == timeout_of(compiled, button.protocol)
-        and (renews(added, button) or is_early)
-    } else {
-      after.time_left(button) == before.time_left(button) and not renews(added, button)
-    }
-  }
+  before.now() == after.now() == burst.ends_at
+    and bursts_explain(compiled, [burst], added)
+    and keeps_delays(compiled, added, before, after)
+    and Span { before, after, bursts: [burst], added }.keeps_exact_rules(compiled)
 }
 
-pub proof fn Span.hears_one(self, compiled: Table) {
-  require @bursts.size == 1, @before.now() == @after.now() == @bursts[0].ends_at
-  require bursts_explain(compiled, @bursts, @added), keeps_delays(compiled, @added, @before, @after)
-  require restarts_timeouts(compiled, @bursts[0].durations, @added, @before, @after)
+pub proof fn Span.only_waits(self, compiled: Table) {
+  require @is_wait()
+  claim @keeps_rules(compiled) and @keeps_exact_rules(compiled)
+}
 
+proof fn Span.hears_one(self, compiled: Table) {
+  require @bursts.size == 1, is_burst_end(compiled, @bursts[0], @added, @before, @after)
   claim @keeps_rules(compiled)
+
+  prove @bursts == [@bursts[0]]
+}
+
+// A wait and a burst's end are followed by another wait, and `added` has the events of all three.
+pub proof fn burst_between_waits(
+  compiled: Table,
+  early: Span,
+  heard: Span,
+  after: Buttons,
+  added: [Event],
+) {
+  spec so_far = early.join(heard)
+  spec late = so_far.then(after, [], added)
+  spec whole = Span { before: early.before, after, bursts: heard.bursts, added }
+
+  require early.is_wait(), identical(early.after, heard.before), heard.bursts.size == 1
+  require is_burst_end(compiled, heard.bursts[0], heard.added, heard.before, heard.after)
+  require so_far.added.is_prefix_of(added), late.is_wait()
+
+  claim whole.keeps_rules(compiled) and whole.keeps_exact_rules(compiled)
+
+  early.only_waits(compiled)
+  heard.hears_one(compiled)
+  late.only_waits(compiled)
+  early.adds_up(heard, compiled)
+  so_far.adds_up(late, compiled)
+  prove added == so_far.join(late).added
+
+  // Only releases come before and after the burst's own event. These steps keep the proof quick.
+  releases_hide_nothing(early.added, heard.added, late.added, added)
+  prove every button: Button {
+    heard.before.is_held(button) == early.before.is_held_at(button, heard.bursts[0].ends_at)
+  }
 }
 
 pub proof fn Span.adds_up(self, next: Span, compiled: Table) {
@@ -118,6 +165,18 @@ pub spec fn is_caused_by(event: Event, verdict: Verdict) -> Bool {
   }
 }
 
+// A burst may bring one event. It has to, unless it's noise or could bring a hold that is left out.
+pub proof fn one_event_is_explained(compiled: Table, burst: Burst, added: [Event]) {
+  spec verdict = verdict_on(compiled, burst.durations)
+
+  require added.size <= 1, every event in added { is_caused_by(event, verdict) }
+  require added.size == 1
+    or verdict is :noise | :repeat(_)
+    or verdict is :frame(button, _) and hold_delay_of(compiled, button.protocol) > 0
+
+  claim bursts_explain(compiled, [burst], added)
+}
+
 pub proof fn each_has_a_burst(compiled: Table, bursts: [Burst], added: [Event]) {
   require bursts_explain(compiled, bursts, added)
   claim every event in added {
@@ -134,17 +193,7 @@ proof fn has_a_burst(compiled: Table, bursts: [Burst], added: [Event], event: Ev
     or any burst in bursts { is_caused_by(event, verdict_on(compiled, burst.durations)) }
 }
 
-pub proof fn only_own_frame_takes_over(compiled: Table, burst: [u32], button: Button) {
-  claim if not verdict_on(compiled, burst).fits_nothing()
-      and compiled.protocols.get(button.protocol) is some(sender)
-      and not is_latest(compiled, burst, button, true) {
-    frames.has_any_frame_timing(sender, compiled.options, burst)
-  }
-
-  matcher.verdict_is_right(compiled, burst)
-}
-
-pub proof fn releases_hide_nothing(early: [Event], heard: [Event], late: [Event], all: [Event]) {
+proof fn releases_hide_nothing(early: [Event], heard: [Event], late: [Event], all: [Event]) {
   require all == early + heard + late
   require every event in early { event is :release(_) },
     every event in late { event is :release(_) }
