@@ -157,7 +157,7 @@ pub fn Receiver.feed_all(edit self, first: Level, durations: [u32], edit events:
   claim terminates
   claim @snapshot(events).follows(origin, first, durations)
 
-  // It keeps the rules that `feed` does.
+  // These are the rules that hold of any stretch of time, as for `feed`.
   claim bursts_explain(@compiled(), bursts, events[(old events).size..])
   claim accounts_for(old events, events, old @buttons, @buttons)
   claim @signal().now == (old self).signal().now + durations.sum()

@@ -1,55 +1,63 @@
 // Finds the verdict on a burst, from what the protocols say of it.
 part of proved
 
-proof fn frame_is_found(
-  protocols: [Protocol],
-  options: Options,
-  burst: [u32],
-  verdict: Verdict,
-  button: Button,
-) {
-  require matcher.is_verdict(protocols, options, burst, verdict)
-  require is_frame_of(protocols, options, burst, button)
-  claim verdict.is_frame_of(button)
+proof fn Start.knows_verdict(self, burst: [u32], button: Button) {
+  spec verdict = matcher.verdict_on(@compiled, burst)
 
+  claim matcher.is_verdict(@protocols(), @options(), burst, verdict)
+  claim verdict is :noise or is_burst(@options(), :on, burst)
+  claim verdict.fits_nothing() == @fits_none(burst)
+  claim verdict.is_frame_of(button) == @is_frame_of(burst, button)
+  claim (verdict == :repeat(button.protocol)) == @is_repeat_for(burst, button)
+
+  matcher.verdict_is_right(@compiled, burst)
   if verdict is :ambiguous(clash) {
-    prove fits_protocol(protocols[clash.first], options, burst)
-      and fits_protocol(protocols[clash.second], options, burst)
+    prove @fits(burst, clash.first) and @fits(burst, clash.second)
   }
 }
 
-proof fn repeat_is_found(compiled: Table, burst: [u32], button: Button) {
+// Each event but a release comes from a burst, whose verdict is the right one.
+proof fn Start.traces_events(self, bursts: [Burst], events: [Event]) {
+  require rules.bursts_explain(@compiled, bursts, events)
+  claim every event in events {
+    event is :release(_) or any burst in bursts {
+      verdict = matcher.verdict_on(@compiled, burst.durations)
+      rules.is_caused_by(event, verdict)
+        and matcher.is_verdict(@protocols(), @options(), burst.durations, verdict)
+    }
+  }
+
+  rules.each_has_a_burst(@compiled, bursts, events)
+  prove every burst in bursts {
+    matcher.is_verdict(
+      @protocols(),
+      @options(),
+      burst.durations,
+      matcher.verdict_on(@compiled, burst.durations),
+    )
+  } by {
+    matcher.verdict_is_right(@compiled, burst.durations)
+  }
+}
+
+proof fn rejection_is_found(compiled: Table, burst: [u32], rejection: Rejection) {
+  spec protocols = compiled.protocols
+  spec options = compiled.options
   spec verdict = matcher.verdict_on(compiled, burst)
 
-  require is_repeat_for(compiled.protocols, compiled.options, burst, button)
-
-  claim verdict == :repeat(button.protocol)
+  claim if is_rejection(protocols, options, burst, rejection) {
+    verdict == :rejected(rejection) and is_burst(options, :on, burst)
+  }
 
   matcher.verdict_is_right(compiled, burst)
-  if verdict is :ambiguous(clash) {
-    prove fits_protocol(compiled.protocols[clash.first], compiled.options, burst)
-      and fits_protocol(compiled.protocols[clash.second], compiled.options, burst)
+  if is_rejection(protocols, options, burst, rejection) {
+    prove has_frame_timing(protocols[rejection.protocol], options, rejection.code, burst)
+    if verdict is :rejected(other) {
+      prove has_frame_timing(protocols[other.protocol], options, other.code, burst)
+    }
+
+    if verdict is :ambiguous(clash) { prove fits_protocol(protocols[clash.first], options, burst) }
   }
-}
-
-proof fn rejection_is_found(
-  protocols: [Protocol],
-  options: Options,
-  burst: [u32],
-  verdict: Verdict,
-  rejection: Rejection,
-) {
-  require matcher.is_verdict(protocols, options, burst, verdict)
-  require is_rejection(protocols, options, burst, rejection)
-  claim verdict == :rejected(rejection)
-
-  prove has_frame_timing(protocols[rejection.protocol], options, rejection.code, burst)
-
-  if verdict is :rejected(other) {
-    prove has_frame_timing(protocols[other.protocol], options, other.code, burst)
-  }
-
-  if verdict is :ambiguous(clash) { prove fits_protocol(protocols[clash.first], options, burst) }
 }
 
 proof fn bad_frame_is_unread(compiled: Table, burst: [u32], protocol: Size, code: u64) {
@@ -67,16 +75,4 @@ proof fn bad_frame_is_unread(compiled: Table, burst: [u32], protocol: Size, code
   matcher.verdict_is_right(compiled, burst)
   frames.frames_are_long(sender)
   frames.timing_has_same_size(sender, compiled.options, :on, frames.frame(sender, code), burst)
-}
-
-proof fn misfit_is_found(compiled: Table, burst: [u32]) {
-  spec verdict = matcher.verdict_on(compiled, burst)
-
-  claim matcher.is_verdict(compiled.protocols, compiled.options, burst, verdict)
-  claim verdict.fits_nothing() == fits_none(compiled.protocols, compiled.options, burst)
-
-  matcher.verdict_is_right(compiled, burst)
-  if verdict is :ambiguous(clash) {
-    prove fits_protocol(compiled.protocols[clash.first], compiled.options, burst)
-  }
 }
