@@ -107,12 +107,13 @@ pub fn Receiver.feed(edit self, level: Level, micros: u32, edit events: List<Eve
   spec ended = bursts.first()
   spec start = (old events).size
 
+  // The numbers are those of the rules in NOTES.md. These are for 6 and 7.
   claim never panics
   claim terminates
   claim @snapshot(events).follows((old self).snapshot(old events), level, [micros])
   claim @signal().now == (old self).signal().now + micros
 
-  // These hold of any stretch of time. The numbers are those of the rules in NOTES.md.
+  // These hold of any stretch of time.
   claim bursts_explain(@compiled(), bursts, events[start..])                      // 2 to 4
   claim accounts_for(old events, events, old @buttons, @buttons)                  // 4 and 5
   claim keeps_time(@compiled(), bursts, events[start..], old @buttons, @buttons)  // 5
