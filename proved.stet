@@ -530,17 +530,15 @@ fn feed_lone_burst(edit receiver: Receiver, burst: [u32], silence: u32) -> List<
       start.signal.takes_a_burst(start.options(), burst, silence)
       heard = events[during.size..]
       bursts = start.signal.after(:on, burst).ended_by(:off, [silence])
-      prove events == during + heard and during[0..] == during
       rules.each_has_a_burst(start.compiled, [], during)
       rules.each_has_a_burst(start.compiled, bursts, heard)
-      prove every event in during { event is :release(_) }
       if verdict is :frame(button, _) {
         ends_at = bursts[0].ends_at
         prove renews(heard, button)
           or start.buttons.is_held_at(button, ends_at)
             and start.buttons.is_early(button, ends_at, start.protocols())
-        prove buttons.is_down_after(events[0..], button, start.buttons.is_held(button)) is not none
-        prove events[0..] == events
+
+        // If the button was up, what renewed it can only have been a press.
         buttons.stays_up(events, button)
       }
 

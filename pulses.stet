@@ -265,7 +265,6 @@ fn Receiver.end_burst(edit self, edit events: List<Event>) {
     :ambiguous(clash) => events.push(:ambiguous(clash))
   }
 
-  // These steps keep the proof quick.
   proof rules.one_event_is_explained(@compiled(), burst, events[(old events).size..])
   prove keeps_delays(@compiled(), events[(old events).size..], old @buttons, @buttons)
   prove reports_what_is_heard(@compiled(), burst, events[(old events).size..], old @buttons)

@@ -50,14 +50,7 @@ proof fn rejection_is_found(compiled: Table, burst: [u32], rejection: Rejection)
   }
 
   matcher.verdict_is_right(compiled, burst)
-  if is_rejection(protocols, options, burst, rejection) {
-    prove has_frame_timing(protocols[rejection.protocol], options, rejection.code, burst)
-    if verdict is :rejected(other) {
-      prove has_frame_timing(protocols[other.protocol], options, other.code, burst)
-    }
-
-    if verdict is :ambiguous(clash) { prove fits_protocol(protocols[clash.first], options, burst) }
-  }
+  if verdict is :ambiguous(clash) { prove fits_protocol(protocols[clash.first], options, burst) }
 }
 
 proof fn bad_frame_is_unread(compiled: Table, burst: [u32], protocol: Size, code: u64) {

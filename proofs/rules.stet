@@ -79,8 +79,6 @@ pub proof fn Span.only_waits(self, compiled: Table) {
 proof fn Span.hears_one(self, compiled: Table) {
   require @bursts.size == 1, is_burst_end(compiled, @bursts[0], @added, @before, @after)
   claim @keeps_rules(compiled)
-
-  prove @bursts == [@bursts[0]]
 }
 
 // A wait and a burst's end are followed by another wait, and `added` has the events of all three.
