@@ -286,15 +286,10 @@ pub fn holds_wait_for_the_delay(
 ) -> List<Event> {
   spec start = Start.of(old receiver)
   spec ended = start.ended_by(level, micros)
+  spec would_hold = ended is some(burst) and start.would_hold(burst, button, result)
 
-  // The button is still held as its frame ends, with the same toggle bit, or a repeat signal for
-  // it.
-  spec would_hold = ended is some(burst)
-    and start.buttons.is_held_at(button, burst.ends_at)
-    and (start.is_frame_of(burst.durations, button) and not result.has(:pressed_again(button))
-      or start.is_repeat_for(burst.durations, button) and start.buttons.takes_repeats(button))
-
-  // That brings one hold if the delay has passed since its last press, and nothing else brings any.
+  // A burst that would hold the button brings one hold if the delay has passed since its last
+  // press, and nothing else brings any.
   claim result.count(event => event == :hold(button)) == Int(
     would_hold
       and ended is some(burst)
@@ -322,11 +317,15 @@ pub fn holds_wait_for_the_delay(
     receiver.is_held(button) and not result.has(:release(button))
   }
 
-  proof if ended is some(burst) { start.knows_verdict(burst.durations, button) }
   events = feed_once(edit receiver, level, micros)
-  proof buttons.stays_down(events[0..], button, start.buttons.is_held(button))
   prove events[0..] == events
-  prove events.count(event => event == :hold(button)) <= 1
+  proof {
+    start.signal.takes_one(level, micros)
+    start.counts_holds(start.signal.ended_by(level, [micros]), events, button)
+    buttons.stays_down(events, button, start.buttons.is_held(button))
+    if ended is some(burst) { start.knows_verdict(burst.durations, button) }
+  }
+
   events
 }
 
@@ -467,6 +466,14 @@ spec fn Start.answers_frame(self, burst: [u32], button: Button, events: [Event])
   events.has(:press(button))
     or @buttons.is_held(button) and renews(events, button)
     or @buttons.is_held_at(button, ends_at) and @buttons.is_early(button, ends_at, @protocols())
+}
+
+// The button is still held as this burst ends, which is its frame with the same toggle bit, or a
+// repeat signal for it.
+spec fn Start.would_hold(self, burst: Burst, button: Button, events: [Event]) -> Bool {
+  @buttons.is_held_at(button, burst.ends_at)
+    and (@is_frame_of(burst.durations, button) and not events.has(:pressed_again(button))
+      or @is_repeat_for(burst.durations, button) and @buttons.takes_repeats(button))
 }
 
 // Nothing pressed or held this button, not even by a hold that was left out, so its timeout ran on.

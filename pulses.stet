@@ -13,7 +13,7 @@ import ./model { Burst, Report, Signal, level_after }
 import ./protocol
 import ./rules {
   Span, bursts_explain, counts_delay_from_press, counts_timeout_from_burst, gives_repeats_to_latest,
-  is_burst_end, keeps_delays, keeps_last_toggle, keeps_time, reports_what_is_heard,
+  keeps_delays, keeps_last_toggle, keeps_time, reports_what_is_heard,
 }
 import ./states { Table }
 
@@ -248,10 +248,23 @@ fn Receiver.until_burst_ends(self) -> u32? {
 // Judges the burst that has just ended, and reports it. No time passes.
 fn Receiver.end_burst(edit self, edit events: List<Event>) {
   spec burst = Burst { durations: old @matcher.burst, ends_at: (old @buttons).now() }
+  spec start = (old events).size
+
+  claim @buttons.now() == burst.ends_at
+  claim @buttons.report(events) == (old @buttons).report(old events).hear(@compiled(), burst)
+
+  // These are the rules of `feed`, for this one moment.
+  claim bursts_explain(@compiled(), [burst], events[start..]) by {
+    rules.one_event_is_explained(@compiled(), burst, events[start..])
+  }
 
   claim accounts_for(old events, events, old @buttons, @buttons)
-  claim @buttons.report(events) == (old @buttons).report(old events).hear(@compiled(), burst)
-  claim is_burst_end(@compiled(), burst, events[(old events).size..], old @buttons, @buttons)
+  claim keeps_delays(@compiled(), events[start..], old @buttons, @buttons)
+  claim reports_what_is_heard(@compiled(), burst, events[start..], old @buttons)
+  claim gives_repeats_to_latest(@compiled(), burst, old @buttons, @buttons)
+  claim counts_timeout_from_burst(@compiled(), burst, old @buttons, @buttons)
+  claim keeps_last_toggle(@compiled(), burst, old @buttons, @buttons)
+  claim counts_delay_from_press(burst, events[start..], old @buttons, @buttons)
 
   protocols = @matcher.table.protocols
   verdict = @matcher.verdict()
@@ -264,12 +277,4 @@ fn Receiver.end_burst(edit self, edit events: List<Event>) {
     :repeat(protocol) => @buttons.hear_repeat(protocols, protocol, edit events)
     :ambiguous(clash) => events.push(:ambiguous(clash))
   }
-
-  proof rules.one_event_is_explained(@compiled(), burst, events[(old events).size..])
-  prove keeps_delays(@compiled(), events[(old events).size..], old @buttons, @buttons)
-  prove reports_what_is_heard(@compiled(), burst, events[(old events).size..], old @buttons)
-  prove gives_repeats_to_latest(@compiled(), burst, old @buttons, @buttons)
-  prove counts_timeout_from_burst(@compiled(), burst, old @buttons, @buttons)
-  prove keeps_last_toggle(@compiled(), burst, old @buttons, @buttons)
-  prove counts_delay_from_press(burst, events[(old events).size..], old @buttons, @buttons)
 }

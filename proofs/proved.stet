@@ -16,6 +16,25 @@ proof fn Start.knows_verdict(self, burst: [u32], button: Button) {
   }
 }
 
+// Says what the rules of one call make of a button's holds, in the protocols' words.
+proof fn Start.counts_holds(self, bursts: [Burst], events: [Event], button: Button) {
+  spec would_hold = bursts.first() is some(burst) and @would_hold(burst, button, events)
+  spec holds = events.count(event => event == :hold(button))
+
+  require bursts.size <= 1, rules.bursts_explain(@compiled, bursts, events)
+  require rules.reports_what_is_heard(@compiled, bursts.first(), events, @buttons)
+
+  claim holds == Int(events.has(:hold(button)))
+  claim events.has(:hold(button))
+    == (would_hold and not @buttons.is_early(button, bursts[0].ends_at, @protocols()))
+  claim if would_hold { not events.has(:press(button)) }
+
+  if bursts.first() is some(burst) { @knows_verdict(burst.durations, button) }
+  prove holds <= 1
+  prove events.has(:pressed_again(button))
+    == (events.count(event => event == :pressed_again(button)) > 0)
+}
+
 // Each event but a release comes from a burst, whose verdict is the right one.
 proof fn Start.traces_events(self, bursts: [Burst], events: [Event]) {
   require rules.bursts_explain(@compiled, bursts, events)

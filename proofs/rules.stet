@@ -57,18 +57,13 @@ pub spec fn Span.is_wait(self) -> Bool {
     }
 }
 
-// No time passes, and the rules hold of the moment at which this burst ends.
-pub spec fn is_burst_end(
-  compiled: Table,
-  burst: Burst,
-  added: [Event],
-  before: Buttons,
-  after: Buttons,
-) -> Bool {
-  before.now() == after.now() == burst.ends_at
-    and bursts_explain(compiled, [burst], added)
-    and keeps_delays(compiled, added, before, after)
-    and Span { before, after, bursts: [burst], added }.keeps_exact_rules(compiled)
+// No time passes, and the rules hold of the moment at which one burst ends.
+pub spec fn Span.is_burst_end(self, compiled: Table) -> Bool {
+  @bursts.size == 1
+    and @before.now() == @after.now() == @bursts[0].ends_at
+    and bursts_explain(compiled, @bursts, @added)
+    and keeps_delays(compiled, @added, @before, @after)
+    and @keeps_exact_rules(compiled)
 }
 
 pub proof fn Span.only_waits(self, compiled: Table) {
@@ -77,7 +72,7 @@ pub proof fn Span.only_waits(self, compiled: Table) {
 }
 
 proof fn Span.hears_one(self, compiled: Table) {
-  require @bursts.size == 1, is_burst_end(compiled, @bursts[0], @added, @before, @after)
+  require @is_burst_end(compiled)
   claim @keeps_rules(compiled)
 }
 
@@ -93,8 +88,7 @@ pub proof fn burst_between_waits(
   spec late = so_far.then(after, [], added)
   spec whole = Span { before: early.before, after, bursts: heard.bursts, added }
 
-  require early.is_wait(), identical(early.after, heard.before), heard.bursts.size == 1
-  require is_burst_end(compiled, heard.bursts[0], heard.added, heard.before, heard.after)
+  require early.is_wait(), identical(early.after, heard.before), heard.is_burst_end(compiled)
   require so_far.added.is_prefix_of(added), late.is_wait()
 
   claim whole.keeps_rules(compiled) and whole.keeps_exact_rules(compiled)
