@@ -318,9 +318,7 @@ pub fn holds_wait_for_the_delay(
   }
 
   events = feed_once(edit receiver, level, micros)
-  prove events[0..] == events
   proof {
-    start.signal.takes_one(level, micros)
     start.counts_holds(start.signal.ended_by(level, [micros]), events, button)
     buttons.stays_down(events, button, start.buttons.is_held(button))
     if ended is some(burst) { start.knows_verdict(burst.durations, button) }
@@ -532,7 +530,6 @@ fn feed_lone_burst(edit receiver: Receiver, burst: [u32], silence: u32) -> List<
   spec during = events
   receiver.feed(:off, silence, edit events)
   proof {
-    start.signal.after(:on, burst).takes_one(:off, silence)
     if is_lone {
       start.signal.takes_a_burst(start.options(), burst, silence)
       heard = events[during.size..]
